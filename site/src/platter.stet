@@ -1,0 +1,122 @@
+// How the record moves, under a hand or by itself. Speeds are in samples a second.
+import ./groove { Angle, angle_of, sample_rate, shortest_way }
+
+pub const full_speed = sample_rate
+const top_speed = 6 * full_speed
+
+// How much the speed changes in a millisecond, with the motor on and with it off.
+const torque = 300
+const friction = 150
+
+// A record that's let go keeps the speed that the hand had over about this many milliseconds.
+const throw_ms = 32
+
+// A cue covers a share of what's left in each millisecond, up to a limit, so it lands softly.
+const cue_share = 16
+const longest_cue_step = 400
+
+pub type Speed = Int where -top_speed <= it <= top_speed
+
+// `hand` is the hand's angle on the deck, and `spot` is the place on the vinyl that it's touching.
+pub data Grip { hand: Angle, spot: Angle }
+
+pub type Drive = free | held(Grip) | cueing(target: Int)
+
+pub type Platter {
+  pub readonly position: Int = 0,
+  pub readonly speed: Speed = 0,
+  pub readonly drive: Drive = :free,
+  pub readonly is_motor_on: Bool = false,
+}
+  // The record never slips under the hand, however long it's scratched.
+  claim if @drive is :held(grip) { (@position + grip.spot - grip.hand) % groove.turn == 0 }
+
+pub fn Platter.new() -> Platter { Platter {} }
+
+pub fn Platter.is_held(self) -> Bool { @drive is :held(_) }
+
+pub fn Platter.grab(edit self, hand: Angle) {
+  claim @is_held() and @position == old @position
+
+  @drive = :held(Grip { hand, spot: angle_of(hand - @position) })
+  @speed = 0
+}
+
+pub fn Platter.drag(edit self, hand: Angle) {
+  claim if old @drive is :held(grip) {
+    @drive == :held(Grip { hand, spot: grip.spot })
+      and @position == old @position + shortest_way(grip.hand, hand)
+  } else {
+    identical(self, old self)
+  }
+
+  :held(grip) = @drive else return
+  moved = shortest_way(grip.hand, hand)
+  @position += moved
+  @speed = (@speed + moved * 1000 / throw_ms).clamp(-top_speed, top_speed)
+  @drive = :held(Grip { hand, spot: grip.spot })
+}
+
+pub fn Platter.let_go(edit self) {
+  claim not @is_held() and @position == old @position
+
+  if @is_held() { @drive = :free }
+}
+
+pub fn Platter.switch_motor(edit self, is_on: Bool) { @is_motor_on = is_on }
+
+// Spins the record round to an angle, unless a hand is holding it.
+pub fn Platter.cue(edit self, angle: Angle) {
+  claim @position == old @position
+
+  if @is_held() { return }
+  @drive = :cueing(@position + shortest_way(angle_of(@position), angle))
+  @speed = 0
+}
+
+// Time passes a millisecond at a time, so the motion doesn't depend on the screen's frame rate.
+pub fn Platter.advance(edit self, ms: Size) {
+  claim if old @is_held() { @position == old @position and @drive == old @drive }
+
+  // Left alone, the motor has the record at full speed within 1.2 seconds, and then keeps it there.
+  spec is_driven = old @drive == :free and old @is_motor_on
+  claim if is_driven and ms >= 1200 { @speed == full_speed }
+  claim if is_driven and old @speed == full_speed {
+    @speed == full_speed and @position == old @position + ms * groove.samples_per_ms
+  }
+
+  for passed in 0..ms {
+    invariant if is_driven { @speed >= min(full_speed, old @speed + passed * torque) }
+    invariant if is_driven { @speed <= max(full_speed, old @speed - passed * torque) }
+
+    match @drive {
+      :held(_) => @speed = @speed * (throw_ms - 1) / throw_ms
+      :free => @spin()
+      :cueing(target) => @seek(target)
+    }
+  }
+}
+
+fn Platter.spin(edit self) {
+  require @drive == :free
+
+  @speed += if @is_motor_on {
+    (full_speed - @speed).clamp(-torque, torque)
+  } else {
+    (-@speed).clamp(-friction, friction)
+  }
+
+  @position += @speed / 1000
+}
+
+fn Platter.seek(edit self, target: Int) {
+  require not @is_held()
+
+  left = target - @position
+  if left.abs() < cue_share {
+    @position = target
+    @drive = :free
+  } else {
+    @position += (left / cue_share).clamp(-longest_cue_step, longest_cue_step)
+  }
+}

@@ -1,0 +1,85 @@
+import ./groove { degree, turn }
+
+fn spinning() -> Platter {
+  var platter = Platter()
+  platter.switch_motor(true)
+  platter.advance(1000)
+  platter
+}
+
+test "a hand stops the record, and the motor pulls it back up when the hand lets go" {
+  var platter = spinning()
+  caught_at = platter.position
+  platter.grab(0)
+  platter.advance(500)
+  expect platter.position == caught_at
+
+  platter.let_go()
+  platter.advance(80)
+  expect platter.speed == full_speed / 2
+  platter.advance(80)
+  expect platter.speed == full_speed
+}
+
+test "the record follows the hand past twelve o'clock, either way" {
+  var platter = Platter()
+  platter.grab(350 * degree)
+  platter.drag(20 * degree)
+  expect platter.position == 30 * degree
+  platter.drag(300 * degree)
+  expect platter.position == -50 * degree
+}
+
+test "a hand that ends where it began leaves the record at the same angle" (path: List<Angle>) {
+  var platter = spinning()
+  began_at = platter.position
+  platter.grab(7)
+  for hand in path {
+    platter.drag(hand)
+    platter.advance(16)
+  }
+
+  platter.drag(7)
+  expect (platter.position - began_at) % turn == 0
+}
+
+test "a record that's thrown backward spins on before the motor wins" {
+  var platter = spinning()
+  platter.grab(90 * degree)
+  for step in 1..=8 {
+    platter.advance(10)
+    platter.drag((90 - 8 * step) * degree)
+  }
+
+  platter.let_go()
+  thrown_at = platter.position
+  platter.advance(200)
+  expect platter.position < thrown_at - 45 * degree
+  platter.advance(1000)
+  expect platter.speed == full_speed
+}
+
+test "with the motor off, the record coasts to a stop" {
+  var platter = spinning()
+  platter.switch_motor(false)
+  platter.advance(100)
+  expect 0 < platter.speed < full_speed
+  platter.advance(300)
+  expect platter.speed == 0
+}
+
+test "a cue lands on its exact angle within 300 ms" (angle: Angle) {
+  var platter = spinning()
+  platter.switch_motor(false)
+  platter.cue(angle)
+  platter.advance(300)
+  expect angle_of(platter.position) == angle and platter.drive == :free
+}
+
+test "a cue doesn't take the record from a hand" {
+  var platter = Platter()
+  platter.grab(0)
+  platter.cue(5000)
+  platter.advance(300)
+  expect platter.position == 0 and platter.is_held()
+}
