@@ -1,0 +1,156 @@
+// Splits the record's motion into strokes, and counts the cuts in each.
+import ./groove
+
+// Motion of up to a degree and a half is a hand's tremble, and doesn't start or turn a stroke.
+pub const slack = groove.degree * 3 / 2
+
+// A record that stands still this long has paused, if it then goes on the same way.
+pub const pause_ms = 80
+
+// A stroke is over once the record has stood still this long.
+pub const rest_ms = 500
+
+// What moves the record. With `deck`, it's the motor or the platter's own momentum.
+pub type Mover = hand | deck | cue
+pub type Direction = forward | back
+
+// The deck at one instant. One is taken for every input, so the quickest tap has two readings.
+pub data Reading { time: Int = 0, position: Int = 0, is_open: Bool = true, mover: Mover = :deck }
+
+// A run of motion one way. It includes the wait at its far end, until the record turns round.
+pub data Stroke {
+  direction: Direction,
+  mover: Mover,
+  // Readings are numbered from 0. The stroke begins at `first`, and takes every step up to `last`.
+  first: Int,
+  last: Int,
+  start: Reading,
+  end: Reading,
+  // The position that it set out from, and the furthest that it has got.
+  origin: Int,
+  reach: Int,
+  // The latest reading at which it made headway.
+  headway: Reading,
+  cuts: Int = 0,
+  pauses: Int = 0,
+  // How far it has gone with the fader open.
+  heard: Int = 0,
+}
+
+// How far it is from one position to another, which is negative if that's against the direction.
+fn Direction.distance(self, from: Int, to: Int) -> Int {
+  if self == :forward { to - from } else { from - to }
+}
+
+pub fn Stroke.length(self) -> Int { @direction.distance(@origin, @reach) }
+pub fn Stroke.moving_ms(self) -> Int { @headway.time - @start.time }
+pub fn Stroke.is_heard(self) -> Bool { @heard > slack }
+
+fn Stroke.goes_on(self, reading: Reading) -> Bool {
+  reading.mover == @mover
+    and @direction.distance(reading.position, @reach) <= slack
+    and @end.time - @headway.time < rest_ms
+}
+
+fn Stroke.extend(edit self, reading: Reading) {
+  if @end.is_open and not reading.is_open { @cuts += 1 }
+  if @end.is_open {
+    @heard += max(0, @direction.distance(@end.position, reading.position))
+  }
+
+  if @direction.distance(@reach, reading.position) > 0 { @reach = reading.position }
+  if @direction.distance(@headway.position, reading.position) > slack {
+    if @end.time - @headway.time >= pause_ms { @pauses += 1 }
+    @headway = reading
+  }
+
+  @end = reading
+  @last += 1
+}
+
+// How many times the fader goes from open to closed, from one of these readings to the next.
+spec fn closures(readings: [Reading]) -> Int {
+  if readings.size < 2 { return 0 }
+  newest = readings.size - 1
+  closures(readings[..newest]) + Int(readings[newest - 1].is_open and not readings[newest].is_open)
+}
+
+// The stroke is a stretch of the history, and has exactly as many cuts as that has closures.
+spec fn is_true_to(stroke: Stroke, history: [Reading]) -> Bool {
+  0 <= stroke.first < stroke.last < history.size
+    and stroke.start == history[stroke.first]
+    and stroke.end == history[stroke.last]
+    and stroke.cuts == closures(history[stroke.first..stroke.last + 1])
+}
+
+pub type Splitter {
+  pub readonly current: Stroke? = none,
+  pub readonly latest: Reading = Reading {},
+  latest_number: Int = 0,
+  // Where the next stroke will set out from.
+  anchor: Int = 0,
+  // Every reading so far. Only the proofs have this, so it takes no memory.
+  history: ProofOnly<List<Reading>> = proof_only([Reading {}]),
+}
+  claim @latest_number == @history.size - 1 and @history.last() == @latest
+  claim if @current is some(stroke) { is_true_to(stroke, @history) and stroke.mover != :cue }
+  claim if @current is some(stroke) { stroke.last == @latest_number and stroke.length() > slack }
+  claim if @current is some(stroke) { stroke.mover == @latest.mover }
+
+pub fn Splitter.new() -> Splitter { Splitter {} }
+
+// Takes the next reading. If that ends a stroke, it's returned.
+pub fn Splitter.feed(edit self, reading: Reading) -> Stroke? {
+  claim @history == old @history + [reading]
+  claim if result is some(stroke) { is_true_to(stroke, @history) and stroke == old @current }
+
+  // No cut is counted twice, since a new stroke takes no step that an earlier one could have.
+  claim if @current is some(stroke) and (result is not none or old @current is none) {
+    stroke.first == old @latest_number
+  }
+
+  // No cut is lost, since a stroke either goes on or is returned.
+  claim if result is none and old @current is some(before) {
+    @current is some(after) and after.first == before.first
+  }
+
+  // A change of direction ends the stroke, and begins one the other way.
+  claim if old @current is some(before)
+      and reading.mover == before.mover
+      and before.direction.distance(reading.position, before.reach) > slack {
+    result == before and @current is some(after) and after.direction != before.direction
+  }
+
+  finished = if @current is some(stroke) and not stroke.goes_on(reading) { @current } else { none }
+  if finished is some(stroke) {
+    @anchor = stroke.reach
+    @current = none
+  }
+
+  if reading.mover != @latest.mover { @anchor = @latest.position }
+  if @current is none {
+    @current = stroke_toward(reading, @anchor, @latest, @latest_number)
+  }
+
+  if edit @current is some(stroke) { stroke.extend(reading) }
+  @latest = reading
+  @latest_number += 1
+  @history = proof_only(@history + [reading])
+  finished
+}
+
+// A stroke that has yet to take its first step, if the record has moved far enough for one.
+fn stroke_toward(reading: Reading, origin: Int, start: Reading, number: Int) -> Stroke? {
+  if reading.mover == :cue or (reading.position - origin).abs() <= slack { return none }
+  Stroke {
+    direction: if reading.position > origin { :forward } else { :back },
+    mover: reading.mover,
+    first: number,
+    last: number,
+    start,
+    end: start,
+    origin,
+    reach: reading.position,
+    headway: reading,
+  }
+}

@@ -1,0 +1,101 @@
+import ./groove { degree }
+
+// `move` turns the record by some degrees in 20 ms, and `wait` lets up to 255 ms go by.
+type Step = move(i8) | wait(u8) | flip | use(Mover)
+
+fn readings_of(steps: [Step]) -> List<Reading> {
+  var reading = Reading { mover: :hand }
+  var readings: List<Reading> = [Reading {}, reading]
+  for step in steps {
+    match step {
+      :move(degrees) => {
+        reading.position += Int(degrees) * degree
+        reading.time += 20
+      }
+      :wait(ms) => reading.time += ms
+      :flip => reading.is_open = not reading.is_open
+      :use(mover) => reading.mover = mover
+    }
+
+    readings.push(reading)
+  }
+
+  readings
+}
+
+fn split(steps: [Step]) -> List<Stroke> {
+  var splitter = Splitter(), strokes = List<Stroke>()
+  for reading in readings_of(steps)[1..] {
+    if splitter.feed(reading) is some(stroke) { strokes.push(stroke) }
+  }
+
+  if splitter.current is some(stroke) { strokes.push(stroke) }
+  strokes
+}
+
+// Each stroke's degrees, which are negative for a pull, and its cuts.
+fn outline(steps: [Step]) -> List<(Int, Int)> {
+  split(steps).map(stroke => ((stroke.reach - stroke.origin) / degree, stroke.cuts))
+}
+
+test "each change of direction begins a stroke" {
+  expect outline([:move(20), :move(20), :move(-30), :move(5)]) == [(40, 0), (-30, 0), (5, 0)]
+}
+
+test "a tremble isn't a stroke, and doesn't split one" {
+  expect outline([:move(1), :move(-1), :move(-1)]).is_empty()
+  expect outline([:move(20), :move(-1), :move(21)]) == [(40, 0)]
+}
+
+test "closing the fader is a cut, and opening it isn't" {
+  expect outline([:move(20), :flip, :move(-20), :flip, :move(-5)]) == [(20, 1), (-25, 0)]
+}
+
+test "taps within one millisecond all count" {
+  expect outline([:move(20), :flip, :flip, :flip, :flip, :move(5)]) == [(25, 2)]
+}
+
+test "a cut while the record is at rest belongs to no stroke" {
+  steps: List<Step> = [:move(20), :wait(250), :wait(250), :flip, :flip, :move(20)]
+  expect outline(steps) == [(20, 0), (20, 0)]
+}
+
+test "a stop partway is a pause, but one at the turn isn't" {
+  strokes = split([:move(20), :wait(200), :move(-10), :wait(80), :move(-5), :wait(79), :move(-5)])
+  expect strokes.map(stroke => stroke.pauses) == [0, 1]
+}
+
+test "letting go ends a stroke, and a cue makes none" {
+  strokes = split([:move(9), :use(:deck), :move(9), :use(:cue), :move(90), :use(:deck), :wait(9)])
+  expect strokes.map(stroke => stroke.mover) == [:hand, :deck]
+}
+
+test "a stroke is heard only if it moves while the fader is open" {
+  strokes = split([:move(20), :flip, :move(-20), :flip, :wait(30), :move(20)])
+  expect strokes.map(stroke => stroke.is_heard()) == [true, false, true]
+}
+
+test "strokes don't overlap, and their cuts match a recount" (steps: List<Step>) {
+  readings = readings_of(steps)
+  var previous_last = 0
+  for stroke in split(steps) {
+    var closed = 0
+    for i in stroke.first..stroke.last {
+      if readings[i].is_open and not readings[i + 1].is_open { closed += 1 }
+    }
+
+    expect stroke.cuts == closed and stroke.first >= previous_last
+    previous_last = stroke.last
+  }
+}
+
+test "every clear move is in a stroke that goes its way" (steps: List<Step>) {
+  readings = readings_of(steps)
+  strokes = split(steps)
+  for i in 1..readings.size {
+    moved = readings[i].position - readings[i - 1].position
+    if moved.abs() <= 2 * slack or readings[i].mover == :cue { continue }
+    way = if moved > 0 { Direction.forward } else { :back }
+    expect strokes.any(stroke => stroke.first < i <= stroke.last and stroke.direction == way)
+  }
+}
