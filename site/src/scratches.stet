@@ -1,0 +1,120 @@
+// The scratches, and what each one takes. Every scratch is a stroke forward and then a stroke back.
+import ./strokes { Mover, Stroke }
+
+pub const quick_ms = 100
+
+// After catching a running record, the hand has this long to start pulling it back.
+const catch_ms = 600
+
+// A scribble comes before a baby, since it's a baby too, and the first that fits gives the name.
+pub type Scratch =
+  | scribble
+  | baby
+  | tear
+  | clover
+  | stab
+  | chirp
+  | drop
+  | flare
+  | orbit
+  | double_orbit
+  | transformer
+  | crab
+
+pub type Condition =
+  | starts_open
+  | starts_closed
+  | cuts(Int)
+  | cuts_at_least(Int)
+  | smooth
+  | paused
+  | heard
+  | silent
+  | quick
+
+pub table Condition.holds(self, stroke: Stroke) -> Bool {
+  :starts_open          | _ => stroke.start.is_open
+  :starts_closed        | _ => not stroke.start.is_open
+  :cuts(count)          | _ => stroke.cuts == count
+  :cuts_at_least(count) | _ => stroke.cuts >= count
+  :smooth               | _ => stroke.pauses == 0
+  :paused               | _ => stroke.pauses > 0
+  :heard                | _ => stroke.is_heard()
+  :silent               | _ => not stroke.is_heard()
+  :quick                | _ => stroke.moving_ms() <= quick_ms
+}
+
+// What moves the record forward. It's always a hand that brings it back.
+pub fn Scratch.mover(self) -> Mover {
+  if self == :drop { :deck } else { :hand }
+}
+
+pub table Scratch.going_out(self) -> List<Condition> {
+  :scribble     => [:starts_open, :cuts(0), :smooth, :quick]
+  :baby         => [:starts_open, :cuts(0), :smooth]
+  :tear         => [:starts_open, :cuts(0), :smooth]
+  :clover       => [:starts_open, :cuts(0), :paused]
+  :stab         => [:heard, :cuts(1)]
+  :chirp        => [:starts_open, :cuts(1)]
+  :drop         => [:heard]
+  :flare        => [:starts_open, :cuts(1)]
+  :orbit        => [:starts_open, :cuts(1)]
+  :double_orbit => [:starts_open, :cuts(2)]
+  :transformer  => [:starts_closed, :cuts_at_least(2)]
+  :crab         => [:starts_open, :cuts_at_least(3)]
+}
+
+pub table Scratch.coming_back(self) -> List<Condition> {
+  :scribble     => [:starts_open, :cuts(0), :smooth, :quick]
+  :baby         => [:starts_open, :cuts(0), :smooth]
+  :tear         => [:starts_open, :cuts(0), :paused]
+  :clover       => [:starts_open, :cuts(0), :paused]
+  :stab         => [:starts_closed, :cuts(0), :silent]
+  :chirp        => [:starts_closed, :cuts(0), :heard]
+  :drop         => [:starts_closed, :cuts(0), :silent]
+  :flare        => [:starts_open, :cuts(0)]
+  :orbit        => [:starts_open, :cuts(1)]
+  :double_orbit => [:starts_open, :cuts(2)]
+  :transformer  => [:starts_closed, :cuts_at_least(2)]
+  :crab         => [:starts_open, :cuts(0)]
+}
+
+// Whether `back` is a pull that brings the record straight back from `out`.
+pub fn are_a_pair(out: Stroke, back: Stroke) -> Bool {
+  is_next = if out.mover == :hand {
+    back.first == out.last
+  } else {
+    back.first >= out.last and back.start.time - out.end.time <= catch_ms
+  }
+
+  out.direction == :forward and back.direction == :back and back.mover == :hand and is_next
+}
+
+pub fn Scratch.fits(self, out: Stroke, back: Stroke) -> Bool {
+  are_a_pair(out, back)
+    and out.mover == @mover()
+    and @going_out().all(condition => condition.holds(out))
+    and @coming_back().all(condition => condition.holds(back))
+}
+
+pub fn name_of(out: Stroke, back: Stroke) -> Scratch? {
+  claim if result is some(scratch) { scratch.fits(out, back) }
+
+  // Strokes that fit a definition get its name, so no scratch is hidden behind another.
+  claim every scratch: Scratch {
+    if scratch.fits(out, back) {
+      result == scratch or (scratch == :baby and result == Scratch.scribble)
+    }
+  }
+
+  // Nobody is credited with strokes in the wrong order, or with fader work that they didn't do.
+  claim if result is not none {
+    out.direction == :forward and back.direction == :back and out.last <= back.first
+  }
+
+  claim if result is some(scratch) and scratch != :drop {
+    (scratch is :scribble | :baby | :tear | :clover) == (out.cuts + back.cuts == 0)
+  }
+
+  Scratch.all.first_where(scratch => scratch.fits(out, back))
+}
