@@ -90,7 +90,7 @@ pub type Splitter {
   // Where the next stroke will set out from.
   anchor: Int = 0,
   // Every reading so far. Only the proofs have this, so it takes no memory.
-  history: ProofOnly<List<Reading>> = proof_only([Reading {}]),
+  pub readonly history: ProofOnly<List<Reading>> = proof_only([Reading {}]),
 }
   claim @latest_number == @history.size - 1 and @history.last() == @latest
   claim if @current is some(stroke) { is_true_to(stroke, @history) and stroke.mover != :cue }

@@ -1,0 +1,57 @@
+import ./groove { degree }
+
+// Gives the deck an input every 50 ms, and returns the name of each attempt.
+fn names_from(inputs: [Input]) -> List<Text> {
+  var deck = Deck(), names = List<Text>()
+  for input in inputs {
+    if deck.take_input(deck.time() + 50, input).attempt is some(attempt) {
+      names.push(attempt.scratch?.name else "no name")
+    }
+  }
+
+  names
+}
+
+fn to(degrees: Int) -> Input { :drag(groove.angle_of(degrees * degree)) }
+
+const push: List<Input> = [to(20), to(40), to(60)]
+const pull: List<Input> = [to(40), to(20), to(0)]
+const grab: List<Input> = [:grab(0)]
+const close: List<Input> = [:fader(false)]
+const open: List<Input> = [:fader(true)]
+const finish: List<Input> = [:let_go, :wait]
+
+test "each stroke is in one scratch at most" {
+  expect names_from(grab + push + pull + push + pull + push + finish) == ["baby", "baby"]
+}
+
+test "a pull and then a push isn't an attempt" {
+  expect names_from(grab + [to(-30), to(-60)] + push + finish).is_empty()
+}
+
+test "the fader decides between scratches that move alike" {
+  expect names_from(grab + push + close + [to(50), :fader(true)] + pull + finish) == ["chirp"]
+  expect names_from(grab + push + close + pull + finish) == ["stab"]
+  expect names_from(grab + push + close + open + pull + finish) == ["flare"]
+  expect names_from(grab + close + push + pull + finish) == ["no name"]
+}
+
+test "closing a fader that's already closed isn't another cut" {
+  expect names_from(grab + push + close + close + open + pull + finish) == ["flare"]
+}
+
+test "letting go between the strokes breaks the scratch" {
+  // The record coasts on, and it's that stroke that the pull follows.
+  expect names_from(grab + push + [:let_go, :grab(60 * degree)] + pull + finish) == ["no name"]
+}
+
+test "catching the motor's run and pulling it back in silence is a drop" {
+  run: List<Input> = [:motor(true), :wait, :wait, :fader(false), :grab(60 * degree), :wait]
+  expect names_from(run + pull + finish) == ["drop"]
+}
+
+test "an input that arrives late doesn't turn the clock back" {
+  var deck = Deck()
+  _ = deck.take_input(100, :wait)
+  expect deck.take_input(90, :fader(false)).reading == Reading { time: 100, is_open: false }
+}
