@@ -1,0 +1,33 @@
+// What the page tests do with their hands.
+import test_tabs { BrowserTab, css, role, wait }
+
+// Puts the pointer on the record, at an angle that goes clockwise from the top.
+pub fn point(tab: BrowserTab, degrees: Int) {
+  radians = F64(degrees).to_radians()
+  tab.point_at(role(:img, "The record"), 180.0 * radians.sin(), -180.0 * radians.cos())
+}
+
+pub fn grab(tab: BrowserTab, degrees: Int) {
+  point(tab, degrees)
+  tab.pointer_down()
+}
+
+// Drags through each of these angles, 60 ms apart.
+pub fn sweep(tab: BrowserTab, angles: [Int]) {
+  for degrees in angles {
+    wait(60ms)
+    point(tab, degrees)
+  }
+}
+
+// How far round the vinyl is drawn, to the nearest degree.
+pub fn turned(tab: BrowserTab) -> Int {
+  style = tab.attribute(css(".vinyl"), "style") else panic("the vinyl has no style")
+  number = style.replace("rotate:", "").replace("deg;", "").trim().to_float()
+    else panic("no angle in {style}")
+  number.round().to_int_clamped() % 360
+}
+
+pub fn is_on(tab: BrowserTab, button: Str) -> Bool {
+  tab.attribute(button, "aria-pressed") == "true"
+}

@@ -1,0 +1,54 @@
+import test_tabs { open_tab, role, wait }
+import ./hands { grab, is_on, point, sweep, turned }
+
+with test_tabs
+
+test "the record follows the pointer both ways, and stays put while it's held" {
+  tab = open_tab("/")
+  grab(tab, 330)
+  sweep(tab, [0, 40])
+  expect turned(tab) == 70
+  wait(1s)
+  expect turned(tab) == 70
+  sweep(tab, [350, 300])
+  expect turned(tab) == 330
+}
+
+test "the first touch starts the motor, which pulls the record up to 200 degrees a second" {
+  tab = open_tab("/")
+  expect not is_on(tab, "Motor")
+  grab(tab, 0)
+  tab.pointer_up()
+  wait(300ms)
+  before = turned(tab)
+  wait(1s)
+  expect is_on(tab, "Motor") and 196 <= turned(tab) - before <= 204
+}
+
+test "a motor that was switched off stays off" {
+  tab = open_tab("/")
+  tab.click("Motor")
+  tab.click("Motor")
+  grab(tab, 0)
+  sweep(tab, [30])
+  wait(300ms)
+  tab.pointer_up()
+  point(tab, 90)
+  wait(1s)
+  expect turned(tab) == 30 and not is_on(tab, "Motor")
+}
+
+test "a second finger doesn't take the record, and an interrupted touch lets it go" {
+  tab = open_tab("/")
+  record = role(:img, "The record")
+  tab.finger_down(record, 0.0, -180.0)
+  tab.finger_down(record, 0.0, 180.0, finger: 2)
+  tab.finger_move(record, -180.0, 0.0, finger: 2)
+  tab.finger_up(finger: 2)
+  tab.finger_move(record, 180.0, 0.0)
+  wait(300ms)
+  expect turned(tab) == 90
+  tab.cancel_touch()
+  wait(500ms)
+  expect turned(tab) > 150
+}
