@@ -38,7 +38,8 @@ body { background: none }
   color: var(--cream);
 }
 
-.booth > header { grid-column: 1 / -1; display: flex; flex-wrap: wrap; align-items: center; gap: 8px 20px }
+.booth > header, .booth > .alert { grid-column: 1 / -1 }
+.booth > header { display: flex; flex-wrap: wrap; align-items: center; gap: 8px 20px }
 h1 { margin: 0 auto 0 0; font-size: 1.7rem; font-weight: 800 }
 h1 em { color: var(--duck); font-style: normal }
 

@@ -2,6 +2,7 @@
 import ./deck { Deck, Input }
 import ./groove { Angle }
 import ./records { Record }
+import ./speaker
 import ./strokes
 import ./timekeeper { Timekeeper }
 
@@ -31,7 +32,7 @@ live is_awake = @deck.time() - @stirred_at < doze_ms
 
 fn take_input(time: Int, input: Input) {
   before = @position
-  _ = @deck.take_input(time, input)
+  speaker.send(@deck.take_input(time, input).reading)
   if input != :wait or @position != before or @hand is not none { @stirred_at = @deck.time() }
 }
 
@@ -41,6 +42,7 @@ task turn {
   loop {
     now = @keeper.time_at(await Window.next_frame())
     if @hand is none or now - @deck.time() >= pointer_gap_ms { take_input(now, :wait) }
+    speaker.end_frame(now)
   }
 }
 

@@ -1,0 +1,64 @@
+// Connects the needle to the browser's audio.
+import browser
+import sound
+import ./booth
+import ./groove
+import ./needle { Needle }
+import ./strokes { Reading }
+
+const volume = 0.6
+
+var context: AudioContext? = none
+pub var has_failed = false
+
+// What the audio thread has yet to be told.
+var readings: List<Reading> = []
+var frame_time = 0
+
+// A browser allows sound only after a press or a key, and may take it away again, so each calls
+// this.
+pub fn wake() {
+  if @context is none {
+    @has_failed = not window.supports("AudioContext")
+    if @has_failed { return }
+    @context = AudioContext(sample_rate: groove.sample_rate)
+  }
+
+  if @context is some(audio) and audio.state != :running { resume(audio) }
+}
+
+// A request that the browser isn't ready to grant stays waiting, so it mustn't hold up the next.
+action resume(audio: AudioContext) {
+  restart if running
+
+  await audio.resume() catch _ { @has_failed = true }
+}
+
+pub fn send(reading: Reading) {
+  if not @has_failed { @readings.push(reading) }
+}
+
+pub fn end_frame(time: Int) { @frame_time = time }
+
+fn fill(edit pickup: Needle, edit block: [F32]) {
+  for edit sample in block { sample = F32(volume * pickup.next_sample()) }
+}
+
+task play {
+  run while @context is not none
+
+  audio = @context else return
+  first_pressing = booth.pressing
+  var (node, pickup) = await sound.keep(audio, () => Needle(first_pressing), fill) else {
+    @has_failed = true
+    return
+  }
+
+  node.connect(audio.destination)
+  loop {
+    (news, now) = (@readings, @frame_time)
+    @readings = []
+    await pickup.run((edit it) => it.follow(news, now))
+    await until @frame_time != now
+  }
+}
