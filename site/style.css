@@ -11,6 +11,7 @@
   --faded: #9dbfc0;
   --duck: #ffd23f;
   --bill: #ff8a2b;
+  --cut: #ff6257;
   --radius: 10px;
   --font-heading: ui-rounded, "Arial Rounded MT Bold", "Trebuchet MS", var(--font-sans);
 }
@@ -54,4 +55,14 @@ h1 em { color: var(--duck); font-style: normal }
   color: var(--ink);
   user-select: none;
   -webkit-user-select: none;
+}
+
+kbd {
+  padding: 1px 6px;
+  border: 1px solid #52777b;
+  border-bottom-width: 2px;
+  border-radius: 5px;
+  background: none;
+  color: var(--cream);
+  font: 600 0.75rem var(--font-sans);
 }

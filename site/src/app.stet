@@ -1,12 +1,30 @@
+import browser
+import ./booth
+import ./fader { Fader }
+import ./keyboard
 import ./speaker
 import ./turntable { Turntable }
+
+// A key or a button that's let go in another window is never reported.
+task let_go_on_leaving {
+  loop {
+    await Window.wait_for(["blur", "visibilitychange"])
+    now = window.performance.now()
+    booth.free_the_record(now)
+    fader.lift_all(now)
+  }
+}
 
 view Page() {
   <main
     class="booth dark"
     on.pointerdown={if not event.touch { speaker.wake() }}
     on.pointerup={speaker.wake()}
-    on.keydown={speaker.wake()}
+    on.keydown={
+      speaker.wake()
+      keyboard.press(event)
+    }
+    on.keyup={keyboard.lift(event)}
   >
     <header>
       <h1>"Scratch the " <em>"Duck"</em> " Record"</h1>
@@ -18,6 +36,7 @@ view Page() {
     }
     <section class="plinth" aria-label="Deck">
       <Turntable/>
+      <Fader/>
     </section>
   </main>
 }

@@ -69,11 +69,10 @@ pub fn switch_motor(is_on: Bool, stamp: F64) {
   take_input(@keeper.time_at(stamp), :motor(is_on))
 }
 
-// A button that's let go in another window is never reported.
-task let_go_on_leaving {
-  loop {
-    await Window.wait_for(["blur"])
-    @hand = none
-    take_input(@deck.time(), :let_go)
-  }
+pub fn set_fader(is_open: Bool, stamp: F64) {
+  if is_open != @deck.is_open() { take_input(@keeper.time_at(stamp), :fader(is_open)) }
+}
+
+pub fn free_the_record(stamp: F64) {
+  if @hand is some(who) { let_go(who, stamp) }
 }

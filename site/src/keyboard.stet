@@ -1,0 +1,26 @@
+// The keys. They go by their place on the keyboard, so Shift and Caps Lock make no difference.
+import ./fader
+
+type Control = fader
+
+// With more than one key for the fader, two fingers can take turns at it.
+table control_for(code: Str) -> Control? {
+  "Space" or "KeyX" or "KeyC" => :fader
+  else                        => none
+}
+
+pub fn press(event: KeyEvent) {
+  if event.ctrl or event.meta or event.alt { return }
+  control = control_for(event.code) else return
+  event.prevent_default()
+  if event.repeat { return }
+  match control {
+    :fader => fader.press(:key(event.code), event.time_stamp)
+  }
+}
+
+pub fn lift(event: KeyEvent) {
+  // Otherwise Space would also click whichever button was used last.
+  if event.code == "Space" { event.prevent_default() }
+  fader.lift(:key(event.code), event.time_stamp)
+}
