@@ -1,0 +1,113 @@
+#!/usr/bin/env node
+// Page tests never run the audio thread, so this plays the built page in a real Chromium and
+// listens to what reaches the speaker.
+import { spawn } from "node:child_process";
+import { mkdtempSync, readFile, writeFileSync } from "node:fs";
+import { rm } from "node:fs/promises";
+import { createServer } from "node:http";
+import { tmpdir } from "node:os";
+import { extname, join } from "node:path";
+import { setTimeout as sleep } from "node:timers/promises";
+
+const types = { ".html": "text/html", ".js": "text/javascript", ".css": "text/css" };
+const server = createServer((request, response) => {
+  const file = join(process.env.SITE, request.url === "/" ? "index.html" : request.url);
+  readFile(file, (error, body) => {
+    response.writeHead(error ? 404 : 200, { "content-type": types[extname(file)] ?? "" }).end(body);
+  });
+});
+await new Promise((resolve) => server.listen(0, "127.0.0.1", resolve));
+
+const profile = mkdtempSync(join(tmpdir(), "duck-record-"));
+const chromium = spawn(
+  process.env.CHROME_PATH ?? "chromium",
+  ["--headless", "--no-sandbox", "--remote-debugging-pipe", "--window-size=1280,900", `--user-data-dir=${profile}`],
+  { stdio: ["ignore", "ignore", "ignore", "pipe", "pipe"], timeout: 120_000 },
+);
+chromium.on("error", () => {
+  writeFileSync(process.env.SKIP_FILE, "Chromium isn't installed.");
+  process.exit(0);
+});
+
+// Chromium's debugging pipe carries JSON messages, each of which ends with a zero byte.
+const waiting = new Map();
+let unread = "";
+let sessionId;
+chromium.stdio[4].on("data", (bytes) => {
+  const messages = (unread + bytes).split("\0");
+  unread = messages.pop();
+  for (const { id, result } of messages.map((text) => JSON.parse(text))) waiting.get(id)?.(result);
+});
+
+function call(method, params = {}) {
+  const id = waiting.size + 1;
+  chromium.stdio[3].write(JSON.stringify({ id, method, params, sessionId }) + "\0");
+  return new Promise((resolve) => waiting.set(id, resolve));
+}
+
+async function evaluate(expression) {
+  return (await call("Runtime.evaluate", { expression, returnByValue: true }))?.result.value;
+}
+
+// This runs in the page. It gives the peak of the last two thirds of a second of sound.
+function tapTheSpeaker() {
+  const connect = AudioNode.prototype.connect;
+  AudioNode.prototype.connect = function (destination) {
+    const analyser = new AnalyserNode(this.context, { fftSize: 32768 });
+    connect.call(this, analyser);
+    window.peak = () => {
+      const samples = new Float32Array(analyser.fftSize);
+      analyser.getFloatTimeDomainData(samples);
+      return samples.reduce((peak, sample) => Math.max(peak, Math.abs(sample)), 0);
+    };
+    return connect.call(this, destination);
+  };
+}
+
+async function expectSoon(what, condition, meanwhile = () => sleep(50)) {
+  const deadline = Date.now() + 30_000;
+  while (!(await evaluate(condition))) {
+    if (Date.now() > deadline) throw new Error(`It never happened that ${what}.`);
+    await meanwhile();
+  }
+  console.log(`ok: ${what}`);
+}
+
+const loud = "window.peak?.() > 0.2 && window.peak() <= 1";
+const silent = "window.peak?.() < 0.001";
+
+try {
+  const { targetId } = await call("Target.createTarget", { url: "about:blank" });
+  ({ sessionId } = await call("Target.attachToTarget", { targetId, flatten: true }));
+  await call("Page.enable");
+  await call("Page.addScriptToEvaluateOnNewDocument", { source: `(${tapTheSpeaker})()` });
+  await call("Page.navigate", { url: `http://127.0.0.1:${server.address().port}/` });
+  await expectSoon("the page is drawn", "!!document.querySelector('.platter')");
+
+  const box = await evaluate("document.querySelector('.platter').getBoundingClientRect().toJSON()");
+  let angle = 0;
+  const mouse = (type) => call("Input.dispatchMouseEvent", {
+    type, button: "left", buttons: 1, clickCount: 1,
+    x: box.x + box.width * (0.5 + 0.4 * Math.sin(angle)),
+    y: box.y + box.height * (0.5 - 0.4 * Math.cos(angle)),
+  });
+  const space = (type) => call("Input.dispatchKeyEvent", { type, code: "Space", key: " " });
+  const pull = () => { angle -= 0.06; return mouse("mouseMoved"); };
+
+  await mouse("mousePressed");
+  await expectSoon("a record that's pulled back is heard", loud, pull);
+  await expectSoon("a record that's held is silent", silent);
+  await mouse("mouseReleased");
+  await expectSoon("the motor plays a record that's let go", loud);
+  await space("keyDown");
+  await expectSoon("Space cuts the sound", silent);
+  await space("keyUp");
+  await expectSoon("the sound comes back", loud);
+} finally {
+  // If Chromium were killed, its helpers would still be writing to the profile as it's removed.
+  sessionId = undefined;
+  call("Browser.close");
+  server.close();
+  await new Promise((resolve) => chromium.once("close", resolve));
+  await rm(profile, { recursive: true, force: true, maxRetries: 10 });
+}
