@@ -1,5 +1,6 @@
 import browser
 import ./booth
+import ./chart { Chart }
 import ./fader { Fader }
 import ./keyboard
 import ./speaker
@@ -38,5 +39,6 @@ view Page() {
       <Turntable/>
       <Fader/>
     </section>
+    <Chart/>
   </main>
 }

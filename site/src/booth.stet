@@ -4,6 +4,7 @@ import ./groove { Angle }
 import ./records { Record }
 import ./speaker
 import ./strokes
+import ./tape { Tape }
 import ./timekeeper { Timekeeper }
 
 // A moving pointer reports more often than this, and its own times make a smoother curve than the
@@ -16,6 +17,7 @@ const doze_ms = strokes.rest_ms + 300
 pub type Hand = pointer(id: Int)
 
 pub var deck = Deck()
+pub var recent = Tape()
 pub var record = Record.mallard
 pub live pressing = @record.press()
 
@@ -32,7 +34,9 @@ live is_awake = @deck.time() - @stirred_at < doze_ms
 
 fn take_input(time: Int, input: Input) {
   before = @position
-  speaker.send(@deck.take_input(time, input).reading)
+  outcome = @deck.take_input(time, input)
+  speaker.send(outcome.reading)
+  @recent.add(outcome)
   if input != :wait or @position != before or @hand is not none { @stirred_at = @deck.time() }
 }
 

@@ -1,5 +1,5 @@
 // What the page tests do with their hands.
-import test_tabs { BrowserTab, css, role, wait }
+import test_tabs { BrowserTab, css, open_tab, role, wait }
 
 // Puts the pointer on the record, at an angle that goes clockwise from the top.
 pub fn point(tab: BrowserTab, degrees: Int) {
@@ -31,3 +31,18 @@ pub fn turned(tab: BrowserTab) -> Int {
 pub fn is_on(tab: BrowserTab, button: Str) -> Bool {
   tab.attribute(button, "aria-pressed") == "true"
 }
+
+pub fn tap_fader(tab: BrowserTab) {
+  tab.key_down("space")
+  tab.key_up("space")
+}
+
+// Opens the page with the motor off, so that only the test moves the record.
+pub fn open_still() -> BrowserTab {
+  tab = open_tab("/")
+  tab.click("Motor")
+  tab.click("Motor")
+  tab
+}
+
+pub fn names(tab: BrowserTab) -> List<Text> { tab.texts(css(".names li")) }

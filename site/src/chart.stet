@@ -1,0 +1,114 @@
+// The scrolling chart: the scratches' names, the record's curve, and the strokes with their cuts.
+import ./booth
+import ./curve { Curve }
+import ./groove
+import ./records { Band }
+import ./strokes { Stroke }
+import ./tape { span_ms }
+import ./waveform
+import ./words
+
+live start_time = booth.recent.start_time()
+
+// How far across the chart a time is, as a percentage.
+fn across(time: Int) -> F64 {
+  (100.0 * F64(max(0, time - @start_time)) / F64(span_ms)).round_to(2)
+}
+
+pub view Chart() {
+  live position_y = curve.y_of(groove.angle_of(booth.position))
+
+  <section class="chart" aria-label="The record's motion">
+    <div class="window">
+      <div class="paper">
+        <Names/>
+        <svg viewBox="0 0 {span_ms} {curve.height}" preserveAspectRatio="none" aria-hidden="true">
+          for band in Band.all {
+            <rect
+              class="lane {band.name}"
+              y={curve.y_of(band.start() + band.size())}
+              width={span_ms}
+              height={curve.y_of(0) - curve.y_of(band.size())}
+            />
+          }
+          <Line drawn={curve.through(booth.recent.readings, @start_time)}/>
+        </svg>
+        <Strokes/>
+      </div>
+    </div>
+    <div class="margin">
+      <span class="heading">"Scratch"</span>
+      <div class="sounds">
+        for band in Band.all { <Sound band={band}/> }
+        <span
+          class="pen"
+          class.closed={not booth.deck.is_open()}
+          style.top="{100.0 * F64(@position_y) / F64(curve.height)}%"
+        ></span>
+      </div>
+      <span class="heading">"Cuts per stroke"</span>
+    </div>
+  </section>
+}
+
+pub view Line(drawn: Curve) {
+  <path class="line closed" d={drawn.closed}/>
+  <path class="line open" d={drawn.open}/>
+  <path class="line cuts" d={drawn.cuts}/>
+}
+
+view Names() {
+  <ol class="names" aria-label="Scratches">
+    for attempt in booth.recent.attempts key attempt.back.first {
+      scratch = attempt.scratch else continue
+      left = across(attempt.out.start.time)
+      <li style.left="{left}%" style.width="{across(attempt.back.end.time) - left}%">
+        <span>{words.title(scratch)}</span>
+      </li>
+    }
+  </ol>
+}
+
+view Strokes() {
+  <ol class="strokes" aria-label="Strokes">
+    for stroke in booth.recent.strokes key stroke.first { <StrokeCell stroke={stroke}/> }
+    if booth.deck.splitter.current is some(stroke) { <StrokeCell stroke={stroke}/> }
+  </ol>
+}
+
+view StrokeCell(stroke: Stroke) {
+  live left = across(stroke.start.time)
+
+  <li
+    class={stroke.direction.name}
+    class.has-cuts={stroke.cuts > 0}
+    title={words.describe(stroke)}
+    style.left="{@left}%"
+    style.width="{across(stroke.end.time) - @left}%"
+  >
+    <span class="motion">{words.motion(stroke.mover, stroke.direction)}</span>
+    " "
+    <b>{stroke.cuts}</b>
+  </li>
+}
+
+fn outline(band: Band, pressing: groove.Groove) -> Text {
+  var path = "M0 0"
+  for step, (_, level) in waveform.profile(pressing, band) {
+    path.add("L{level.to_fixed(2)} {-step}")
+  }
+
+  path + "H0Z"
+}
+
+// A band's sound, drawn on its side at the height where the curve plays it.
+view Sound(band: Band) {
+  live degrees = band.size() / groove.degree
+
+  <div class="sound {band.name}" style.flex-grow={@degrees}>
+    <svg viewBox="0 {-@degrees} 1 {@degrees}" preserveAspectRatio="none" aria-hidden="true">
+      <path d={outline(band, booth.pressing)}/>
+    </svg>
+    {booth.record.sound_name(band)}
+  </div>
+}

@@ -1,0 +1,89 @@
+import test_tabs { BrowserTab, css, wait }
+import ./hands { grab, names, open_still, sweep, tap_fader }
+
+with test_tabs
+
+fn stroke_titles(tab: BrowserTab) -> List<Text> {
+  List.filled_by(
+    tab.count(css(".strokes li")),
+    i => tab.attribute(css(".strokes li:nth-of-type({i + 1})"), "title") else "",
+  )
+}
+
+// The height of each point on one of the chart's lines, in whole degrees, without repeats.
+fn heights(tab: BrowserTab, line: Str) -> List<Int> {
+  path = tab.attribute(css(".chart .line.{line}"), "d") else ""
+  var degrees = List<Int>()
+  for point in path.replace("h0", "").replace("M", "L").split('L') {
+    y = point.cut(' ').1?.to_int() else continue
+    angle = (3605 - y) / 10
+    if degrees.last() != angle { degrees.push(angle) }
+  }
+
+  degrees
+}
+
+test "the chart draws the motion, counts each stroke's cuts, and names only what fits" {
+  tab = open_still()
+  grab(tab, 0)
+  sweep(tab, [20, 40])
+  tap_fader(tab)
+  sweep(tab, [70, 50, 30, 10, 30])
+  tap_fader(tab)
+  tap_fader(tab)
+  sweep(tab, [60, 45])
+  tap_fader(tab)
+  sweep(tab, [20])
+  wait(1s)
+
+  expect stroke_titles(tab)
+    == ["Push 70°, 1 cut", "Pull 60°, 0 cuts", "Push 50°, 2 cuts", "Pull 40°, 1 cut"]
+  expect tab.texts(css(".strokes b")) == ["1", "0", "2", "1"]
+  expect names(tab) == ["Flare"]
+  expect heights(tab, "open") == [0, 20, 40, 70, 50, 30, 10, 30, 60, 45, 20]
+  expect heights(tab, "cuts") == [40, 30, 45]
+}
+
+test "a name sits over its two strokes" {
+  tab = open_still()
+  grab(tab, 0)
+  sweep(tab, [20, 40, 60, 40, 20, 0])
+  wait(1s)
+  name = tab.bounding_box(css(".names li"))
+  [push, pull] = tab.bounding_boxes(css(".strokes li")) else panic("there should be two strokes")
+  expect names(tab) == ["Baby"] and name.x.is_near(push.x, 1.0)
+  expect pull.x.is_near(push.x + push.width, 1.0)
+    and name.width.is_near(push.width + pull.width, 1.0)
+}
+
+test "a key that repeats while it's held makes one cut, and what it hides is drawn as closed" {
+  tab = open_still()
+  grab(tab, 0)
+  sweep(tab, [20])
+  tab.key_down("space")
+  sweep(tab, [40])
+  tab.key_repeat("space")
+  sweep(tab, [60])
+  expect stroke_titles(tab) == ["Push 60°, 1 cut"] and heights(tab, "closed") == [20, 40, 60]
+}
+
+test "cuts are counted while the motor runs the record" {
+  tab = open_still()
+  tab.click("Motor")
+  for _ in 0..3 {
+    wait(200ms)
+    tap_fader(tab)
+  }
+
+  expect tab.texts(css(".strokes li")) == ["Run 3"]
+}
+
+test "the chart stops with the record, so that it can be read" {
+  tab = open_still()
+  grab(tab, 0)
+  sweep(tab, [20, 40, 60, 40, 20, 0])
+  wait(200ms)
+  tab.pointer_up()
+  wait(20s)
+  expect names(tab) == ["Baby"]
+}
