@@ -66,3 +66,14 @@ kbd {
   color: var(--cream);
   font: 600 0.75rem var(--font-sans);
 }
+
+.readout { display: grid; grid-template-rows: 1fr auto; gap: 14px }
+
+.coach {
+  display: grid;
+  gap: 18px;
+  padding: 14px 18px;
+  border: 1px solid var(--line);
+  border-radius: 16px;
+  background: var(--panel);
+}

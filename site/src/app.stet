@@ -1,4 +1,5 @@
 import browser
+import ./book { Book, Lesson }
 import ./booth
 import ./chart { Chart }
 import ./fader { Fader }
@@ -39,6 +40,10 @@ view Page() {
       <Turntable/>
       <Fader/>
     </section>
-    <Chart/>
+    <div class="readout">
+      <Chart/>
+      <section class="coach" aria-label="Lesson"><Lesson/></section>
+    </div>
+    <Book/>
   </main>
 }

@@ -2,6 +2,8 @@
 import ./deck { Deck, Input }
 import ./groove { Angle }
 import ./records { Record }
+import ./routines { Move }
+import ./scratches { Scratch }
 import ./speaker
 import ./strokes
 import ./tape { Tape }
@@ -14,22 +16,28 @@ const pointer_gap_ms = 24
 // The deck stays awake long enough for the last stroke to end, and then stops using the battery.
 const doze_ms = strokes.rest_ms + 300
 
-pub type Hand = pointer(id: Int)
+pub type Hand = pointer(id: Int) | duck
 
 pub var deck = Deck()
 pub var recent = Tape()
 pub var record = Record.mallard
 pub live pressing = @record.press()
 
-var hand: Hand? = none
+pub var hand: Hand? = none
 var keeper = Timekeeper()
 var stirred_at = -doze_ms
 
-// The first touch of the record starts the motor, unless someone has used its switch.
-var is_motor_set = false
+// How the player has set the motor and the fader. The duck leaves them like this when it's done.
+// Until the motor's switch has been used, the first touch of the record starts it.
+var motor_switch: Bool? = none
+var is_fader_open = true
+
+// What the duck has still to do.
+var moves = Deque<Move>()
 
 pub live position = @deck.platter.position
 pub live is_motor_on = @deck.platter.is_motor_on
+pub live is_duck_playing = @hand == Hand.duck
 live is_awake = @deck.time() - @stirred_at < doze_ms
 
 fn take_input(time: Int, input: Input) {
@@ -45,38 +53,79 @@ task turn {
 
   loop {
     now = @keeper.time_at(await Window.next_frame())
-    if @hand is none or now - @deck.time() >= pointer_gap_ms { take_input(now, :wait) }
+    match @hand {
+      none => take_input(now, :wait)
+      some(:pointer(_)) => if now - @deck.time() >= pointer_gap_ms { take_input(now, :wait) }
+      some(:duck) => play_moves(now)
+    }
+
     speaker.end_frame(now)
   }
 }
 
+// Whatever the player does, the duck makes way for it.
+fn take_over(stamp: F64, input: Input) {
+  stop_duck()
+  take_input(@keeper.time_at(stamp), input)
+}
+
 // The record has room for one hand, so a second finger is ignored.
 pub fn grab(who: Hand, angle: Angle, stamp: F64) {
-  if @hand is not none { return }
+  if @hand is not none and not @is_duck_playing { return }
+  take_over(stamp, :grab(angle))
   @hand = who
-  take_input(@keeper.time_at(stamp), :grab(angle))
-  if not @is_motor_set { switch_motor(true, stamp) }
+  if @motor_switch is none { switch_motor(true, stamp) }
 }
 
 pub fn drag(who: Hand, angle: Angle, stamp: F64) {
-  if @hand == who { take_input(@keeper.time_at(stamp), :drag(angle)) }
+  if @hand == who { take_over(stamp, :drag(angle)) }
 }
 
 pub fn let_go(who: Hand, stamp: F64) {
   if @hand != who { return }
+  take_over(stamp, :let_go)
   @hand = none
-  take_input(@keeper.time_at(stamp), :let_go)
 }
 
 pub fn switch_motor(is_on: Bool, stamp: F64) {
-  @is_motor_set = true
-  take_input(@keeper.time_at(stamp), :motor(is_on))
+  @motor_switch = is_on
+  take_over(stamp, :motor(is_on))
 }
 
 pub fn set_fader(is_open: Bool, stamp: F64) {
-  if is_open != @deck.is_open() { take_input(@keeper.time_at(stamp), :fader(is_open)) }
+  if is_open == @is_fader_open { return }
+  @is_fader_open = is_open
+  take_over(stamp, :fader(is_open))
 }
 
 pub fn free_the_record(stamp: F64) {
   if @hand is some(who) { let_go(who, stamp) }
+}
+
+pub fn start_duck(phrases: [Scratch], stamp: F64) {
+  free_the_record(stamp)
+  take_over(stamp, :wait)
+  for move in routines.perform(phrases, @deck.time()) { @moves.push_back(move) }
+  @hand = Hand.duck
+  @stirred_at = @deck.time()
+}
+
+fn play_moves(now: Int) {
+  while @moves.first() is some(move) and move.time <= now {
+    take_input(move.time, move.input)
+    _ = @moves.pop_front()
+  }
+
+  if @moves.is_empty() { stop_duck() }
+}
+
+pub fn stop_duck() {
+  if not @is_duck_playing { return }
+  @moves = Deque()
+
+  // The duck's last stroke ends here, while it's still the duck's.
+  take_input(@deck.time(), :let_go)
+  take_input(@deck.time(), :fader(@is_fader_open))
+  take_input(@deck.time(), :motor(@motor_switch else false))
+  @hand = none
 }

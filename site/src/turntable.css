@@ -24,6 +24,7 @@
 
 .platter.held { cursor: grabbing }
 .spindle { fill: #e8eeee; stroke: #5c6a6b }
+.foot { fill: var(--bill); stroke: #b4520a; stroke-width: 3; stroke-linejoin: round; stroke-linecap: round }
 .rim { fill: #566466 }
 .strobe { fill: none; stroke: #dbe6e4; stroke-width: 3.5; stroke-dasharray: 1 2 }
 .disc { fill: #0c1012 }

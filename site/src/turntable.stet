@@ -67,6 +67,9 @@ pub view Turntable() {
       on.contextmenu.prevent={}
     >
       <circle class="spindle" r="5"/>
+      if booth.deck.platter.drive is :held(grip) and booth.is_duck_playing {
+        <Foot angle={degrees(grip.hand)}/>
+      }
     </svg>
     <Tonearm/>
     <button
@@ -120,6 +123,13 @@ view PrintedBand(band: Band) {
         {booth.record.sound_name(band)}
       </textPath>
     </text>
+  </g>
+}
+
+view Foot(angle: F64) {
+  <g class="foot" transform="rotate({angle.round_to(1)}) translate(0 -165)">
+    <path d="M -7 -58 L -8 -30 Q -22 -12 -36 16 Q -16 12 0 32 Q 16 12 36 16 Q 22 -12 8 -30 L 7 -58 Z"/>
+    <path d="M -3 -22 L -27 11 M 0 -22 V 22 M 3 -22 L 27 11"/>
   </g>
 }
 

@@ -1,6 +1,6 @@
 // What the page calls things.
 import ./groove
-import ./scratches { Scratch }
+import ./scratches { Condition, Scratch }
 import ./strokes { Direction, Mover, Stroke }
 
 pub table title(scratch: Scratch) -> Str {
@@ -29,4 +29,32 @@ pub table motion(mover: Mover, direction: Direction) -> Str {
 pub fn describe(stroke: Stroke) -> Text {
   degrees = (stroke.length() + groove.degree / 2) / groove.degree
   "{motion(stroke.mover, stroke.direction)} {degrees}°, {stroke.cuts.with_noun("cut", "cuts")}"
+}
+
+pub table advice(scratch: Scratch) -> Str {
+  :scribble     => "Tense your arm and shake the record. It's a baby scratch at a shiver."
+  :baby         => "Push the record forward and pull it back. Leave the fader alone."
+  :tear         => "Push smoothly, then pull back in two goes, with a short stop between them."
+  :clover       => "Stop once on the way out and once on the way back, for four sounds in all."
+  :stab         => "Let one burst of the push through, and rewind in silence. Try “Hold to play”."
+  :chirp        => "Close the fader as you finish the push, and open it once you're pulling back."
+  :drop         => "Let go, so that the motor plays the sound. Then cut it, and rewind in silence."
+  :flare        => "Tap the fader once in the middle of the push, and come back with it open."
+  :orbit        => "Tap the fader once in the middle of the push, and once in the pull."
+  :double_orbit => "Two taps on the way out, and two on the way back. Long strokes help."
+  :transformer  => "Drag slowly, and tap the sound on in bursts both ways. Try “Hold to play”."
+  :crab         => "Rattle off three or more taps in one push. Two fingers can share X and C."
+}
+
+pub table demand(condition: Condition) -> Text {
+  :starts_open          => "starts open"
+  :starts_closed        => "starts closed"
+  :cuts(0)              => "no cuts"
+  :cuts(count)          => count.with_noun("cut", "cuts")
+  :cuts_at_least(count) => "{count} or more cuts"
+  :smooth               => "no stops"
+  :paused               => "stops partway"
+  :heard                => "is heard"
+  :silent               => "is silent"
+  :quick                => "{scratches.quick_ms} ms at most"
 }

@@ -1,0 +1,36 @@
+.book { grid-column: 1 / -1; display: grid; grid-template-columns: repeat(12, minmax(0, 1fr)); gap: 8px }
+
+.tile {
+  display: grid;
+  justify-items: center;
+  gap: 2px;
+  padding: 12px 2px 7px;
+  border: 1px solid var(--line);
+  border-radius: 12px;
+  background: var(--panel);
+  color: var(--cream);
+  font-size: 0.8rem;
+  white-space: nowrap;
+  cursor: pointer;
+}
+
+.tile:hover { background: #173f47 }
+.tile[aria-pressed="true"] { border-color: var(--duck); box-shadow: 0 0 0 1px var(--duck) }
+.picture { --line-width: 2.2px; width: 64px; height: 32px; margin-bottom: 6px; overflow: visible }
+
+.lesson { display: grid; align-content: center; gap: 7px }
+.lesson header { display: flex; align-items: center; justify-content: space-between; gap: 12px }
+h2 { margin: 0; color: var(--cream); font-size: 1.35rem; font-weight: 800 }
+.lesson p { margin: 0; color: var(--faded); font-size: 0.92rem }
+
+.checklist { display: grid; grid-template-columns: 2.8rem 1fr; align-items: baseline; font-size: 0.82rem }
+.checklist ul { display: flex; flex-wrap: wrap; gap: 5px; margin: 0; padding: 0; list-style: none }
+.checklist li { margin: 0; padding: 2px 9px; border-radius: 99px; background: #ffffff14 }
+
+@media (width < 1150px) {
+  .book { grid-template-columns: repeat(6, minmax(0, 1fr)) }
+}
+
+@media (width < 640px) {
+  .book { grid-template-columns: repeat(3, minmax(0, 1fr)) }
+}

@@ -1,0 +1,52 @@
+import test_tabs { css, open_tab, wait }
+import ./hands { grab, is_on, names, open_still, sweep, turned }
+
+with test_tabs
+
+test "the book has every scratch once" {
+  expect syllabus.sorted_by(scratch => Int(scratch)) == Scratch.all
+  expect open_tab("/").count(css(".tile")) == 12
+}
+
+test "choosing a scratch shows its definition, and the duck plays it" {
+  tab = open_tab("/")
+  tab.click("Chirp")
+  expect tab.texts(css(".checklist"))
+    == ["Push starts open 1 cut", "Pull starts closed no cuts is heard"]
+  wait(1s)
+  expect tab.is_visible("Stop the duck") and tab.count(css(".foot")) == 1
+  wait(2500ms)
+  expect names(tab) == ["Chirp", "Chirp", "Chirp"]
+  expect tab.is_visible("Show me") and tab.count(css(".foot")) == 0
+}
+
+test "the duck leaves the motor and the fader as it found them" {
+  tab = open_tab("/")
+  tab.click("Motor")
+  tab.click("Hold to play")
+  tab.click("Baby")
+  wait(1s)
+  expect not is_on(tab, "Motor") and tab.texts(css(".knob")) == ["Open"]
+  tab.click("Stop the duck")
+  expect is_on(tab, "Motor") and tab.texts(css(".knob")) == ["Cut"]
+}
+
+test "grabbing the record takes it from the duck" {
+  tab = open_still()
+  tab.click("Transformer")
+  wait(1s)
+  grab(tab, 90)
+  caught_at = turned(tab)
+  sweep(tab, [110])
+  wait(2s)
+  expect turned(tab) == caught_at + 20 and tab.texts(css(".knob")) == ["Open"]
+}
+
+test "choosing another scratch partway through drops the first" {
+  tab = open_tab("/")
+  tab.click("Crab")
+  wait(700ms)
+  tab.click("Drop")
+  wait(3500ms)
+  expect names(tab) == ["Drop", "Drop"] and not is_on(tab, "Motor")
+}
