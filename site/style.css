@@ -71,7 +71,8 @@ kbd {
 
 .coach {
   display: grid;
-  gap: 18px;
+  grid-template-columns: 256px minmax(0, 1fr);
+  gap: 20px;
   padding: 14px 18px;
   border: 1px solid var(--line);
   border-radius: 16px;

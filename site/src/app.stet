@@ -2,6 +2,7 @@ import browser
 import ./book { Book, Lesson }
 import ./booth
 import ./chart { Chart }
+import ./duck { Duck }
 import ./fader { Fader }
 import ./keyboard
 import ./speaker
@@ -42,7 +43,7 @@ view Page() {
     </section>
     <div class="readout">
       <Chart/>
-      <section class="coach" aria-label="Lesson"><Lesson/></section>
+      <section class="coach" aria-label="Lesson"><Duck/><Lesson/></section>
     </div>
     <Book/>
   </main>

@@ -2,8 +2,11 @@
 import ./booth
 import ./chart
 import ./curve
+import ./deck { Attempt }
+import ./scorecard
 import ./scratches { Condition, Scratch }
 import ./sketch { Sketch }
+import ./strokes { Stroke }
 import ./words
 
 // From the easiest to the hardest.
@@ -19,8 +22,18 @@ fn demonstrate(scratch: Scratch, stamp: F64) {
   booth.start_duck([scratch], stamp)
 }
 
+// A push by hand isn't a try at a drop, and nor is the motor's run a try at anything else.
+fn attempt_at(scratch: Scratch) -> Attempt? {
+  attempt = try scorecard.latest?.attempt
+  if attempt.out.mover == scratch.mover() { attempt } else { none }
+}
+
 pub view Book() {
   <section class="book" aria-label="The book of scratches">
+    <p>
+      <b>"You've landed {scorecard.kinds_landed} of {syllabus.size}."</b>
+      " Pick a scratch, and the duck will show you how."
+    </p>
     for scratch in syllabus {
       <button
         class="tile plain"
@@ -30,6 +43,10 @@ pub view Book() {
       >
         <Picture drawing={sketch.of_scratch(scratch)}/>
         <b>{words.title(scratch)}</b>
+        landed = scorecard.times_landed(scratch)
+        <small class.landed={landed > 0}>
+          if landed > 0 { "✓ {landed.with_commas()}" } else { "not yet" }
+        </small>
       </button>
     }
   </section>
@@ -47,6 +64,8 @@ pub view Picture(drawing: Sketch) {
 }
 
 pub view Lesson() {
+  live attempt = attempt_at(@lesson)
+
   <div class="lesson">
     <header>
       <h2>{words.title(@lesson)}</h2>
@@ -64,16 +83,31 @@ pub view Lesson() {
       </button>
     </header>
     <p>{words.advice(@lesson)}</p>
-    <Checklist label={words.motion(@lesson.mover(), :forward)} conditions={@lesson.going_out()}/>
-    <Checklist label="Pull" conditions={@lesson.coming_back()}/>
+    <Checklist
+      label={words.motion(@lesson.mover(), :forward)}
+      conditions={@lesson.going_out()}
+      stroke={@attempt?.out}
+    />
+    <Checklist label="Pull" conditions={@lesson.coming_back()} stroke={@attempt?.back}/>
   </div>
 }
 
-view Checklist(label: Str, conditions: List<Condition>) {
+// What a stroke has to do, ticked off against the last one that was tried.
+view Checklist(label: Str, conditions: List<Condition>, stroke: Stroke?) {
   <div class="checklist">
     <b>{label}</b>
     <ul aria-label={label}>
-      for i, condition in conditions key i { <li>{words.demand(condition)}</li> }
+      for i, condition in conditions key i {
+        match stroke {
+          none => <li>{words.demand(condition)}</li>
+          some(tried) if condition.holds(tried) => <li class="met">
+            "✓ {words.demand(condition)}"
+          </li>
+          some(tried) => <li class="missed">
+            "✗ {words.demand(condition)} ({words.shortfall(condition, tried)})"
+          </li>
+        }
+      }
     </ul>
   </div>
 }

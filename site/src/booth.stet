@@ -3,6 +3,7 @@ import ./deck { Deck, Input }
 import ./groove { Angle }
 import ./records { Record }
 import ./routines { Move }
+import ./scorecard
 import ./scratches { Scratch }
 import ./speaker
 import ./strokes
@@ -45,6 +46,7 @@ fn take_input(time: Int, input: Input) {
   outcome = @deck.take_input(time, input)
   speaker.send(outcome.reading)
   @recent.add(outcome)
+  if outcome.attempt is some(attempt) { scorecard.note(attempt, @is_duck_playing) }
   if input != :wait or @position != before or @hand is not none { @stirred_at = @deck.time() }
 }
 
@@ -107,6 +109,7 @@ pub fn start_duck(phrases: [Scratch], stamp: F64) {
   take_over(stamp, :wait)
   for move in routines.perform(phrases, @deck.time()) { @moves.push_back(move) }
   @hand = Hand.duck
+  scorecard.forget_latest()
   @stirred_at = @deck.time()
 }
 

@@ -46,3 +46,12 @@ pub fn open_still() -> BrowserTab {
 }
 
 pub fn names(tab: BrowserTab) -> List<Text> { tab.texts(css(".names li")) }
+
+// A push of 60 degrees from the top, and a pull back, with some taps of the fader in each.
+pub fn scratch_once(tab: BrowserTab, push_taps: Int = 0, pull_taps: Int = 0) {
+  sweep(tab, [20, 40])
+  for _ in 0..push_taps { tap_fader(tab) }
+  sweep(tab, [60, 40])
+  for _ in 0..pull_taps { tap_fader(tab) }
+  sweep(tab, [20, 0])
+}

@@ -1,6 +1,7 @@
 // The turntable. Its drawings are centered on the spindle, and angles go clockwise from the top.
 import math { tau }
 import ./booth
+import ./duck
 import ./groove { Angle }
 import ./records { Band }
 import ./waveform
@@ -89,6 +90,7 @@ view Vinyl() {
   for ring in 0..22 { <circle class="ring" r={84 + ring * 6}/> }
   for band in Band.all { <PrintedBand band={band}/> }
   <circle class="label" r="76"/>
+  <duck.Emblem/>
   <path id="label-arc" fill="none" d="M -54 20 A 58 58 0 1 1 54 20"/>
   <text class="title">
     <textPath href="#label-arc" startOffset="50%">{booth.record.title}</textPath>

@@ -58,3 +58,14 @@ pub table demand(condition: Condition) -> Text {
   :silent               => "is silent"
   :quick                => "{scratches.quick_ms} ms at most"
 }
+
+// What a stroke did, when it failed to meet a condition.
+pub table shortfall(condition: Condition, stroke: Stroke) -> Text {
+  :starts_open                  | _ => "was closed"
+  :starts_closed                | _ => "was open"
+  :cuts(_) or :cuts_at_least(_) | _ => "had {stroke.cuts}"
+  :smooth                       | _ => "had {stroke.pauses}"
+  :paused or :heard             | _ => "missed"
+  :silent                       | _ => "was heard"
+  :quick                        | _ => "took {stroke.moving_ms()}"
+}

@@ -1,0 +1,51 @@
+import test_tabs { BrowserTab, css, open_blank_tab, open_tab, wait }
+import ./hands { grab, open_still, scratch_once }
+
+with test_tabs
+
+fn remark(tab: BrowserTab) -> Text { tab.texts(css(".remark")).join("") }
+
+fn ticked_tiles(tab: BrowserTab) -> List<Text> { tab.texts(css(".tile:has(.landed)")) }
+
+test "the duck calls out each scratch, and the book keeps count after a reload" {
+  tab = open_still()
+  grab(tab, 0)
+  scratch_once(tab, push_taps: 1, pull_taps: 1)
+  scratch_once(tab)
+  expect remark(tab) == "Orbit!"
+  scratch_once(tab)
+  wait(600ms)
+  expect remark(tab) == "Baby ×2"
+
+  tab.pointer_up()
+  tab.reload()
+  expect ticked_tiles(tab) == ["Baby ✓ 2", "Orbit ✓ 1"] and tab.is_visible("You've landed 2 of 12.")
+}
+
+test "a miss isn't counted, and the lesson says what went wrong" {
+  tab = open_still()
+  tab.click("Double orbit")
+  grab(tab, 0)
+  scratch_once(tab, push_taps: 2, pull_taps: 1)
+  wait(600ms)
+  expect remark(tab) == "No name for that one." and ticked_tiles(tab).is_empty()
+  expect tab.texts(css(".checklist"))
+    == ["Push ✓ starts open ✓ 2 cuts", "Pull ✓ starts open ✗ 2 cuts (had 1)"]
+}
+
+test "the duck's scratches aren't the player's, even if it's interrupted during a pull" {
+  tab = open_tab("/")
+  tab.click("Baby")
+  wait(1550ms)
+  expect remark(tab) == "Baby!"
+  tab.press("space")
+  wait(1s)
+  expect remark(tab) == "Your turn." and tab.is_visible("You've landed 0 of 12.")
+}
+
+test "a tally that can't be read starts again from nothing" {
+  tab = open_blank_tab()
+  tab.store(:local, "tally", `{"landed":{"baby":-3}}`)
+  tab.visit("/")
+  expect tab.is_visible("You've landed 0 of 12.")
+}
