@@ -78,3 +78,11 @@ kbd {
   border-radius: 16px;
   background: var(--panel);
 }
+
+@media (hover: hover) {
+  .with-finger { display: none }
+}
+
+@media (hover: none) {
+  .with-mouse { display: none }
+}

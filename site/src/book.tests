@@ -16,7 +16,7 @@ test "choosing a scratch shows its definition, and the duck plays it" {
   wait(1s)
   expect tab.is_visible("Stop the duck") and tab.count(css(".foot")) == 1
   wait(2500ms)
-  expect names(tab) == ["Chirp", "Chirp", "Chirp"]
+  expect names(tab) == ["Chirp ×3"]
   expect tab.is_visible("Show me") and tab.count(css(".foot")) == 0
 }
 

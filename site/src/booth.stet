@@ -39,6 +39,7 @@ var moves = Deque<Move>()
 pub live position = @deck.platter.position
 pub live is_motor_on = @deck.platter.is_motor_on
 pub live is_duck_playing = @hand == Hand.duck
+pub live is_untouched = @recent.readings.is_empty()
 live is_awake = @deck.time() - @stirred_at < doze_ms
 
 fn take_input(time: Int, input: Input) {

@@ -45,7 +45,7 @@ li {
   line-height: 22px;
 }
 
-.names span { overflow: hidden; text-overflow: "" }
+.names span { overflow: hidden; text-overflow: ellipsis }
 
 .strokes li {
   inset-block: var(--row) 0;
@@ -60,11 +60,30 @@ li {
 .strokes .forward { background: #ffffff0d }
 .has-cuts b { color: #ff8d85; font-size: 0.95rem }
 
-@container (width < 40px) {
-  .motion { display: none }
-  .names span { font-size: 0.6rem; letter-spacing: -0.04em }
+@container (width < 80px) {
+  .names span { font-size: 0.68rem }
 }
 
+@container (width < 40px) {
+  .motion { display: none }
+}
+
+.legend {
+  position: absolute;
+  z-index: 2;
+  top: calc(var(--row) + 14px);
+  left: 14px;
+  max-width: min(24rem, 100% - 28px);
+  margin: 0;
+  padding: 8px 12px;
+  border-radius: 10px;
+  background: #0a1a1de6;
+  color: var(--faded);
+  font-size: 0.85rem;
+  line-height: 1.35;
+}
+
+.legend b { color: var(--cream) }
 .margin { border-left: 1px solid var(--line); background: var(--panel) }
 .heading { align-self: center; padding-left: 12px; color: var(--faded); font-size: 0.72rem; white-space: nowrap }
 .sounds { position: relative; display: flex; flex-direction: column-reverse }

@@ -3,12 +3,20 @@ import ./booth
 import ./curve { Curve }
 import ./groove
 import ./records { Band }
+import ./routines
 import ./strokes { Stroke }
 import ./tape { span_ms }
 import ./waveform
 import ./words
 
-live start_time = booth.recent.start_time()
+// Until someone has played, the chart shows what it's for.
+live shown = if booth.is_untouched {
+  routines.rehearse([:chirp, :double_orbit])
+} else {
+  booth.recent
+}
+
+live start_time = @shown.start_time()
 
 // How far across the chart a time is, as a percentage.
 fn across(time: Int) -> F64 {
@@ -16,7 +24,7 @@ fn across(time: Int) -> F64 {
 }
 
 pub view Chart() {
-  live position_y = curve.y_of(groove.angle_of(booth.position))
+  live position_y = curve.y_of(groove.angle_of(@shown.readings.last()?.position else 0))
 
   <section class="chart" aria-label="The record's motion">
     <div class="window">
@@ -31,10 +39,11 @@ pub view Chart() {
               height={curve.y_of(0) - curve.y_of(band.size())}
             />
           }
-          <Line drawn={curve.through(booth.recent.readings, @start_time)}/>
+          <Line drawn={curve.through(@shown.readings, @start_time)}/>
         </svg>
         <Strokes/>
       </div>
+      if booth.is_untouched { <Legend/> }
     </div>
     <div class="margin">
       <span class="heading">"Scratch"</span>
@@ -51,6 +60,13 @@ pub view Chart() {
   </section>
 }
 
+view Legend() {
+  <p class="legend">
+    <b>"Here's one the duck did earlier."</b>
+    " The curve rises as the record goes forward. It's red while the fader is closed, and each dot is a cut."
+  </p>
+}
+
 pub view Line(drawn: Curve) {
   <path class="line closed" d={drawn.closed}/>
   <path class="line open" d={drawn.open}/>
@@ -59,11 +75,10 @@ pub view Line(drawn: Curve) {
 
 view Names() {
   <ol class="names" aria-label="Scratches">
-    for attempt in booth.recent.attempts key attempt.back.first {
-      scratch = attempt.scratch else continue
-      left = across(attempt.out.start.time)
-      <li style.left="{left}%" style.width="{across(attempt.back.end.time) - left}%">
-        <span>{words.title(scratch)}</span>
+    for i, label in @shown.labels() key i {
+      left = across(label.start_time)
+      <li style.left="{left}%" style.width="{across(label.last.end.time) - left}%">
+        <span>{words.repeated(label.scratch, label.count)}</span>
       </li>
     }
   </ol>
@@ -71,7 +86,7 @@ view Names() {
 
 view Strokes() {
   <ol class="strokes" aria-label="Strokes">
-    for stroke in booth.recent.strokes key stroke.first { <StrokeCell stroke={stroke}/> }
+    for stroke in @shown.strokes key stroke.first { <StrokeCell stroke={stroke}/> }
     if booth.deck.splitter.current is some(stroke) { <StrokeCell stroke={stroke}/> }
   </ol>
 }

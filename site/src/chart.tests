@@ -1,4 +1,4 @@
-import test_tabs { BrowserTab, css, wait }
+import test_tabs { BrowserTab, css, open_tab, wait }
 import ./hands { grab, names, open_still, sweep, tap_fader }
 
 with test_tabs
@@ -86,4 +86,11 @@ test "the chart stops with the record, so that it can be read" {
   tab.pointer_up()
   wait(20s)
   expect names(tab) == ["Baby"]
+}
+
+test "the chart opens on an example, which goes at the first touch" {
+  tab = open_tab("/")
+  expect names(tab) == ["Chirp ×3", "Double orbit ×2"] and tab.count(css(".legend")) == 1
+  grab(tab, 0)
+  expect names(tab).is_empty() and tab.count(css(".legend")) == 0
 }

@@ -8,11 +8,7 @@ fn remark(latest: Verdict?, is_playing: Bool) -> Text {
   verdict = latest else return if is_playing { "Watch my foot." } else { "Drag the record!" }
   if verdict.is_ducks and not is_playing { return "Your turn." }
   scratch = verdict.attempt.scratch else return "No name for that one."
-  if verdict.streak == 1 {
-    "{words.title(scratch)}!"
-  } else {
-    "{words.title(scratch)} ×{verdict.streak}"
-  }
+  "{words.repeated(scratch, verdict.streak)}!"
 }
 
 // How far the bill is open, from 0 to 1.

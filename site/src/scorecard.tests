@@ -15,7 +15,7 @@ test "the duck calls out each scratch, and the book keeps count after a reload" 
   expect remark(tab) == "Orbit!"
   scratch_once(tab)
   wait(600ms)
-  expect remark(tab) == "Baby ×2"
+  expect remark(tab) == "Baby ×2!"
 
   tab.pointer_up()
   tab.reload()

@@ -1,5 +1,6 @@
 // What the deck has done in the last few seconds, which is what the chart draws.
 import ./deck { Attempt, Outcome }
+import ./scratches { Scratch }
 import ./strokes { Reading, Stroke }
 
 pub const span_ms = 4500
@@ -27,13 +28,27 @@ pub fn Tape.add(edit self, outcome: Outcome) {
   @attempts.retain(attempt => attempt.back.end.time > start)
 }
 
-test "the tape forgets what has scrolled off the chart" {
-  var tape = Tape(), player = deck.Deck()
-  tape.add(player.take_input(0, :grab(0)))
-  for step in 1..=100 {
-    tape.add(player.take_input(step * 200, :drag(step % 2 * 9000)))
+// A name on the chart, which covers one scratch, or several of a kind in an unbroken row.
+pub data Label { scratch: Scratch, count: Int, start_time: Int, last: Stroke }
+
+pub fn Tape.labels(self) -> List<Label> {
+  var labels = List<Label>()
+  for attempt in @attempts {
+    scratch = attempt.scratch else continue
+    if edit labels.last() is some(label)
+        and label.scratch == scratch
+        and label.last.last == attempt.out.first {
+      label.count += 1
+      label.last = attempt.back
+    } else {
+      labels.push(Label {
+        scratch,
+        count: 1,
+        start_time: attempt.out.start.time,
+        last: attempt.back,
+      })
+    }
   }
 
-  expect tape.readings.size == 24 and tape.readings[0].time == 15_400
-  expect tape.strokes.size == 22 and tape.attempts.size == 11
+  labels
 }

@@ -54,6 +54,24 @@ text { font-weight: 800; letter-spacing: 0.12em; text-transform: uppercase }
 .headshell { fill: var(--bill) }
 .needle { fill: #fff; stroke: var(--ink); stroke-width: 2 }
 
+.invitation {
+  position: absolute;
+  bottom: 9%;
+  left: 45%;
+  width: max(56%, 15rem);
+  margin: 0;
+  padding: 8px 12px;
+  border-radius: 12px;
+  background: var(--cream);
+  box-shadow: 0 4px 14px #0008;
+  font-size: 0.9rem;
+  font-weight: 700;
+  line-height: 1.3;
+  text-align: center;
+  translate: -50%;
+  pointer-events: none;
+}
+
 .motor {
   position: absolute;
   right: 0;

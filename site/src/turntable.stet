@@ -73,6 +73,16 @@ pub view Turntable() {
       }
     </svg>
     <Tonearm/>
+    if booth.is_untouched {
+      <p class="invitation">
+        <span class="with-mouse">
+          "Drag the record back and forth, and tap Space to chop the sound."
+        </span>
+        <span class="with-finger">
+          "Tap once for sound. Then drag the record, and chop with the fader."
+        </span>
+      </p>
+    }
     <button
       class="motor"
       aria-pressed={booth.is_motor_on}

@@ -18,6 +18,10 @@ pub table title(scratch: Scratch) -> Str {
   :crab         => "Crab"
 }
 
+pub fn repeated(scratch: Scratch, count: Int) -> Text {
+  if count == 1 { title(scratch) } else { "{title(scratch)} ×{count}" }
+}
+
 pub table motion(mover: Mover, direction: Direction) -> Str {
   :hand | :forward => "Push"
   :hand | :back    => "Pull"
