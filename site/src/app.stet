@@ -1,4 +1,5 @@
 import browser
+import ./arrows
 import ./book { Book, Lesson }
 import ./booth
 import ./chart { Chart }
@@ -15,6 +16,7 @@ task let_go_on_leaving {
     now = window.performance.now()
     booth.free_the_record(now)
     fader.lift_all(now)
+    arrows.lift_all()
   }
 }
 

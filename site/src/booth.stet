@@ -1,4 +1,5 @@
 // The page's state: the deck, whose hand is on it, and the loop that keeps it turning.
+import ./arrows
 import ./deck { Deck, Input }
 import ./groove { Angle }
 import ./records { Record }
@@ -17,7 +18,7 @@ const pointer_gap_ms = 24
 // The deck stays awake long enough for the last stroke to end, and then stops using the battery.
 const doze_ms = strokes.rest_ms + 300
 
-pub type Hand = pointer(id: Int) | duck
+pub type Hand = pointer(id: Int) | arrows | duck
 
 pub var deck = Deck()
 pub var recent = Tape()
@@ -55,10 +56,12 @@ task turn {
   run while @is_awake
 
   loop {
-    now = @keeper.time_at(await Window.next_frame())
+    stamp = await Window.next_frame()
+    now = @keeper.time_at(stamp)
     match @hand {
       none => take_input(now, :wait)
       some(:pointer(_)) => if now - @deck.time() >= pointer_gap_ms { take_input(now, :wait) }
+      some(:arrows) => arrows.on_frame(stamp)
       some(:duck) => play_moves(now)
     }
 
@@ -74,7 +77,7 @@ fn take_over(stamp: F64, input: Input) {
 
 // The record has room for one hand, so a second finger is ignored.
 pub fn grab(who: Hand, angle: Angle, stamp: F64) {
-  if @hand is not none and not @is_duck_playing { return }
+  if @hand is some(:pointer(_)) { return }
   take_over(stamp, :grab(angle))
   @hand = who
   if @motor_switch is none { switch_motor(true, stamp) }

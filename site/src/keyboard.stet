@@ -1,11 +1,15 @@
 // The keys. They go by their place on the keyboard, so Shift and Caps Lock make no difference.
+import ./arrows
 import ./fader
+import ./strokes { Direction }
 
-type Control = fader
+type Control = fader | arrow(Direction)
 
 // With more than one key for the fader, two fingers can take turns at it.
 table control_for(code: Str) -> Control? {
   "Space" or "KeyX" or "KeyC" => :fader
+  "ArrowRight"                => :arrow(:forward)
+  "ArrowLeft"                 => :arrow(:back)
   else                        => none
 }
 
@@ -16,11 +20,13 @@ pub fn press(event: KeyEvent) {
   if event.repeat { return }
   match control {
     :fader => fader.press(:key(event.code), event.time_stamp)
+    :arrow(direction) => arrows.press(direction, event.time_stamp)
   }
 }
 
 pub fn lift(event: KeyEvent) {
   // Otherwise Space would also click whichever button was used last.
   if event.code == "Space" { event.prevent_default() }
+  if control_for(event.code) is some(:arrow(direction)) { arrows.lift(direction, event.time_stamp) }
   fader.lift(:key(event.code), event.time_stamp)
 }

@@ -1,0 +1,39 @@
+import test_tabs { BrowserTab, open_tab, wait }
+import ./hands { grab, names, open_still, sweep, turned }
+
+with test_tabs
+
+fn hold(tab: BrowserTab, key: Str, time: Duration) {
+  tab.key_down(key)
+  wait(time)
+  tab.key_up(key)
+}
+
+test "the arrow keys can play a tear" {
+  tab = open_still()
+  hold(tab, "right", 300ms)
+  hold(tab, "left", 150ms)
+  wait(250ms)
+  hold(tab, "left", 150ms)
+  wait(1s)
+  expect names(tab) == ["Tear"]
+}
+
+test "an arrow turns the record 80 degrees in 300 ms, and it's then left to the motor" {
+  tab = open_tab("/")
+  hold(tab, "right", 300ms)
+  wait(300ms)
+  expect turned(tab) == 80
+  wait(600ms)
+  expect turned(tab) > 130
+}
+
+test "a pointer takes the record from the arrows, but not the other way about" {
+  tab = open_still()
+  hold(tab, "right", 300ms)
+  wait(100ms)
+  grab(tab, 0)
+  hold(tab, "right", 300ms)
+  sweep(tab, [10])
+  expect turned(tab) == 90
+}
