@@ -3,6 +3,7 @@ import ./arrows
 import ./book { Book, Lesson }
 import ./booth
 import ./chart { Chart }
+import ./crate { Crate }
 import ./duck { Duck }
 import ./fader { Fader }
 import ./keyboard
@@ -33,6 +34,7 @@ view Page() {
   >
     <header>
       <h1>"Scratch the " <em>"Duck"</em> " Record"</h1>
+      <Crate/>
     </header>
     if speaker.has_failed {
       <p class="alert warning" role="alert">

@@ -2,7 +2,7 @@
 import ./arrows
 import ./deck { Deck, Input }
 import ./groove { Angle }
-import ./records { Record }
+import ./records { Band, Record }
 import ./routines { Move }
 import ./scorecard
 import ./scratches { Scratch }
@@ -103,6 +103,10 @@ pub fn set_fader(is_open: Bool, stamp: F64) {
   @is_fader_open = is_open
   take_over(stamp, :fader(is_open))
 }
+
+pub fn cue(band: Band, stamp: F64) { take_over(stamp, :cue(band.start())) }
+
+pub fn put_on(chosen: Record) { @record = chosen }
 
 pub fn free_the_record(stamp: F64) {
   if @hand is some(who) { let_go(who, stamp) }

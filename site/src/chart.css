@@ -1,7 +1,7 @@
 .chart {
   --row: 32px;
   display: grid;
-  grid-template-columns: minmax(0, 1fr) 116px;
+  grid-template-columns: minmax(0, 1fr) 132px;
   min-height: 300px;
   overflow: hidden;
   border: 1px solid var(--line);
@@ -94,13 +94,19 @@ li {
   flex-basis: 0;
   align-items: center;
   min-height: 0;
-  padding-left: 36px;
+  justify-content: space-between;
+  padding: 0 8px 0 36px;
+  border-radius: 0;
+  outline-offset: -2px;
+  white-space: nowrap;
+  cursor: pointer;
   background: color-mix(in srgb, var(--band) 12%, transparent);
   color: var(--band);
   font-size: 0.8rem;
   font-weight: 700;
 }
 
+.sound:hover { background: color-mix(in srgb, var(--band) 24%, transparent) }
 .sound svg { position: absolute; inset: 0; width: 30px; height: 100%; fill: var(--band); opacity: 0.75 }
 
 .pen {

@@ -116,14 +116,20 @@ fn outline(band: Band, pressing: groove.Groove) -> Text {
   path + "H0Z"
 }
 
-// A band's sound, drawn on its side at the height where the curve plays it.
+// A band's sound, drawn on its side at the height where the curve plays it. A click cues it.
 view Sound(band: Band) {
   live degrees = band.size() / groove.degree
 
-  <div class="sound {band.name}" style.flex-grow={@degrees}>
+  <button
+    class="sound plain {band.name}"
+    aria-label="Cue {booth.record.sound_name(band)}"
+    style.flex-grow={@degrees}
+    on.click={booth.cue(band, event.time_stamp)}
+  >
     <svg viewBox="0 {-@degrees} 1 {@degrees}" preserveAspectRatio="none" aria-hidden="true">
       <path d={outline(band, booth.pressing)}/>
     </svg>
-    {booth.record.sound_name(band)}
-  </div>
+    <span>{booth.record.sound_name(band)}</span>
+    <kbd>{Int(band) + 1}</kbd>
+  </button>
 }

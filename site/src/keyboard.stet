@@ -1,15 +1,21 @@
 // The keys. They go by their place on the keyboard, so Shift and Caps Lock make no difference.
 import ./arrows
+import ./booth
 import ./fader
+import ./records { Band }
 import ./strokes { Direction }
 
-type Control = fader | arrow(Direction)
+type Control = fader | arrow(Direction) | cue(Band)
 
 // With more than one key for the fader, two fingers can take turns at it.
 table control_for(code: Str) -> Control? {
   "Space" or "KeyX" or "KeyC" => :fader
   "ArrowRight"                => :arrow(:forward)
   "ArrowLeft"                 => :arrow(:back)
+  "Digit1"                    => :cue(:quack)
+  "Digit2"                    => :cue(:vowel)
+  "Digit3"                    => :cue(:splash)
+  "Digit4"                    => :cue(:chatter)
   else                        => none
 }
 
@@ -21,6 +27,7 @@ pub fn press(event: KeyEvent) {
   match control {
     :fader => fader.press(:key(event.code), event.time_stamp)
     :arrow(direction) => arrows.press(direction, event.time_stamp)
+    :cue(band) => booth.cue(band, event.time_stamp)
   }
 }
 

@@ -42,6 +42,8 @@ pub type Needle {
 
 pub fn Needle.new(take pressing: Groove) -> Needle { Needle { pressing } }
 
+pub fn Needle.change_record(edit self, take pressing: Groove) { @pressing = pressing }
+
 // Takes the readings since the last frame, and the time of this one.
 pub fn Needle.follow(edit self, readings: [Reading], now: Int) {
   for reading in readings {

@@ -48,6 +48,7 @@ task play {
   run while @context is not none
 
   audio = @context else return
+  var record = booth.record
   first_pressing = booth.pressing
   var (node, pickup) = await sound.keep(audio, () => Needle(first_pressing), fill) else {
     @has_failed = true
@@ -56,6 +57,12 @@ task play {
 
   node.connect(audio.destination)
   loop {
+    if record != booth.record {
+      record = booth.record
+      pressing = booth.pressing
+      await pickup.run((edit it) => it.change_record(pressing))
+    }
+
     (news, now) = (@readings, @frame_time)
     @readings = []
     await pickup.run((edit it) => it.follow(news, now))
