@@ -92,6 +92,7 @@ try {
     y: box.y + box.height * (0.5 - 0.4 * Math.cos(angle)),
   });
   const space = (type) => call("Input.dispatchKeyEvent", { type, code: "Space", key: " " });
+  const clickBeat = () => evaluate("document.querySelector('.beat').click()");
   const pull = () => { angle -= 0.06; return mouse("mouseMoved"); };
 
   await mouse("mousePressed");
@@ -101,6 +102,10 @@ try {
   await expectSoon("the motor plays a record that's let go", loud);
   await space("keyDown");
   await expectSoon("Space cuts the sound", silent);
+  await clickBeat();
+  await expectSoon("the beat plays, whatever the fader does", loud);
+  await clickBeat();
+  await expectSoon("the beat stops", silent);
   await space("keyUp");
   await expectSoon("the sound comes back", loud);
 } finally {

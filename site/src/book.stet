@@ -69,18 +69,7 @@ pub view Lesson() {
   <div class="lesson">
     <header>
       <h2>{words.title(@lesson)}</h2>
-      <button
-        class="primary small"
-        on.click={
-          if booth.is_duck_playing {
-            booth.stop_duck()
-          } else {
-            demonstrate(@lesson, event.time_stamp)
-          }
-        }
-      >
-        if booth.is_duck_playing { "Stop the duck" } else { "Show me" }
-      </button>
+      <button class="small" on.click={demonstrate(@lesson, event.time_stamp)}>"Show me"</button>
     </header>
     <p>{words.advice(@lesson)}</p>
     <Checklist

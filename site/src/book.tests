@@ -17,7 +17,7 @@ test "choosing a scratch shows its definition, and the duck plays it" {
   expect tab.is_visible("Stop the duck") and tab.count(css(".foot")) == 1
   wait(2500ms)
   expect names(tab) == ["Chirp ×3"]
-  expect tab.is_visible("Show me") and tab.count(css(".foot")) == 0
+  expect tab.is_visible("Let the duck play") and tab.count(css(".foot")) == 0
 }
 
 test "the duck leaves the motor and the fader as it found them" {

@@ -1,5 +1,6 @@
 // The page's state: the deck, whose hand is on it, and the loop that keeps it turning.
 import ./arrows
+import ./beat
 import ./deck { Deck, Input }
 import ./groove { Angle }
 import ./records { Band, Record }
@@ -24,6 +25,7 @@ pub var deck = Deck()
 pub var recent = Tape()
 pub var record = Record.mallard
 pub live pressing = @record.press()
+pub var has_beat = false
 
 pub var hand: Hand? = none
 var keeper = Timekeeper()
@@ -41,7 +43,7 @@ pub live position = @deck.platter.position
 pub live is_motor_on = @deck.platter.is_motor_on
 pub live is_duck_playing = @hand == Hand.duck
 pub live is_untouched = @recent.readings.is_empty()
-live is_awake = @deck.time() - @stirred_at < doze_ms
+live is_awake = @has_beat or @deck.time() - @stirred_at < doze_ms
 
 fn take_input(time: Int, input: Input) {
   before = @position
@@ -108,6 +110,13 @@ pub fn cue(band: Band, stamp: F64) { take_over(stamp, :cue(band.start())) }
 
 pub fn put_on(chosen: Record) { @record = chosen }
 
+pub fn switch_beat(is_on: Bool) {
+  @has_beat = is_on
+
+  // The speaker only hears of this with the next frame.
+  @stirred_at = @deck.time()
+}
+
 pub fn free_the_record(stamp: F64) {
   if @hand is some(who) { let_go(who, stamp) }
 }
@@ -115,7 +124,9 @@ pub fn free_the_record(stamp: F64) {
 pub fn start_duck(phrases: [Scratch], stamp: F64) {
   free_the_record(stamp)
   take_over(stamp, :wait)
-  for move in routines.perform(phrases, @deck.time()) { @moves.push_back(move) }
+  first_push = @deck.time() + routines.cueing_ms
+  delay = if @has_beat { beat.next_beat(first_push) - first_push } else { 0 }
+  for move in routines.perform(phrases, @deck.time() + delay) { @moves.push_back(move) }
   @hand = Hand.duck
   scorecard.forget_latest()
   @stirred_at = @deck.time()
@@ -127,6 +138,8 @@ fn play_moves(now: Int) {
     _ = @moves.pop_front()
   }
 
+  // The duck may be waiting for the beat.
+  if now - @deck.time() > routines.step_ms { take_input(now, :wait) }
   if @moves.is_empty() { stop_duck() }
 }
 

@@ -1,6 +1,18 @@
-// The choice of record.
+// The choice of what's playing: the record, the beat, or the duck.
+import icons { Icon }
 import ./booth
 import ./records { Record }
+import ./scratches { Scratch }
+
+const ducks_set: List<Scratch> = [
+  :baby, :stab, :chirp, :tear, :orbit, :transformer, :scribble, :double_orbit, :crab, :drop,
+]
+
+fn toggle_set(stamp: F64) {
+  if booth.is_duck_playing { return booth.stop_duck() }
+  booth.switch_beat(true)
+  booth.start_duck(ducks_set, stamp)
+}
 
 pub view Crate() {
   <div class="segmented" role="group" aria-label="Record">
@@ -10,4 +22,15 @@ pub view Crate() {
       </button>
     }
   </div>
+  <button
+    class="beat"
+    aria-pressed={booth.has_beat}
+    on.click={booth.switch_beat(not booth.has_beat)}
+  >
+    <Icon name={icons.drum}/>"Beat"
+  </button>
+  <button class="primary set" on.click={toggle_set(event.time_stamp)}>
+    <Icon name={if booth.is_duck_playing { icons.square } else { icons.play }}/>
+    if booth.is_duck_playing { "Stop the duck" } else { "Let the duck play" }
+  </button>
 }

@@ -1,5 +1,5 @@
 import test_tabs { css, open_tab, wait }
-import ./hands { open_still, turned }
+import ./hands { is_on, names, open_still, turned }
 
 with test_tabs
 
@@ -23,4 +23,21 @@ test "a number key cues its sound, and that isn't a stroke" {
   }
 
   expect tab.count(css(".strokes li")) == 0
+}
+
+test "the duck plays its set over the beat, and leaves the beat on for the player" {
+  tab = open_tab("/")
+  tab.set_frame_rate(10)
+  tab.click("Let the duck play")
+  var called = List<Text>()
+  for _ in ducks_set {
+    wait(2400ms)
+    called.push(names(tab).last()?.cut_text(" ×").0 else "nothing")
+  }
+
+  expect called.join(", ")
+    == "Baby, Stab, Chirp, Tear, Orbit, Transformer, Scribble, Double orbit, Crab, Drop"
+  wait(1s)
+  expect tab.is_visible("Let the duck play") and is_on(tab, "Beat")
+  expect tab.is_visible("You've landed 0 of 12.")
 }

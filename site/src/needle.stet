@@ -9,9 +9,12 @@ const sample_ms = 1.0 / F64(groove.samples_per_ms)
 // The needle's lead is the time between frames, plus this much for the audio thread's own bursts.
 const margin_ms = 22.0
 
-// Further behind than this, the needle skips ahead. Nearer, it hurries by too little to hear.
+// Further out of step than this, the needle skips. Nearer, it changes pace by too little to hear.
 const longest_lag_ms = 120.0
 const hurry_per_ms = 0.0005
+
+// If the page stalls, time runs on for this long, so that the beat doesn't stumble.
+const overrun_ms = 150.0
 
 // The record has some give, as on a slipmat, which rounds off the corners between readings.
 const give = sample_ms / 5.0
@@ -28,8 +31,8 @@ pub type Needle {
   passed: Waypoint = Waypoint { time: 0.0, position: 0.0 },
   waypoints: Deque<Waypoint> = Deque(),
   flips: Deque<Flip> = Deque(),
-  // The deck's time that's being played, which stops if it gets to the latest that's known.
-  time: F64 = 0.0,
+  // The deck's time that's being played, and the latest that the page has told of.
+  pub readonly time: F64 = 0.0,
   known_time: F64 = 0.0,
   frame_ms: F64 = 17.0,
   lag_ms: F64 = 0.0,
@@ -64,11 +67,13 @@ pub fn Needle.follow(edit self, readings: [Reading], now: Int) {
   @catch_up()
 }
 
+pub fn Needle.is_running(self) -> Bool { @time < @known_time + overrun_ms }
+
 fn Needle.keep_time(edit self, now: F64) {
   @frame_ms += 0.05 * (min(now - @known_time, 50.0) - @frame_ms)
   lag = now - @frame_ms - margin_ms - @time
-  if @time >= @known_time or lag > longest_lag_ms {
-    @time += max(lag, 0.0)
+  if not @is_running() or lag.abs() > longest_lag_ms {
+    @time += lag
   } else {
     @lag_ms += 0.05 * (lag - @lag_ms)
   }
@@ -90,12 +95,13 @@ fn Needle.catch_up(edit self) {
 
 fn Needle.platter_position(self) -> F64 {
   next = @waypoints.first() else return @passed.position
+  if @time <= @passed.time { return @passed.position }
   share = (@time - @passed.time) / (next.time - @passed.time)
   @passed.position + (next.position - @passed.position) * share
 }
 
 pub fn Needle.next_sample(edit self) -> F64 {
-  @time = min(@time + sample_ms * (1.0 + @lag_ms * hurry_per_ms), @known_time)
+  @time = min(@time + sample_ms * (1.0 + @lag_ms * hurry_per_ms), @known_time + overrun_ms)
   @catch_up()
 
   from = @position

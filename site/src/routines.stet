@@ -12,7 +12,7 @@ pub const phrase_ms = 2400
 pub const cueing_ms = 450
 const scratching_ms = 1800
 
-const step_ms = 5
+pub const step_ms = 5
 const home = 270 * degree
 
 pub data Move { time: Int, input: Input }

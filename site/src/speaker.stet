@@ -1,12 +1,11 @@
-// Connects the needle to the browser's audio.
+// Connects the mix to the browser's audio.
 import browser
 import sound
 import ./booth
 import ./groove
+import ./mix { Mix }
 import ./needle { Needle }
 import ./strokes { Reading }
-
-const volume = 0.6
 
 var context: AudioContext? = none
 pub var has_failed = false
@@ -40,17 +39,17 @@ pub fn send(reading: Reading) {
 
 pub fn end_frame(time: Int) { @frame_time = time }
 
-fn fill(edit pickup: Needle, edit block: [F32]) {
-  for edit sample in block { sample = F32(volume * pickup.next_sample()) }
-}
-
 task play {
   run while @context is not none
 
   audio = @context else return
   var record = booth.record
   first_pressing = booth.pressing
-  var (node, pickup) = await sound.keep(audio, () => Needle(first_pressing), fill) else {
+  var (node, output) = await sound.keep(
+    audio,
+    () => Mix { pickup: Needle(first_pressing) },
+    Mix.fill,
+  ) else {
     @has_failed = true
     return
   }
@@ -60,12 +59,16 @@ task play {
     if record != booth.record {
       record = booth.record
       pressing = booth.pressing
-      await pickup.run((edit it) => it.change_record(pressing))
+      await output.run((edit it) => it.pickup.change_record(pressing))
     }
 
-    (news, now) = (@readings, @frame_time)
+    (news, now, has_beat) = (@readings, @frame_time, booth.has_beat)
     @readings = []
-    await pickup.run((edit it) => it.follow(news, now))
+    await output.run((edit it) => {
+      it.pickup.follow(news, now)
+      it.has_beat = has_beat
+    })
+
     await until @frame_time != now
   }
 }
