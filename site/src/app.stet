@@ -7,6 +7,7 @@ import ./crate { Crate }
 import ./duck { Duck }
 import ./fader { Fader }
 import ./keyboard
+import ./replay { Replay }
 import ./speaker
 import ./turntable { Turntable }
 
@@ -50,5 +51,6 @@ view Page() {
       <section class="coach" aria-label="Lesson"><Duck/><Lesson/></section>
     </div>
     <Book/>
+    <Replay/>
   </main>
 }

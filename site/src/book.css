@@ -21,7 +21,7 @@
 .tile[aria-pressed="true"] { border-color: var(--duck); box-shadow: 0 0 0 1px var(--duck) }
 .tile small { color: var(--faded); font-size: 0.75rem }
 .tile .landed { color: var(--duck); font-weight: 700 }
-.picture { --line-width: 2.2px; width: 64px; height: 32px; margin-bottom: 6px; overflow: visible }
+.picture { flex: none; --line-width: 2.2px; width: 64px; height: 32px; margin-bottom: 6px; overflow: visible }
 
 .lesson { display: grid; align-content: center; gap: 7px }
 .lesson header { display: flex; align-items: center; justify-content: space-between; gap: 12px }

@@ -50,7 +50,7 @@ fn take_input(time: Int, input: Input) {
   outcome = @deck.take_input(time, input)
   speaker.send(outcome.reading)
   @recent.add(outcome)
-  if outcome.attempt is some(attempt) { scorecard.note(attempt, @is_duck_playing) }
+  if outcome.attempt is some(attempt) { scorecard.note(attempt, @is_duck_playing, @recent) }
   if input != :wait or @position != before or @hand is not none { @stirred_at = @deck.time() }
 }
 

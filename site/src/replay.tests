@@ -1,0 +1,28 @@
+import test_tabs { css, wait }
+import ./hands { grab, open_still, scratch_once, sweep }
+
+with test_tabs
+
+test "the player's tries are listed newest first, and the duck's aren't" {
+  tab = open_still()
+  tab.click("Baby")
+  wait(1200ms)
+  grab(tab, 0)
+  expect tab.count(css(".tries li")) == 0
+  scratch_once(tab, push_taps: 3)
+  scratch_once(tab, pull_taps: 1)
+  wait(600ms)
+  expect tab.texts(css(".tries li"))
+    == ["No name Push 60°, 0 cuts Pull 60°, 1 cut", "Crab Push 60°, 3 cuts Pull 60°, 0 cuts"]
+  dots = tab.attribute(css(".tries li:last-of-type .cuts"), "d") else ""
+  expect dots.bytes.count(byte => byte == 'M') == 3
+}
+
+test "only the last six are kept" {
+  tab = open_still()
+  grab(tab, 0)
+  for size in 1..=7 { sweep(tab, [10 * size, 0]) }
+  wait(600ms)
+  tries = tab.texts(css(".tries li"))
+  expect tries.size == 6 and tries[0].contains("Push 70°") and tries[5].contains("Push 20°")
+}
