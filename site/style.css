@@ -39,14 +39,16 @@ body { background: none }
   color: var(--cream);
 }
 
-.booth > header, .booth > .alert { grid-column: 1 / -1 }
+.booth > header, .booth > .alert, .booth > footer { grid-column: 1 / -1 }
 .booth > header { display: flex; flex-wrap: wrap; align-items: center; gap: 8px 20px }
 h1 { margin: 0 auto 0 0; font-size: 1.7rem; font-weight: 800 }
 h1 em { color: var(--duck); font-style: normal }
+.controls { display: flex; flex-wrap: wrap; align-items: center; gap: 8px }
+.booth > footer { display: flex; flex-wrap: wrap; gap: 8px 28px; color: var(--faded); font-size: 0.85rem }
 
 .plinth {
   display: grid;
-  align-content: space-between;
+  grid-template-rows: auto 1fr;
   gap: 10px;
   padding: 12px;
   border-radius: 20px;
@@ -84,5 +86,20 @@ kbd {
 }
 
 @media (hover: none) {
-  .with-mouse { display: none }
+  .booth .with-mouse, kbd { display: none }
+}
+
+@media (width < 1100px) {
+  .booth { grid-template-columns: repeat(2, minmax(0, 1fr)) }
+  .coach { grid-template-columns: minmax(0, 1fr); gap: 10px }
+}
+
+/* In one column, the chart goes above the deck, where the hands don't cover it. */
+@media (width < 860px) {
+  .booth { grid-template-columns: minmax(0, 1fr); gap: 10px; max-width: 600px; padding: 10px 10px 24px }
+  .booth > header, .booth .chart { order: -1 }
+  .readout { display: contents }
+  .booth > header { gap: 8px }
+  .controls { display: contents }
+  h1 { order: -2; font-size: clamp(1rem, 4.7vw, 1.6rem) }
 }

@@ -35,7 +35,7 @@ view Page() {
   >
     <header>
       <h1>"Scratch the " <em>"Duck"</em> " Record"</h1>
-      <Crate/>
+      <div class="controls"><Crate/></div>
     </header>
     if speaker.has_failed {
       <p class="alert warning" role="alert">
@@ -52,5 +52,15 @@ view Page() {
     </div>
     <Book/>
     <Replay/>
+    <Keys/>
   </main>
+}
+
+view Keys() {
+  <footer class="with-mouse">
+    <span><kbd>"Space"</kbd> " " <kbd>"X"</kbd> " " <kbd>"C"</kbd> " hold the fader"</span>
+    <span><kbd>"←"</kbd> " " <kbd>"→"</kbd> " pull and push the record"</span>
+    <span><kbd>"1"</kbd> " to " <kbd>"4"</kbd> " cue a sound"</span>
+    <span><kbd>"Enter"</kbd> " presses a button"</span>
+  </footer>
 }

@@ -30,8 +30,8 @@ fn Drum.sample(self, step: Int, seconds: F64, hiss: F64) -> F64 {
   match self {
     :kick => 0.8 * (tau * (48.0 * seconds + 3.2 * (1.0 - (-38.0 * seconds).exp()))).sin()
       * (-11.0 * seconds).exp()
-    :snare => (0.3 * hiss + 0.35 * (tau * 185.0 * seconds).sin()) * (-22.0 * seconds).exp()
-    :hat => 0.08 * hiss * (-70.0 * seconds).exp()
+    :snare => (0.4 * hiss + 0.35 * (tau * 185.0 * seconds).sin()) * (-22.0 * seconds).exp()
+    :hat => 0.16 * hiss * (-70.0 * seconds).exp()
     :bass => 0.22 * (3.0 * (tau * bass_hertz(step) * seconds).sin()).tanh() * (-3.0 * seconds).exp()
   }
 }

@@ -26,6 +26,8 @@
 .lesson { display: grid; align-content: center; gap: 7px }
 .lesson header { display: flex; align-items: center; justify-content: space-between; gap: 12px }
 h2 { margin: 0; color: var(--cream); font-size: 1.35rem; font-weight: 800 }
+.lesson button { border: 1px solid var(--duck); background: none; color: var(--duck); font-weight: 700 }
+.lesson button:hover { background: #ffd23f22 }
 .lesson p { margin: 0; color: var(--faded); font-size: 0.92rem }
 
 .checklist { display: grid; grid-template-columns: 2.8rem 1fr; align-items: baseline; font-size: 0.82rem }

@@ -124,3 +124,12 @@ li {
 }
 
 .pen.closed { background: var(--cut) }
+
+@media (width < 860px) {
+  .chart { --row: 28px; grid-template-columns: minmax(0, 1fr) 88px; min-height: 220px }
+  .heading { padding-left: 6px; font-size: 0.66rem }
+  .legend { top: calc(var(--row) + 4px); left: 6px; max-width: calc(100% - 12px); padding: 4px 8px; font-size: 0.72rem }
+  .sound { padding: 0 0 0 24px; font-size: 0.75rem }
+  .sound svg { width: 20px }
+  .sound kbd { display: none }
+}

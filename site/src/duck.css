@@ -33,3 +33,8 @@
 @media (prefers-reduced-motion: reduce) {
   .head { rotate: none !important }
 }
+
+@media (width < 1100px) {
+  .duck { grid-template-columns: 60px minmax(0, 1fr) }
+  .duck svg { margin-bottom: 0 }
+}

@@ -46,7 +46,3 @@
 }
 
 .modes button[aria-pressed="true"] { background: var(--ink); color: var(--cream) }
-
-@media (hover: none) {
-  kbd { display: none }
-}

@@ -58,13 +58,13 @@ text { font-weight: 800; letter-spacing: 0.12em; text-transform: uppercase }
   position: absolute;
   bottom: 9%;
   left: 45%;
-  width: max(56%, 15rem);
+  width: 60%;
   margin: 0;
-  padding: 8px 12px;
+  padding: 0.5em;
   border-radius: 12px;
   background: var(--cream);
   box-shadow: 0 4px 14px #0008;
-  font-size: 0.9rem;
+  font-size: max(0.72rem, 3.1cqw);
   font-weight: 700;
   line-height: 1.3;
   text-align: center;
