@@ -28,6 +28,7 @@ pub live pressing = @record.press()
 pub var has_beat = false
 
 pub var hand: Hand? = none
+pub var has_been_grabbed = false
 var keeper = Timekeeper()
 var stirred_at = -doze_ms
 
@@ -42,7 +43,6 @@ var moves = Deque<Move>()
 pub live position = @deck.platter.position
 pub live is_motor_on = @deck.platter.is_motor_on
 pub live is_duck_playing = @hand == Hand.duck
-pub live is_untouched = @recent.readings.is_empty()
 live is_awake = @has_beat or @deck.time() - @stirred_at < doze_ms
 
 fn take_input(time: Int, input: Input) {
@@ -82,6 +82,7 @@ pub fn grab(who: Hand, angle: Angle, stamp: F64) {
   if @hand is some(:pointer(_)) { return }
   take_over(stamp, :grab(angle))
   @hand = who
+  @has_been_grabbed = true
   if @motor_switch is none { switch_motor(true, stamp) }
 }
 

@@ -10,11 +10,8 @@ import ./waveform
 import ./words
 
 // Until someone has played, the chart shows what it's for.
-live shown = if booth.is_untouched {
-  routines.rehearse([:chirp, :double_orbit])
-} else {
-  booth.recent
-}
+live is_example = booth.recent.readings.is_empty()
+live shown = if @is_example { routines.rehearse([:chirp, :double_orbit]) } else { booth.recent }
 
 live start_time = @shown.start_time()
 
@@ -43,7 +40,7 @@ pub view Chart() {
         </svg>
         <Strokes/>
       </div>
-      if booth.is_untouched { <Legend/> }
+      if @is_example { <Legend/> }
     </div>
     <div class="margin">
       <span class="heading">"Scratch"</span>

@@ -22,6 +22,9 @@ pub type Attempt {
 }
   claim @scratch == scratches.name_of(@out, @back)
 
+// Catching a running record and pulling it back is how most sessions start, and isn't a mistake.
+pub fn Attempt.is_only_a_catch(self) -> Bool { @scratch is none and @out.mover == :deck }
+
 // What came of an input.
 pub data Outcome { reading: Reading, finished: Stroke?, attempt: Attempt? }
 

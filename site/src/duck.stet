@@ -7,6 +7,7 @@ import ./words
 fn remark(latest: Verdict?, is_playing: Bool) -> Text {
   verdict = latest else return if is_playing { "Watch my foot." } else { "Drag the record!" }
   if verdict.is_ducks and not is_playing { return "Your turn." }
+  if verdict.attempt.is_only_a_catch() { return "Nice catch." }
   scratch = verdict.attempt.scratch else return "No name for that one."
   "{words.repeated(scratch, verdict.streak)}!"
 }

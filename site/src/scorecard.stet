@@ -36,7 +36,7 @@ pub fn note(attempt: Attempt, is_ducks: Bool, recording: Tape) {
   }
 
   @latest = Verdict { attempt, is_ducks, streak }
-  if is_ducks { return }
+  if is_ducks or attempt.is_only_a_catch() { return }
 
   @tries.insert(0, (attempt, sketch.of_attempt(recording, attempt)))
   @tries.truncate(tries_kept)

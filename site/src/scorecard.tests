@@ -1,5 +1,5 @@
 import test_tabs { BrowserTab, css, open_blank_tab, open_tab, wait }
-import ./hands { grab, open_still, scratch_once }
+import ./hands { grab, open_still, scratch_once, sweep }
 
 with test_tabs
 
@@ -48,4 +48,22 @@ test "a tally that can't be read starts again from nothing" {
   tab.store(:local, "tally", `{"landed":{"baby":-3}}`)
   tab.visit("/")
   expect tab.is_visible("You've landed 0 of 12.")
+}
+
+test "catching the running record isn't a miss, and with the fader closed it's a drop" {
+  tab = open_tab("/")
+  tab.click("Motor")
+  wait(500ms)
+  grab(tab, 90)
+  sweep(tab, [60, 30])
+  wait(600ms)
+  expect remark(tab) == "Nice catch." and tab.count(css(".tries li")) == 0
+
+  tab.pointer_up()
+  wait(500ms)
+  tab.key_down("space")
+  grab(tab, 90)
+  sweep(tab, [60, 30])
+  wait(600ms)
+  expect remark(tab) == "Drop!" and ticked_tiles(tab) == ["Drop ✓ 1"]
 }

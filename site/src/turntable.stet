@@ -73,7 +73,7 @@ pub view Turntable() {
       }
     </svg>
     <Tonearm/>
-    if booth.is_untouched {
+    if not booth.has_been_grabbed and not booth.is_duck_playing {
       <p class="invitation">
         <span class="with-mouse">
           "Drag the record back and forth, and tap Space to chop the sound."

@@ -1,4 +1,4 @@
-import test_tabs { open_tab, role, wait }
+import test_tabs { css, open_tab, role, wait }
 import ./hands { grab, is_on, point, sweep, turned }
 
 with test_tabs
@@ -51,4 +51,28 @@ test "a second finger doesn't take the record, and an interrupted touch lets it 
   tab.cancel_touch()
   wait(500ms)
   expect turned(tab) > 150
+}
+
+test "the invitation stays until the record itself is touched" {
+  tab = open_tab("/")
+  tab.click("Beat")
+  tab.press("space")
+  wait(100ms)
+  expect tab.count(css(".invitation")) == 1
+  grab(tab, 0)
+  expect tab.count(css(".invitation")) == 0
+}
+
+test "each sound is printed where it will be under the needle when it plays" {
+  tab = open_tab("/")
+  for (key, band) in [("2", "vowel"), ("3", "splash")] {
+    tab.press(key)
+    wait(400ms)
+
+    // The needle is at 125 degrees, and the middle of a sticker is 204.5 units from the spindle.
+    (disc, sticker) = (tab.bounding_box(css(".platter")), tab.bounding_box(css(".{band} .sticker")))
+    scale = 460.0 / disc.width
+    expect ((sticker.x + sticker.width / 2.0 - disc.x) * scale).is_near(397.5, 2.0)
+    expect ((sticker.y + sticker.height / 2.0 - disc.y) * scale).is_near(347.3, 2.0)
+  }
 }
