@@ -47,7 +47,13 @@ pub fn Deck.take_input(edit self, time: Int, input: Input) -> Outcome {
   claim result.reading.is_open == if input is :fader(is_open) { is_open } else { old @is_open() }
   claim result.reading.position == @platter.position and result.reading.time >= old @time()
 
-  // An attempt is made of the last two strokes to finish.
+  claim if result.finished is some(stroke) { strokes.is_true_to(stroke, @splitter.history) }
+
+  // An attempt is made of the last two strokes to finish, whenever those are a pair.
+  claim if old @previous is some(out) and result.finished is some(back) {
+    (result.attempt is not none) == scratches.are_a_pair(out, back)
+  }
+
   claim @previous == if result.finished is none { old @previous } else { result.finished }
   claim if result.attempt is some(attempt) {
     old @previous == attempt.out and result.finished == attempt.back

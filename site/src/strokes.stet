@@ -76,7 +76,7 @@ spec fn closures(readings: [Reading]) -> Int {
 }
 
 // The stroke is a stretch of the history, and has exactly as many cuts as that has closures.
-spec fn is_true_to(stroke: Stroke, history: [Reading]) -> Bool {
+pub spec fn is_true_to(stroke: Stroke, history: [Reading]) -> Bool {
   0 <= stroke.first < stroke.last < history.size
     and stroke.start == history[stroke.first]
     and stroke.end == history[stroke.last]
