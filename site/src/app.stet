@@ -22,15 +22,13 @@ task let_go_on_leaving {
   }
 }
 
+// A browser allows sound only once it has seen a press, and a finger's counts only when it lifts.
 view Page() {
   <main
     class="booth dark"
     on.pointerdown={if not event.touch { speaker.wake() }}
     on.pointerup={speaker.wake()}
-    on.keydown={
-      speaker.wake()
-      keyboard.press(event)
-    }
+    on.keydown={keyboard.press(event)}
     on.keyup={keyboard.lift(event)}
   >
     <header>

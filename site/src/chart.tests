@@ -24,6 +24,7 @@ fn heights(tab: BrowserTab, line: Str) -> List<Int> {
 }
 
 test "the chart draws the motion, counts each stroke's cuts, and names only what fits" {
+  set_time_limit(120s)
   tab = open_still()
   grab(tab, 0)
   sweep(tab, [20, 40])

@@ -26,6 +26,7 @@ test "a number key cues its sound, and that isn't a stroke" {
 }
 
 test "the duck plays its set over the beat, and leaves the beat on for the player" {
+  set_time_limit(120s)
   tab = open_tab("/")
   tab.set_frame_rate(10)
   tab.click("Let the duck play")

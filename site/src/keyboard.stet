@@ -3,6 +3,7 @@ import ./arrows
 import ./booth
 import ./fader
 import ./records { Band }
+import ./speaker
 import ./strokes { Direction }
 
 type Control = fader | arrow(Direction) | cue(Band)
@@ -21,6 +22,7 @@ table control_for(code: Str) -> Control? {
 
 pub fn press(event: KeyEvent) {
   if event.ctrl or event.meta or event.alt { return }
+  speaker.wake()
   control = control_for(event.code) else return
   event.prevent_default()
   if event.repeat { return }

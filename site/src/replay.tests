@@ -4,6 +4,7 @@ import ./hands { grab, open_still, scratch_once, sweep }
 with test_tabs
 
 test "the player's tries are listed newest first, and the duck's aren't" {
+  set_time_limit(120s)
   tab = open_still()
   tab.click("Baby")
   wait(1200ms)

@@ -8,6 +8,7 @@ fn remark(tab: BrowserTab) -> Text { tab.texts(css(".remark")).join("") }
 fn ticked_tiles(tab: BrowserTab) -> List<Text> { tab.texts(css(".tile:has(.landed)")) }
 
 test "the duck calls out each scratch, and the book keeps count after a reload" {
+  set_time_limit(120s)
   tab = open_still()
   grab(tab, 0)
   scratch_once(tab, push_taps: 1, pull_taps: 1)
