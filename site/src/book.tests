@@ -29,6 +29,7 @@ test "the duck leaves the motor and the fader as it found them" {
   expect not is_on(tab, "Motor") and tab.texts(css(".knob")) == ["Open"]
   tab.click("Stop the duck")
   expect is_on(tab, "Motor") and tab.texts(css(".knob")) == ["Cut"]
+  expect tab.count(css(".platter.held")) == 0
 }
 
 test "grabbing the record takes it from the duck" {

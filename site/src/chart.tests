@@ -95,3 +95,17 @@ test "the chart opens on an example, which goes at the first touch" {
   grab(tab, 0)
   expect names(tab).is_empty() and tab.count(css(".legend")) == 0
 }
+
+test "the curve ends at the pen, which is level with the sound under the needle" {
+  tab = open_still()
+  grab(tab, 0)
+  sweep(tab, [100, 200, 250])
+  path = tab.attribute(css(".chart .line.open"), "d") else ""
+  expect path.ends_with("L4500 1100")
+
+  // The splash runs from 180 degrees to 270, so 250 is two ninths of the way down it.
+  pen = tab.bounding_box(css(".pen"))
+  for splash in [tab.bounding_box(css(".lane.splash")), tab.bounding_box("Cue Splash")] {
+    expect (pen.y + pen.height / 2.0).is_near(splash.y + splash.height * 2.0 / 9.0, 1.5)
+  }
+}

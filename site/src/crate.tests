@@ -42,3 +42,17 @@ test "the duck plays its set over the beat, and leaves the beat on for the playe
   expect tab.is_visible("Let the duck play") and is_on(tab, "Beat")
   expect tab.is_visible("You've landed 0 of 12.")
 }
+
+test "over the beat, the duck waits for it, whenever it's asked to play" {
+  asked_after = each(250ms, 550ms)
+  tab = open_tab("/")
+  tab.click("Beat")
+  wait(asked_after)
+  tab.click("Baby")
+
+  // Either way it starts on the beat at 1.2 s, and so its first baby is over at 1.8 s.
+  wait(1750ms - asked_after)
+  expect names(tab).is_empty()
+  wait(150ms)
+  expect names(tab) == ["Baby"]
+}
