@@ -22,9 +22,12 @@ fn demonstrate(scratch: Scratch, stamp: F64) {
   booth.start_duck([scratch], stamp)
 }
 
-// A push by hand isn't a try at a drop, and nor is the motor's run a try at anything else.
+// A push by hand isn't a try at a drop, and nor is the motor's run a try at anything else. The
+// duck's set has other scratches in it, which aren't tries at this one either.
 fn attempt_at(scratch: Scratch) -> Attempt? {
-  attempt = try scorecard.latest?.attempt
+  verdict = try scorecard.latest
+  attempt = verdict.attempt
+  if verdict.is_ducks and attempt.scratch != scratch { return none }
   if attempt.out.mover == scratch.mover() { attempt } else { none }
 }
 

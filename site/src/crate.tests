@@ -34,6 +34,7 @@ test "the duck plays its set over the beat, and leaves the beat on for the playe
   for _ in ducks_set {
     wait(2400ms)
     called.push(names(tab).last()?.cut_text(" ×").0 else "nothing")
+    expect tab.count(css(".checklist .missed")) == 0
   }
 
   expect called.join(", ")
