@@ -37,3 +37,14 @@ test "a pointer takes the record from the arrows, but not the other way about" {
   sweep(tab, [10])
   expect turned(tab) == 90
 }
+
+test "a nudge of an arrow at the end of the push doesn't spoil a baby" {
+  tab = open_still()
+  hold(tab, "right", 300ms)
+  wait(250ms)
+  hold(tab, "right", 25ms)
+  wait(50ms)
+  hold(tab, "left", 300ms)
+  wait(1s)
+  expect names(tab) == ["Baby"]
+}

@@ -1,4 +1,5 @@
 import ./groove { degree }
+import ./hands { eased_angle }
 
 // Gives the deck an input every 50 ms, and returns the name of each attempt.
 fn names_from(inputs: [Input]) -> List<Text> {
@@ -54,4 +55,37 @@ test "an input that arrives late doesn't turn the clock back" {
   var deck = Deck()
   _ = deck.take_input(100, :wait)
   expect deck.take_input(90, :fader(false)).reading == Reading { time: 100, is_open: false }
+}
+
+// With one input every 50 ms, the angle after this is reached 200 ms after the one before it.
+const linger: List<Input> = [:wait, :wait, :wait]
+const hold_on = List.filled(12, Input.wait)
+
+fn names_held(moves: List<Input>) -> List<Text> { names_from(grab + moves + hold_on) }
+
+test "hesitating near either end of a stroke doesn't spoil a baby" {
+  expect names_held(push + linger + [to(62)] + pull) == ["baby"]
+  expect names_held([to(2)] + linger + push + pull) == ["baby"]
+  expect names_held(push + [to(40), to(20), to(4)] + linger + [to(0)]) == ["baby"]
+}
+
+test "a stop partway counts, and partway goes by where the stroke finally reaches" {
+  expect names_held([to(6), to(12), to(6)] + linger + [to(0)]) == ["tear"]
+
+  torn_push = [to(15), to(30)] + linger + [to(45), to(60)]
+  torn_pull = [to(45), to(30)] + linger + [to(15), to(0)]
+  expect names_held(torn_push + torn_pull) == ["clover"]
+  expect names_held([to(20), to(40), to(58)] + linger + [to(60), to(80)] + pull) == ["no name"]
+}
+
+test "a slow baby that eases in and out is a baby" {
+  (degrees, stroke_ms) = each((30, 800), (60, 1000))
+  var deck = Deck(), names = List<Scratch?>()
+  _ = deck.take_input(0, :grab(0))
+  for time in 16..4 * stroke_ms + 600 by 16 {
+    angle = eased_angle(degrees, stroke_ms, min(time, 4 * stroke_ms))
+    if deck.take_input(time, :drag(angle)).attempt is some(attempt) { names.push(attempt.scratch) }
+  }
+
+  expect names == [Scratch.baby, Scratch.baby]
 }

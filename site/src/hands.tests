@@ -1,9 +1,12 @@
-// What the page tests do with their hands.
+// What the tests do with their hands.
 import test_tabs { BrowserTab, css, open_tab, role, wait }
+import ./groove { degree }
 
 // Puts the pointer on the record, at an angle that goes clockwise from the top.
-pub fn point(tab: BrowserTab, degrees: Int) {
-  radians = F64(degrees).to_radians()
+pub fn point(tab: BrowserTab, degrees: Int) { point_finely(tab, degrees * degree) }
+
+pub fn point_finely(tab: BrowserTab, angle: Int) {
+  radians = (F64(angle) / F64(degree)).to_radians()
   tab.point_at(role(:img, "The record"), 180.0 * radians.sin(), -180.0 * radians.cos())
 }
 
@@ -54,4 +57,12 @@ pub fn scratch_once(tab: BrowserTab, push_taps: Int = 0, pull_taps: Int = 0) {
   sweep(tab, [60, 40])
   for _ in 0..pull_taps { tap_fader(tab) }
   sweep(tab, [20, 0])
+}
+
+// Where a hand is, to a third of a degree, as it pushes and pulls over and over, easing in and out.
+pub fn eased_angle(degrees: Int, stroke_ms: Int, time: Int) -> Int {
+  x = F64(time % stroke_ms) / F64(stroke_ms)
+  gone = x * x * x * (10.0 - 15.0 * x + 6.0 * x * x)
+  share = if time / stroke_ms % 2 == 0 { gone } else { 1.0 - gone }
+  (F64(3 * degrees) * share).round().to_int_clamped() * degree / 3
 }

@@ -1,4 +1,4 @@
-import test_tabs { css, wait }
+import test_tabs { css, role, wait }
 import ./hands { grab, open_still, scratch_once, sweep }
 
 with test_tabs
@@ -26,4 +26,19 @@ test "only the last six are kept" {
   wait(600ms)
   tries = tab.texts(css(".tries li"))
   expect tries.size == 6 and tries[0].contains("Push 70°") and tries[5].contains("Push 20°")
+}
+
+test "a finger that waits at the far end and creeps on has played a baby, creep and all" {
+  set_time_limit(120s)
+  tab = open_still()
+  record = role(:img, "The record")
+  tab.finger_down(record, 0.0, -180.0)
+  for degrees in [20.0, 40.0, 60.0, 62.0, 40.0, 20.0, 0.0] {
+    wait(if degrees == 62.0 { 200ms } else { 50ms })
+    radians = degrees.to_radians()
+    tab.finger_move(record, 180.0 * radians.sin(), -180.0 * radians.cos())
+  }
+
+  wait(600ms)
+  expect tab.texts(css(".tries li")) == ["Baby Push 62°, 0 cuts Pull 62°, 0 cuts"]
 }

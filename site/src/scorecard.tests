@@ -1,5 +1,5 @@
 import test_tabs { BrowserTab, css, open_blank_tab, open_tab, wait }
-import ./hands { grab, open_still, scratch_once, sweep }
+import ./hands { eased_angle, grab, open_still, point_finely, scratch_once, sweep }
 
 with test_tabs
 
@@ -67,4 +67,33 @@ test "catching the running record isn't a miss, and with the fader closed it's a
   sweep(tab, [60, 30])
   wait(600ms)
   expect remark(tab) == "Drop!" and ticked_tiles(tab) == ["Drop ✓ 1"]
+}
+
+test "a beginner's slow baby is ticked off and tallied as a baby" {
+  set_time_limit(120s)
+  tab = open_still()
+  grab(tab, 0)
+  for time in 32..=1600 by 32 {
+    wait(32ms)
+    point_finely(tab, eased_angle(30, 800, time))
+  }
+
+  wait(600ms)
+  expect remark(tab) == "Baby!" and ticked_tiles(tab) == ["Baby ✓ 1"]
+  expect tab.texts(css(".checklist"))
+    == ["Push ✓ starts open ✓ no cuts ✓ no stops", "Pull ✓ starts open ✓ no cuts ✓ no stops"]
+}
+
+test "the lesson counts a stop partway, and not a hesitation at the end" {
+  set_time_limit(120s)
+  tab = open_still()
+  grab(tab, 0)
+  sweep(tab, [20, 40, 60, 45, 30])
+  wait(140ms)
+  sweep(tab, [15, 2])
+  wait(140ms)
+  sweep(tab, [0])
+  wait(600ms)
+  expect remark(tab) == "Tear!"
+  expect tab.texts(css(".missed")) == ["✗ no stops (had 1)"]
 }
