@@ -7,6 +7,9 @@ pub const slack = groove.degree * 3 / 2
 // A record that stands still this long has paused, if it then goes on the same way.
 pub const pause_ms = 80
 
+// A hand eases in and out, so a pause counts only if it begins more than this far from both ends.
+const end_margin = 5 * groove.degree
+
 // A stroke is over once the record has stood still this long.
 pub const rest_ms = 500
 
@@ -83,6 +86,28 @@ pub spec fn is_true_to(stroke: Stroke, history: [Reading]) -> Bool {
     and stroke.cuts == closures(history[stroke.first..stroke.last + 1])
 }
 
+// Somewhere in the stroke, the record reached this place, and then got no further for a pause's
+// time.
+spec fn lingers_at(place: Int, stroke: Stroke, history: [Reading]) -> Bool {
+  any from in stroke.first..stroke.last {
+    any to in from..stroke.last {
+      history[from].position == place
+        and history[to].time - history[from].time >= pause_ms
+        and every i in from..=to {
+          stroke.direction.distance(place, history[i].position) <= slack
+        }
+    }
+  }
+}
+
+spec fn stops_partway(stroke: Stroke, history: [Reading]) -> Bool {
+  any place: Int {
+    lingers_at(place, stroke, history)
+      and stroke.direction.distance(stroke.origin, place) > end_margin
+      and stroke.direction.distance(place, stroke.reach) > end_margin
+  }
+}
+
 pub type Splitter {
   pub readonly current: Stroke? = none,
   pub readonly latest: Reading = Reading {},
@@ -103,6 +128,12 @@ pub fn Splitter.new() -> Splitter { Splitter {} }
 pub fn Splitter.feed(edit self, reading: Reading) -> Stroke? {
   claim @history == old @history + [reading]
   claim if result is some(stroke) { is_true_to(stroke, @history) and stroke == old @current }
+
+  // Nobody is marked with a stop unless they made one partway, which a short stroke has no room
+  // for.
+  claim if result is some(stroke) and stroke.pauses > 0 {
+    stops_partway(stroke, @history) and stroke.length() > 10 * groove.degree
+  }
 
   // No cut is counted twice, since a new stroke takes no step that an earlier one could have.
   claim if @current is some(stroke) and (result is not none or old @current is none) {

@@ -1,4 +1,5 @@
 import ./groove { degree }
+import ./hands { eased_angle }
 
 // `move` turns the record by some degrees in 20 ms, and `wait` lets up to 255 ms go by.
 type Step = move(i8) | wait(u8) | flip | use(Mover)
@@ -23,9 +24,11 @@ fn readings_of(steps: [Step]) -> List<Reading> {
   readings
 }
 
-fn split(steps: [Step]) -> List<Stroke> {
+fn split(steps: [Step]) -> List<Stroke> { strokes_of(readings_of(steps)[1..]) }
+
+fn strokes_of(readings: [Reading]) -> List<Stroke> {
   var splitter = Splitter(), strokes = List<Stroke>()
-  for reading in readings_of(steps)[1..] {
+  for reading in readings {
     if splitter.feed(reading) is some(stroke) { strokes.push(stroke) }
   }
 
@@ -98,4 +101,69 @@ test "every clear move is in a stroke that goes its way" (steps: List<Step>) {
     way = if moved > 0 { Direction.forward } else { :back }
     expect strokes.any(stroke => stroke.first < i <= stroke.last and stroke.direction == way)
   }
+}
+
+fn hand_at(time: Int, position: Int) -> Reading { Reading { time, position, mover: :hand } }
+
+// The hand strides on to a new place, and then creeps up to 1.5° past it while some time goes by.
+// Distances are in half degrees, so that many places are exactly 5° from an end.
+data Leg { stride: Stride, creep: Creep, wait: Wait }
+type Stride = Int where 4 <= it <= 14
+type Creep = Int where 0 <= it <= 3
+
+table Wait    | ms: Int {
+  passing     | 0
+  brief       | 79
+  just_enough | 80
+  long        | 400
+}
+
+test "a stroke's stops are just its waits that begin over 5° from both ends" (
+  legs: List<Leg>,
+  is_push: Bool,
+) {
+  half = if is_push { degree / 2 } else { -degree / 2 }
+
+  // The stroke sets out from the far end of another, 20° from where the record was grabbed.
+  var readings: List<Reading> = [hand_at(0, 0), hand_at(20, -40 * half)]
+  var time = 20, place = 0, far_end = 0, waits = List<Int>()
+  for leg in legs {
+    place += leg.stride
+    far_end = place + leg.creep
+    readings.push(hand_at(time + 20, (place - 40) * half))
+    time += 20 + leg.wait.ms
+    readings.push(hand_at(time, (far_end - 40) * half))
+    if leg.wait.ms >= 80 { waits.push(place) }
+  }
+
+  stops = waits.count(began => began > 10 and far_end - began > 10)
+  expect strokes_of(readings).sum(stroke => stroke.pauses) == stops
+}
+
+type Sweep = Int where 15 <= it <= 170
+type StrokeMs = Int where 100 <= it <= 1000
+type ReportMs = Int where 4 <= it <= 33
+
+test "easing in and out is never a stop" (degrees: Sweep, stroke_ms: StrokeMs, gap: ReportMs) {
+  var readings = List<Reading>()
+  for time in 0..=2 * stroke_ms by gap {
+    readings.push(hand_at(time, eased_angle(degrees, stroke_ms, time)))
+  }
+
+  expect strokes_of(readings).map(stroke => stroke.pauses) == [0, 0]
+}
+
+// The stops in a push that's brisk at both ends, and goes through its middle at a steady speed.
+fn stops_at_speed(degrees_a_second: Int) -> Int {
+  var readings: List<Reading> = [hand_at(0, 0)]
+  for ms in 0..=100 {
+    readings.push(hand_at(20 + ms, 20 * degree + ms * degrees_a_second * degree / 1000))
+  }
+
+  readings.push(hand_at(140, 60 * degree))
+  strokes_of(readings).sum(stroke => stroke.pauses)
+}
+
+test "a crawl through the middle is a stop, up to 18.75° a second" {
+  expect stops_at_speed(18) == 1 and stops_at_speed(19) == 0
 }
