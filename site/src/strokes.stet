@@ -36,6 +36,8 @@ pub data Stroke {
   headway: Reading,
   cuts: Int = 0,
   pauses: Int = 0,
+  // Where it has paused within the margin of `reach`. These count only if it goes far enough on.
+  pending_pauses: List<Int> = [],
   // How far it has gone with the fader open.
   heard: Int = 0,
 }
@@ -63,9 +65,17 @@ fn Stroke.extend(edit self, reading: Reading) {
 
   if @direction.distance(@reach, reading.position) > 0 { @reach = reading.position }
   if @direction.distance(@headway.position, reading.position) > slack {
-    if @end.time - @headway.time >= pause_ms { @pauses += 1 }
+    if @end.time - @headway.time >= pause_ms
+        and @direction.distance(@origin, @headway.position) > end_margin {
+      @pending_pauses.push(@headway.position)
+    }
+
     @headway = reading
   }
+
+  (direction, reach) = (@direction, @reach)
+  @pauses += @pending_pauses.count(place => direction.distance(place, reach) > end_margin)
+  @pending_pauses.retain(place => direction.distance(place, reach) <= end_margin)
 
   @end = reading
   @last += 1
@@ -86,8 +96,7 @@ pub spec fn is_true_to(stroke: Stroke, history: [Reading]) -> Bool {
     and stroke.cuts == closures(history[stroke.first..stroke.last + 1])
 }
 
-// Somewhere in the stroke, the record reached this place, and then got no further for a pause's
-// time.
+// The stroke reached this place, and then made no headway for as long as a pause takes.
 spec fn lingers_at(place: Int, stroke: Stroke, history: [Reading]) -> Bool {
   any from in stroke.first..stroke.last {
     any to in from..stroke.last {
@@ -108,6 +117,15 @@ spec fn stops_partway(stroke: Stroke, history: [Reading]) -> Bool {
   }
 }
 
+// This is what lets a pause be measured from `headway` alone.
+spec fn has_stayed_near_headway(stroke: Stroke, history: [Reading]) -> Bool {
+  any from in stroke.first..=stroke.last {
+    history[from] == stroke.headway and every i in from..=stroke.last {
+      stroke.direction.distance(stroke.headway.position, history[i].position) <= slack
+    }
+  }
+}
+
 pub type Splitter {
   pub readonly current: Stroke? = none,
   pub readonly latest: Reading = Reading {},
@@ -121,6 +139,14 @@ pub type Splitter {
   claim if @current is some(stroke) { is_true_to(stroke, @history) and stroke.mover != :cue }
   claim if @current is some(stroke) { stroke.last == @latest_number and stroke.length() > slack }
   claim if @current is some(stroke) { stroke.mover == @latest.mover }
+  claim if @current is some(stroke) { has_stayed_near_headway(stroke, @history) }
+  claim if @current is some(stroke) {
+    every place in stroke.pending_pauses {
+      lingers_at(place, stroke, @history)
+        and stroke.direction.distance(stroke.origin, place) > end_margin
+    }
+  }
+  claim if @current is some(stroke) and stroke.pauses > 0 { stops_partway(stroke, @history) }
 
 pub fn Splitter.new() -> Splitter { Splitter {} }
 
@@ -129,8 +155,7 @@ pub fn Splitter.feed(edit self, reading: Reading) -> Stroke? {
   claim @history == old @history + [reading]
   claim if result is some(stroke) { is_true_to(stroke, @history) and stroke == old @current }
 
-  // Nobody is marked with a stop unless they made one partway, which a short stroke has no room
-  // for.
+  // Nobody is marked with a stop unless they made one partway. A short stroke has no room for one.
   claim if result is some(stroke) and stroke.pauses > 0 {
     stops_partway(stroke, @history) and stroke.length() > 10 * groove.degree
   }
