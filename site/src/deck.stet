@@ -1,6 +1,7 @@
 // The whole instrument. Every input comes in here, and becomes one reading, so what's heard, drawn
 // and named all comes from the same readings.
 import ./groove { Angle }
+import ./measures
 import ./platter { Platter }
 import ./scratches { Scratch }
 import ./strokes { Mover, Reading, Splitter, Stroke }
@@ -34,6 +35,8 @@ pub type Deck {
   previous: Stroke? = none,
 }
   claim @splitter.latest.position == @platter.position
+  claim measures.is_in_time_order(@splitter.history)
+  claim if @previous is some(stroke) { strokes.is_true_to(stroke, @splitter.history) }
 
 pub fn Deck.new() -> Deck { Deck {} }
 
@@ -56,7 +59,9 @@ pub fn Deck.take_input(edit self, time: Int, input: Input) -> Outcome {
 
   claim @previous == if result.finished is none { old @previous } else { result.finished }
   claim if result.attempt is some(attempt) {
-    old @previous == attempt.out and result.finished == attempt.back
+    old @previous == attempt.out
+      and result.finished == attempt.back
+      and strokes.is_true_to(attempt.out, @splitter.history)
   }
 
   now = max(time, @time())

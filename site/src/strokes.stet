@@ -1,5 +1,6 @@
 // Splits the record's motion into strokes, and counts the cuts in each.
 import ./groove
+import ./measures { has_the_stops_of, is_clear, is_measured_by, readings_in, tremble }
 
 // Motion of up to a degree and a half is a hand's tremble, and doesn't start or turn a stroke.
 pub const slack = groove.degree * 3 / 2
@@ -57,7 +58,20 @@ fn Stroke.goes_on(self, reading: Reading) -> Bool {
     and @end.time - @headway.time < rest_ms
 }
 
-fn Stroke.extend(edit self, reading: Reading) {
+// `earlier` has the stroke's readings so far, which only the proofs need.
+fn Stroke.extend(edit self, reading: Reading, earlier: ProofOnly<List<Reading>>) {
+  proved require earlier.last() == @end and @direction.distance(reading.position, @reach) <= slack
+  proved require if earlier.size == 1 {
+    self == stroke_toward(reading, @origin, @start, @first)
+      and @start == @end
+      and (@origin - @start.position).abs() <= slack
+  } else {
+    is_measured_by(self, earlier) and has_the_stops_of(self, earlier)
+  }
+
+  claim is_measured_by(self, earlier + [reading])
+  claim has_the_stops_of(self, earlier + [reading])
+
   if @end.is_open and not reading.is_open { @cuts += 1 }
   if @end.is_open {
     @heard += max(0, @direction.distance(@end.position, reading.position))
@@ -73,12 +87,30 @@ fn Stroke.extend(edit self, reading: Reading) {
     @headway = reading
   }
 
+  @count_pauses_left_behind()
+  @end = reading
+  @last += 1
+
+  prove (earlier + [reading])[..earlier.size] == earlier
+  proof measures.going_further(
+    @direction,
+    @origin,
+    old @reach,
+    @reach,
+    measures.waits(@direction, earlier),
+    old @headway.position,
+  )
+}
+
+fn Stroke.count_pauses_left_behind(edit self) {
+  claim @pauses
+    == old @pauses + (old @pending_pauses).count(place => is_clear(@direction, place, @reach))
+  claim @pending_pauses
+    == (old @pending_pauses).filter(place => not is_clear(@direction, place, @reach))
+
   (direction, reach) = (@direction, @reach)
   @pauses += @pending_pauses.count(place => direction.distance(place, reach) > end_margin)
   @pending_pauses.retain(place => direction.distance(place, reach) <= end_margin)
-
-  @end = reading
-  @last += 1
 }
 
 // How many times the fader goes from open to closed, from one of these readings to the next.
@@ -88,42 +120,15 @@ spec fn closures(readings: [Reading]) -> Int {
   closures(readings[..newest]) + Int(readings[newest - 1].is_open and not readings[newest].is_open)
 }
 
-// The stroke is a stretch of the history, and has exactly as many cuts as that has closures.
+// The stroke is a stretch of the history. It has exactly as many cuts as that has closures, and the
+// speed, the sound and the stops that it shows.
 pub spec fn is_true_to(stroke: Stroke, history: [Reading]) -> Bool {
   0 <= stroke.first < stroke.last < history.size
     and stroke.start == history[stroke.first]
     and stroke.end == history[stroke.last]
-    and stroke.cuts == closures(history[stroke.first..stroke.last + 1])
-}
-
-// The stroke reached this place, and then made no headway for as long as a pause takes.
-spec fn lingers_at(place: Int, stroke: Stroke, history: [Reading]) -> Bool {
-  any from in stroke.first..stroke.last {
-    any to in from..stroke.last {
-      history[from].position == place
-        and history[to].time - history[from].time >= pause_ms
-        and every i in from..=to {
-          stroke.direction.distance(place, history[i].position) <= slack
-        }
-    }
-  }
-}
-
-spec fn stops_partway(stroke: Stroke, history: [Reading]) -> Bool {
-  any place: Int {
-    lingers_at(place, stroke, history)
-      and stroke.direction.distance(stroke.origin, place) > end_margin
-      and stroke.direction.distance(place, stroke.reach) > end_margin
-  }
-}
-
-// This is what lets a pause be measured from `headway` alone.
-spec fn has_stayed_near_headway(stroke: Stroke, history: [Reading]) -> Bool {
-  any from in stroke.first..=stroke.last {
-    history[from] == stroke.headway and every i in from..=stroke.last {
-      stroke.direction.distance(stroke.headway.position, history[i].position) <= slack
-    }
-  }
+    and stroke.cuts == closures(readings_in(stroke, history))
+    and is_measured_by(stroke, readings_in(stroke, history))
+    and has_the_stops_of(stroke, readings_in(stroke, history))
 }
 
 pub type Splitter {
@@ -139,14 +144,12 @@ pub type Splitter {
   claim if @current is some(stroke) { is_true_to(stroke, @history) and stroke.mover != :cue }
   claim if @current is some(stroke) { stroke.last == @latest_number and stroke.length() > slack }
   claim if @current is some(stroke) { stroke.mover == @latest.mover }
-  claim if @current is some(stroke) { has_stayed_near_headway(stroke, @history) }
-  claim if @current is some(stroke) {
-    every place in stroke.pending_pauses {
-      lingers_at(place, stroke, @history)
-        and stroke.direction.distance(stroke.origin, place) > end_margin
-    }
+  claim if @current is none and @latest.mover != :cue {
+    (@latest.position - @anchor).abs() <= tremble
   }
-  claim if @current is some(stroke) and stroke.pauses > 0 { stops_partway(stroke, @history) }
+  claim if @current is some(stroke) {
+    0 <= stroke.direction.distance(@latest.position, stroke.reach) <= tremble
+  }
 
 pub fn Splitter.new() -> Splitter { Splitter {} }
 
@@ -154,11 +157,6 @@ pub fn Splitter.new() -> Splitter { Splitter {} }
 pub fn Splitter.feed(edit self, reading: Reading) -> Stroke? {
   claim @history == old @history + [reading]
   claim if result is some(stroke) { is_true_to(stroke, @history) and stroke == old @current }
-
-  // Nobody is marked with a stop unless they made one partway. A short stroke has no room for one.
-  claim if result is some(stroke) and stroke.pauses > 0 {
-    stops_partway(stroke, @history) and stroke.length() > 10 * groove.degree
-  }
 
   // No cut is counted twice, since a new stroke takes no step that an earlier one could have.
   claim if @current is some(stroke) and (result is not none or old @current is none) {
@@ -188,7 +186,12 @@ pub fn Splitter.feed(edit self, reading: Reading) -> Stroke? {
     @current = stroke_toward(reading, @anchor, @latest, @latest_number)
   }
 
-  if edit @current is some(stroke) { stroke.extend(reading) }
+  if edit @current is some(stroke) {
+    spec earlier = readings_in(stroke, @history)
+    stroke.extend(reading, proof_only(earlier))
+    prove readings_in(stroke, @history + [reading]) == earlier + [reading]
+  }
+
   @latest = reading
   @latest_number += 1
   @history = proof_only(@history + [reading])

@@ -105,6 +105,31 @@ test "every clear move is in a stroke that goes its way" (steps: List<Step>) {
 
 fn hand_at(time: Int, position: Int) -> Reading { Reading { time, position, mover: :hand } }
 
+// A push of 40°, which is silent but for one step of this many samples.
+fn is_heard_after(open_for: Int) -> Bool {
+  strokes_of([
+    Reading { ..hand_at(0, 0), is_open: false },
+    hand_at(20, 20 * degree),
+    Reading { ..hand_at(40, 20 * degree + open_for), is_open: false },
+    Reading { ..hand_at(60, 40 * degree), is_open: false },
+  ])[0].is_heard()
+}
+
+// A degree and a half is 360 samples.
+test is_heard_after {
+  0    => false
+  360  => false
+  361  => true
+  -360 => false
+}
+
+test "a stroke's time includes its stops, but no wait before it or at its far end" {
+  strokes = split([
+    :wait(200), :move(20), :wait(90), :move(20), :move(1), :wait(200), :move(-20), :move(-20),
+  ])
+  expect strokes.map(stroke => stroke.moving_ms()) == [130, 40]
+}
+
 // The hand strides on to a new place, and then creeps up to 1.5° past it while some time goes by.
 // Distances are in half degrees, so that many places are exactly 5° from an end.
 data Leg { stride: Stride, creep: Creep, wait: Wait }

@@ -1,0 +1,221 @@
+// What a stroke's measures mean, worked out from its readings alone. Only the proofs run this. It
+// has its own numbers and helpers, taken from README.md, so that a slip in strokes.stet isn't in
+// both.
+import ./groove { degree }
+import ./strokes { Direction, Reading, Stroke }
+
+part proofs/measures
+
+pub const tremble = degree + degree / 2
+const shortest_stop_ms = 80
+const margin = 5 * degree
+
+// How far on a position is, for a stroke that goes this way.
+pub spec fn along(way: Direction, position: Int) -> Int {
+  match way {
+    :forward => position
+    :back => -position
+  }
+}
+
+pub spec fn readings_in(stroke: Stroke, history: [Reading]) -> [Reading] {
+  history[stroke.first..stroke.last + 1]
+}
+
+// How far the record goes this way, over all the steps that begin with the fader open.
+pub spec fn open_travel(way: Direction, readings: [Reading]) -> Int {
+  if readings.size < 2 { return 0 }
+  (from, to) = (readings[readings.size - 2], readings[readings.size - 1])
+  gone = along(way, to.position) - along(way, from.position)
+  open_travel(way, readings[..readings.size - 1]) + if from.is_open and gone > 0 { gone } else { 0 }
+}
+
+// The furthest on that the record gets.
+pub spec fn furthest(way: Direction, readings: [Reading]) -> Int {
+  last = readings.last() else return 0
+  newest = along(way, last.position)
+  if readings.size == 1 {
+    newest
+  } else {
+    max(furthest(way, readings[..readings.size - 1]), newest)
+  }
+}
+
+// Which reading is the latest gain. A stroke's first step is a gain, and so is each that gets more
+// than 1.5° past the gain before it.
+pub spec fn latest_gain(way: Direction, readings: [Reading]) -> Int {
+  claim if readings.size >= 2 { 1 <= result < readings.size }
+
+  newest = readings.size - 1
+  if newest <= 1 { return newest }
+  before = latest_gain(way, readings[..newest])
+  gone = along(way, readings[newest].position) - along(way, readings[before].position)
+  if gone > tremble { newest } else { before }
+}
+
+// Each place where the record gained, then went 80 ms with no gain, and then gained again. A wait
+// is listed at the gain that ends it, so it's listed once.
+pub spec fn waits(way: Direction, readings: [Reading]) -> [Int] {
+  newest = readings.size - 1
+  if newest <= 1 { return [] }
+  began = readings[latest_gain(way, readings[..newest])]
+  is_wait = latest_gain(way, readings) == newest
+    and readings[newest - 1].time - began.time >= shortest_stop_ms
+  if is_wait {
+    waits(way, readings[..newest]) + [began.position]
+  } else {
+    waits(way, readings[..newest])
+  }
+}
+
+pub spec fn is_clear(way: Direction, from: Int, to: Int) -> Bool {
+  along(way, to) - along(way, from) > margin
+}
+
+// How many of these places are more than 5° from both ends.
+pub spec fn partway(way: Direction, origin: Int, reach: Int, places: [Int]) -> Int {
+  places.count(place => is_clear(way, origin, place) and is_clear(way, place, reach))
+}
+
+// Those that will be, if the stroke goes far enough on.
+pub spec fn not_yet_partway(way: Direction, origin: Int, reach: Int, places: [Int]) -> [Int] {
+  places.filter(place => is_clear(way, origin, place) and not is_clear(way, place, reach))
+}
+
+// The stroke has one stop for each of its waits that's partway, and no others.
+pub spec fn has_the_stops_of(stroke: Stroke, readings: [Reading]) -> Bool {
+  (way, origin, reach) = (stroke.direction, stroke.origin, stroke.reach)
+  stroke.pauses == partway(way, origin, reach, waits(way, readings))
+    and stroke.pending_pauses == not_yet_partway(way, origin, reach, waits(way, readings))
+}
+
+pub spec fn is_in_time_order(readings: [Reading]) -> Bool {
+  every later in 0..readings.size {
+    every earlier in 0..later { readings[earlier].time <= readings[later].time }
+  }
+}
+
+// The record never comes back more than 1.5° from the furthest that it has got.
+spec fn never_turns(way: Direction, readings: [Reading]) -> Bool {
+  last = readings.last() else return true
+  furthest(way, readings) - along(way, last.position) <= tremble
+    and never_turns(way, readings[..readings.size - 1])
+}
+
+// The stroke's far end, its speed and whether it was heard are just what its readings show.
+pub spec fn is_measured_by(stroke: Stroke, readings: [Reading]) -> Bool {
+  way = stroke.direction
+  readings.size >= 2
+    and stroke.start == readings[0]
+    and (stroke.origin - readings[0].position).abs() <= tremble
+    and along(way, readings[1].position) - along(way, stroke.origin) > tremble
+    and never_turns(way, readings)
+    and along(way, stroke.reach) == furthest(way, readings)
+    and stroke.headway == readings[latest_gain(way, readings)]
+    and stroke.heard == open_travel(way, readings)
+}
+
+// A stroke is heard if it goes more than 1.5° its own way while the fader is open.
+pub proof fn what_is_heard(stroke: Stroke, readings: [Reading]) {
+  require is_measured_by(stroke, readings)
+  claim stroke.is_heard() == (open_travel(stroke.direction, readings) > tremble)
+
+  // Nobody is told that a stroke was heard if the fader was closed whenever the record moved.
+  claim if every i in 1..readings.size {
+    not readings[i - 1].is_open or readings[i].position == readings[i - 1].position
+  } {
+    not stroke.is_heard()
+  }
+
+  // Nor that it was silent, if it went more than 3° with the fader open all the way.
+  claim if stroke.length() > 3 * degree and every reading in readings { reading.is_open } {
+    stroke.is_heard()
+  }
+
+  open_travel_covers_the_reach(stroke.direction, readings)
+}
+
+// A stroke is timed from its first reading to its last gain.
+pub proof fn how_long_it_takes(stroke: Stroke, readings: [Reading]) {
+  require is_measured_by(stroke, readings)
+
+  spec way = stroke.direction
+  spec timed_to = latest_gain(way, readings)
+  claim stroke.moving_ms() == readings[timed_to].time - readings[0].time
+
+  // The clock doesn't stop until the record is within 1.5° of its far end.
+  claim along(way, stroke.reach) - along(way, readings[timed_to].position) <= tremble
+
+  // It only runs to somewhere new, so waiting at the far end doesn't make a stroke slow.
+  claim every i in 1..timed_to {
+    along(way, readings[i].position) < along(way, readings[timed_to].position)
+  }
+
+  a_gain_is_near_the_front(way, readings)
+}
+
+// The record reached this place, and then got no more than 1.5° further for 80 ms.
+spec fn lingers_at(way: Direction, place: Int, readings: [Reading]) -> Bool {
+  any from in 0..readings.size {
+    any to in from..readings.size {
+      readings[from].position == place
+        and readings[to].time - readings[from].time >= shortest_stop_ms
+        and every i in from..=to {
+          along(way, readings[i].position) - along(way, place) <= tremble
+        }
+    }
+  }
+}
+
+// Nobody is marked with a stop unless they made one partway. A short stroke has no room for one.
+pub proof fn no_stop_is_made_up(stroke: Stroke, readings: [Reading]) {
+  require has_the_stops_of(stroke, readings) and stroke.pauses > 0
+
+  spec way = stroke.direction
+  claim any place in waits(way, readings) {
+    lingers_at(way, place, readings)
+      and is_clear(way, stroke.origin, place)
+      and is_clear(way, place, stroke.reach)
+  }
+
+  claim stroke.length() > 10 * degree
+
+  each_wait_lingered(way, readings)
+}
+
+// However long the hand stays in one place, that isn't counted as two stops.
+pub proof fn no_stop_is_counted_twice(way: Direction, readings: [Reading]) {
+  spec places = waits(way, readings)
+  claim every later in 0..places.size {
+    every earlier in 0..later {
+      along(way, places[later]) - along(way, places[earlier]) > tremble
+    }
+  }
+
+  waits_move_on(way, readings)
+}
+
+// If the record stands still for 80 ms, the stroke has a stop. A stop can begin up to 1.5° from
+// where the record stands, so that has to be more than 6.5° from both ends.
+pub proof fn no_stop_is_missed(stroke: Stroke, readings: [Reading], from: Int, to: Int) {
+  require is_measured_by(stroke, readings) and has_the_stops_of(stroke, readings)
+  require is_in_time_order(readings)
+  require 0 <= from < to < readings.size
+  require readings[to].time - readings[from].time >= shortest_stop_ms
+  require every i in from..=to { readings[i].position == readings[from].position }
+
+  spec way = stroke.direction
+  spec place = along(way, readings[from].position)
+  claim if place - along(way, stroke.origin) > margin + tremble
+      and along(way, stroke.reach) - place > margin + tremble {
+    stroke.pauses > 0
+  }
+
+  if place - along(way, stroke.origin) > margin + tremble
+      and along(way, stroke.reach) - place > margin + tremble {
+    a_gain_is_near_the_front(way, readings[..from + 1])
+    a_gain_is_near_the_front(way, readings)
+    never_turned(way, readings, from)
+    standing_still_is_a_wait(way, readings, from, to)
+  }
+}

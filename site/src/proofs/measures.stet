@@ -1,0 +1,127 @@
+// The inductions behind the claims in measures.stet and strokes.stet.
+part of measures
+
+proof fn open_travel_covers_the_reach(way: Direction, readings: [Reading]) {
+  require readings.size >= 1
+  claim if every reading in readings { reading.is_open } {
+    open_travel(way, readings) >= furthest(way, readings) - along(way, readings[0].position)
+      and along(way, readings[readings.size - 1].position) <= furthest(way, readings)
+  }
+
+  if readings.size > 1 {
+    open_travel_covers_the_reach(way, readings[..readings.size - 1])
+  }
+}
+
+proof fn a_gain_is_near_the_front(way: Direction, readings: [Reading]) {
+  require readings.size >= 2 and along(way, readings[0].position) < along(way, readings[1].position)
+
+  spec gain = latest_gain(way, readings)
+  spec place = along(way, readings[gain].position)
+  claim place <= furthest(way, readings) <= place + tremble
+  claim every i in 0..readings.size { along(way, readings[i].position) <= furthest(way, readings) }
+  claim every i in 0..gain { along(way, readings[i].position) < place }
+
+  if readings.size > 2 { a_gain_is_near_the_front(way, readings[..readings.size - 1]) }
+}
+
+// As a stroke goes further, a wait can only go from being not yet partway to being partway.
+pub proof fn going_further(
+  way: Direction,
+  origin: Int,
+  reach: Int,
+  further: Int,
+  places: [Int],
+  next: Int,
+) {
+  require along(way, reach) <= along(way, further)
+
+  spec pending = not_yet_partway(way, origin, reach, places)
+  claim partway(way, origin, further, places)
+    == partway(way, origin, reach, places) + pending.count(place => is_clear(way, place, further))
+  claim not_yet_partway(way, origin, further, places)
+    == pending.filter(place => not is_clear(way, place, further))
+  claim not_yet_partway(way, origin, further, places + [next])
+    == (if is_clear(way, origin, next) { pending + [next] } else { pending }).filter(
+      place => not is_clear(way, place, further)
+    )
+
+  if places.size > 0 {
+    going_further(way, origin, reach, further, places[..places.size - 1], next)
+  }
+}
+
+proof fn each_wait_lingered(way: Direction, readings: [Reading]) {
+  claim every place in waits(way, readings) { lingers_at(way, place, readings) }
+
+  if readings.size > 2 {
+    spec earlier = readings[..readings.size - 1]
+    each_wait_lingered(way, earlier)
+    stays_near_the_gain(way, earlier)
+    prove every place in waits(way, earlier) { lingers_at(way, place, readings) }
+    spec began = earlier[latest_gain(way, earlier)]
+    prove if earlier[earlier.size - 1].time - began.time >= shortest_stop_ms {
+      lingers_at(way, began.position, readings)
+    }
+  }
+}
+
+proof fn stays_near_the_gain(way: Direction, readings: [Reading]) {
+  require readings.size >= 2
+
+  spec gain = latest_gain(way, readings)
+  claim every i in gain..readings.size {
+    along(way, readings[i].position) - along(way, readings[gain].position) <= tremble
+  }
+
+  if readings.size > 2 { stays_near_the_gain(way, readings[..readings.size - 1]) }
+}
+
+proof fn waits_move_on(way: Direction, readings: [Reading]) {
+  spec places = waits(way, readings)
+  claim every place in places {
+    along(way, readings[latest_gain(way, readings)].position) - along(way, place) > tremble
+  }
+
+  claim every later in 0..places.size {
+    every earlier in 0..later {
+      along(way, places[later]) - along(way, places[earlier]) > tremble
+    }
+  }
+
+  if readings.size > 2 { waits_move_on(way, readings[..readings.size - 1]) }
+}
+
+// The gain before a standstill is still the latest, or else it has been listed as a wait.
+proof fn standing_still_is_a_wait(way: Direction, readings: [Reading], from: Int, to: Int) {
+  require is_in_time_order(readings) and 1 <= from < to < readings.size
+  require readings[to].time - readings[from].time >= shortest_stop_ms
+  require every i in from..=to { readings[i].position == readings[from].position }
+
+  spec gain = latest_gain(way, readings[..from + 1])
+  claim latest_gain(way, readings) == gain or waits(way, readings).has(readings[gain].position)
+
+  if readings.size > to + 1 {
+    standing_still_is_a_wait(way, readings[..readings.size - 1], from, to)
+  } else {
+    standing_still_gains_nothing(way, readings, from)
+  }
+}
+
+proof fn standing_still_gains_nothing(way: Direction, readings: [Reading], from: Int) {
+  require 1 <= from < readings.size
+  require every i in from..readings.size { readings[i].position == readings[from].position }
+  claim latest_gain(way, readings) == latest_gain(way, readings[..from + 1])
+
+  if readings.size > from + 1 {
+    standing_still_gains_nothing(way, readings[..readings.size - 1], from)
+    stays_near_the_gain(way, readings[..readings.size - 1])
+  }
+}
+
+proof fn never_turned(way: Direction, readings: [Reading], at: Int) {
+  require never_turns(way, readings) and 0 <= at < readings.size
+  claim furthest(way, readings[..at + 1]) - along(way, readings[at].position) <= tremble
+
+  if readings.size > at + 1 { never_turned(way, readings[..readings.size - 1], at) }
+}
