@@ -1,4 +1,4 @@
-import test_tabs { BrowserTab, open_tab, wait }
+import test_tabs { BrowserTab, css, open_tab, wait }
 import ./hands { grab, names, open_still, sweep, turned }
 
 with test_tabs
@@ -36,6 +36,8 @@ test "a pointer takes the record from the arrows, but not the other way about" {
   hold(tab, "right", 300ms)
   sweep(tab, [10])
   expect turned(tab) == 90
+  expect tab.attribute(css(".strokes li:first-child"), "title") == "Push 80°, 0 cuts"
+  expect tab.attribute(css(".strokes li:last-child"), "title") == "Push 10°, 0 cuts"
 }
 
 test "a nudge of an arrow at the end of the push doesn't spoil a baby" {

@@ -66,7 +66,14 @@ pub fn Deck.take_input(edit self, time: Int, input: Input) -> Outcome {
 
   now = max(time, @time())
   is_open = if input is :fader(opens) { opens } else { @is_open() }
-  mover = mover_for(@platter.drive)
+
+  // When one hand takes the record from another, it's in neither for a step, which ends the stroke.
+  mover = if input is :grab(_) and @splitter.latest.mover == :hand {
+    Mover.deck
+  } else {
+    mover_for(@platter.drive)
+  }
+
   @platter.advance(now - @time())
   apply(edit @platter, input)
 

@@ -89,3 +89,18 @@ test "a slow baby that eases in and out is a baby" {
 
   expect names == [Scratch.baby, Scratch.baby]
 }
+
+test "a second hand that grabs the record ends the first one's stroke" {
+  takeover: List<Input> = [:grab(60 * degree)]
+  expect names_held(push + takeover + pull).is_empty()
+  expect names_held([to(-30), :grab(0)] + push + pull) == ["baby"]
+}
+
+test "a run ends at the input after a grab, even if that's another grab" {
+  var deck = Deck()
+  for input in [Input.motor(true), :wait, :wait, :grab(0)] {
+    _ = deck.take_input(deck.time() + 50, input)
+  }
+
+  expect deck.take_input(deck.time(), :grab(0)).finished?.mover == Mover.deck
+}
