@@ -35,6 +35,7 @@ pub type Deck {
   previous: Stroke? = none,
 }
   claim @splitter.latest.position == @platter.position
+  claim if @splitter.latest.mover == :hand { @platter.drive is not :cueing(_) }
   claim measures.is_in_time_order(@splitter.history)
   claim if @previous is some(stroke) { strokes.is_true_to(stroke, @splitter.history) }
 
@@ -43,14 +44,49 @@ pub fn Deck.new() -> Deck { Deck {} }
 pub fn Deck.time(self) -> Int { @splitter.latest.time }
 pub fn Deck.is_open(self) -> Bool { @splitter.latest.is_open }
 
+// The latest input was a grab, a release or a cue, so the next reading will have a new mover.
+spec fn is_changing_hands(deck: Deck) -> Bool {
+  mover_for(deck.platter.drive) != deck.splitter.latest.mover
+}
+
 // Lets time pass until `time`, and then takes the input. One that arrives late counts as now.
 pub fn Deck.take_input(edit self, time: Int, input: Input) -> Outcome {
   // Every move of the fader reaches the strokes, and nothing else opens or closes it.
   claim @splitter.history == old @splitter.history + [result.reading]
   claim result.reading.is_open == if input is :fader(is_open) { is_open } else { old @is_open() }
-  claim result.reading.position == @platter.position and result.reading.time >= old @time()
+  claim result.reading.position == @platter.position
+  claim result.reading.time == max(time, old @time())
+
+  // A held record goes just where the hand drags it.
+  claim if old @platter.drive is :held(grip) {
+    @platter.position - old @platter.position
+      == if input is :drag(hand) { groove.shortest_way(grip.hand, hand) } else { 0 }
+  }
 
   claim if result.finished is some(stroke) { strokes.is_true_to(stroke, @splitter.history) }
+
+  // The record is in a hand from a grab until a release, and only then is its motion a hand's.
+  spec was_held = old @platter.is_held()
+  spec is_takeover = was_held and input is :grab(_)
+  claim @platter.is_held() == (input is :grab(_) or (was_held and input != :let_go))
+  claim if not is_takeover { (result.reading.mover == :hand) == was_held }
+  claim (result.reading.mover == :cue) == (old @platter.drive is :cueing(_))
+
+  // A grab, a release or a cue ends a stroke, which is handed over with the next input at the
+  // latest. Otherwise only a rest or a turn does. A held record can't be cued.
+  claim if @splitter.current is not none {
+    is_changing_hands(self)
+      == if was_held { input is :let_go | :grab(_) } else { input is :grab(_) | :cue(_) }
+  }
+
+  claim if old @splitter.current is some(stroke) {
+    (result.finished is not none)
+      == (is_changing_hands(old self)
+        or is_takeover
+        or strokes.rests_or_turns(stroke, old @splitter.history, @platter.position))
+  }
+
+  claim if result.finished is not none { result.finished == old @splitter.current }
 
   // An attempt is made of the last two strokes to finish, whenever those are a pair.
   claim if old @previous is some(out) and result.finished is some(back) {

@@ -8,6 +8,7 @@ part proofs/measures
 
 pub const tremble = degree + degree / 2
 const shortest_stop_ms = 80
+const shortest_rest_ms = 500
 const margin = 5 * degree
 
 // How far on a position is, for a stroke that goes this way.
@@ -113,6 +114,40 @@ pub spec fn is_measured_by(stroke: Stroke, readings: [Reading]) -> Bool {
     and along(way, stroke.reach) == furthest(way, readings)
     and stroke.headway == readings[latest_gain(way, readings)]
     and stroke.heard == open_travel(way, readings)
+}
+
+// This position is more than 1.5° back from the furthest that the readings get.
+pub spec fn is_a_turn(way: Direction, readings: [Reading], position: Int) -> Bool {
+  furthest(way, readings) - along(way, position) > tremble
+}
+
+// The readings end with half a second in which there's no gain.
+pub spec fn is_at_rest(way: Direction, readings: [Reading]) -> Bool {
+  last = readings.last() else return false
+  last.time - readings[latest_gain(way, readings)].time >= shortest_rest_ms
+}
+
+// Here `from` is any reading of the stroke after its first.
+pub proof fn what_a_rest_is(way: Direction, readings: [Reading], from: Int) {
+  require is_in_time_order(readings) and 1 <= from < readings.size
+
+  spec last = readings[readings.size - 1]
+  spec is_long_ago = last.time - readings[from].time >= shortest_rest_ms
+
+  // A record that has stood still for half a second is at rest.
+  spec is_still = every i in from..readings.size { readings[i].position == readings[from].position }
+  claim if is_long_ago and is_still { is_at_rest(way, readings) }
+
+  // One that has gone more than 3° on in less time than that isn't.
+  spec gone = along(way, last.position) - along(way, readings[from].position)
+  claim if not is_long_ago and gone > 3 * degree and never_turns(way, readings) {
+    not is_at_rest(way, readings)
+  }
+
+  if is_still { standing_still_gains_nothing(way, readings, from) }
+  if never_turns(way, readings) { never_turned(way, readings, from) }
+  stays_near_the_gain(way, readings)
+  nothing_is_past_the_furthest(way, readings[..from + 1])
 }
 
 // A stroke is heard if it goes more than 1.5° its own way while the fader is open.

@@ -131,6 +131,13 @@ pub spec fn is_true_to(stroke: Stroke, history: [Reading]) -> Bool {
     and has_the_stops_of(stroke, readings_in(stroke, history))
 }
 
+// The stroke has come to rest, or else the record turns back by going to this position.
+pub spec fn rests_or_turns(stroke: Stroke, history: [Reading], position: Int) -> Bool {
+  readings = readings_in(stroke, history)
+  measures.is_at_rest(stroke.direction, readings)
+    or measures.is_a_turn(stroke.direction, readings, position)
+}
+
 pub type Splitter {
   pub readonly current: Stroke? = none,
   pub readonly latest: Reading = Reading {},
@@ -165,7 +172,9 @@ pub fn Splitter.feed(edit self, reading: Reading) -> Stroke? {
 
   // No cut is lost, since a stroke either goes on or is returned.
   claim if result is none and old @current is some(before) {
-    @current is some(after) and after.first == before.first
+    @current is some(after)
+      and (after.first, after.origin, after.direction)
+        == (before.first, before.origin, before.direction)
   }
 
   // A change of direction ends the stroke, and begins one the other way.
@@ -173,6 +182,27 @@ pub fn Splitter.feed(edit self, reading: Reading) -> Stroke? {
       and reading.mover == before.mover
       and before.direction.distance(reading.position, before.reach) > slack {
     result == before and @current is some(after) and after.direction != before.direction
+  }
+
+  // A stroke ends at a rest, a turn or a change of mover, and at no other time.
+  spec has_new_mover = reading.mover != old @latest.mover
+  claim if old @current is some(before) {
+    (result is not none)
+      == (has_new_mover or rests_or_turns(before, old @history, reading.position))
+  }
+
+  // The next sets out from the far end of the last, or from where its own mover took over. It
+  // begins as soon as the record is more than 1.5° from there, except in a cue.
+  spec base = if has_new_mover { old @latest.position } else { result?.reach else old @anchor }
+  claim if result is not none or old @current is none {
+    (@current is not none) == (reading.mover != :cue and (reading.position - base).abs() > tremble)
+      and (@current?.origin else @anchor) == base
+  }
+
+  // Nobody's clear move is lost, or taken for one the other way.
+  spec moved = reading.position - old @latest.position
+  claim if moved.abs() > 3 * groove.degree and reading.mover != :cue {
+    @current is some(stroke) and (stroke.direction == :forward) == (moved > 0)
   }
 
   finished = if @current is some(stroke) and not stroke.goes_on(reading) { @current } else { none }

@@ -63,6 +63,11 @@ test "a cut while the record is at rest belongs to no stroke" {
   expect outline(steps) == [(20, 0), (20, 0)]
 }
 
+test "a stroke rests after half a second with no gain, even if the hand trembles" {
+  expect outline([:move(20), :wait(250), :wait(249), :move(20)]) == [(40, 0)]
+  expect outline([:move(20), :wait(230), :move(1), :wait(250), :move(20)]) == [(21, 0), (20, 0)]
+}
+
 test "a stop partway is a pause, but one at the turn isn't" {
   strokes = split([:move(20), :wait(200), :move(-10), :wait(80), :move(-5), :wait(79), :move(-5)])
   expect strokes.map(stroke => stroke.pauses) == [0, 1]

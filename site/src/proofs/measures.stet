@@ -13,15 +13,23 @@ proof fn open_travel_covers_the_reach(way: Direction, readings: [Reading]) {
   }
 }
 
+proof fn nothing_is_past_the_furthest(way: Direction, readings: [Reading]) {
+  claim every i in 0..readings.size { along(way, readings[i].position) <= furthest(way, readings) }
+
+  if readings.size > 1 {
+    nothing_is_past_the_furthest(way, readings[..readings.size - 1])
+  }
+}
+
 proof fn a_gain_is_near_the_front(way: Direction, readings: [Reading]) {
   require readings.size >= 2 and along(way, readings[0].position) < along(way, readings[1].position)
 
   spec gain = latest_gain(way, readings)
   spec place = along(way, readings[gain].position)
   claim place <= furthest(way, readings) <= place + tremble
-  claim every i in 0..readings.size { along(way, readings[i].position) <= furthest(way, readings) }
   claim every i in 0..gain { along(way, readings[i].position) < place }
 
+  nothing_is_past_the_furthest(way, readings[..readings.size - 1])
   if readings.size > 2 { a_gain_is_near_the_front(way, readings[..readings.size - 1]) }
 }
 
