@@ -8,8 +8,12 @@ import ./duck { Duck }
 import ./fader { Fader }
 import ./keyboard
 import ./replay { Replay }
+import ./scorecard
 import ./speaker
 import ./turntable { Turntable }
+
+// Only `credit` saves the tally, and it's never given an attempt in which the duck made a step.
+claim never uses Storage.set except [scorecard.credit]
 
 // A key or a button that's let go in another window is never reported.
 task let_go_on_leaving {

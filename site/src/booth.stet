@@ -1,13 +1,14 @@
 // The page's state: the deck, whose hand is on it, and the loop that keeps it turning.
 import ./arrows
 import ./beat
-import ./deck { Deck, Input }
+import ./deck { Input }
 import ./groove { Angle }
 import ./records { Band, Record }
-import ./routines { Move }
+import ./routines
 import ./scorecard
 import ./scratches { Scratch }
 import ./speaker
+import ./stage { Played, Stage }
 import ./strokes
 import ./tape { Tape }
 import ./timekeeper { Timekeeper }
@@ -21,7 +22,8 @@ const doze_ms = strokes.rest_ms + 300
 
 pub type Hand = pointer(id: Int) | arrows | duck
 
-pub var deck = Deck()
+var shared = Stage()
+pub live deck = @shared.deck
 pub var recent = Tape()
 pub var record = Record.mallard
 pub live pressing = @record.press()
@@ -37,9 +39,6 @@ var stirred_at = -doze_ms
 var motor_switch: Bool? = none
 var is_fader_open = true
 
-// What the duck has still to do.
-var moves = Deque<Move>()
-
 pub live position = @deck.platter.position
 pub live is_motor_on = @deck.platter.is_motor_on
 pub live is_duck_playing = @hand == Hand.duck
@@ -47,11 +46,15 @@ live is_awake = @has_beat or @deck.time() - @stirred_at < doze_ms
 
 fn take_input(time: Int, input: Input) {
   before = @position
-  outcome = @deck.take_input(time, input)
-  speaker.send(outcome.reading)
-  @recent.add(outcome)
-  if outcome.attempt is some(attempt) { scorecard.note(attempt, @is_duck_playing, @recent) }
-  if input != :wait or @position != before or @hand is not none { @stirred_at = @deck.time() }
+  pass_on(@shared.take_input(if @is_duck_playing { :duck } else { :player }, time, input))
+  if input != :wait or @position != before { @stirred_at = @deck.time() }
+}
+
+fn pass_on(played: Played) {
+  speaker.send(played.outcome.reading)
+  @recent.add(played.outcome)
+  scorecard.note(played, @recent)
+  if @hand is not none { @stirred_at = @deck.time() }
 }
 
 task turn {
@@ -127,28 +130,27 @@ pub fn start_duck(phrases: [Scratch], stamp: F64) {
   take_over(stamp, :wait)
   first_push = @deck.time() + routines.cueing_ms
   delay = if @has_beat { beat.next_beat(first_push) - first_push } else { 0 }
-  for move in routines.perform(phrases, @deck.time() + delay) { @moves.push_back(move) }
+  @shared.give_duck(routines.perform(phrases, @deck.time() + delay))
   @hand = Hand.duck
   scorecard.forget_latest()
   @stirred_at = @deck.time()
 }
 
 fn play_moves(now: Int) {
-  while @moves.first() is some(move) and move.time <= now {
-    take_input(move.time, move.input)
-    _ = @moves.pop_front()
-  }
+  while @shared.play_ducks_move(now) is some(played) { pass_on(played) }
 
   // The duck may be waiting for the beat.
   if now - @deck.time() > routines.step_ms { take_input(now, :wait) }
-  if @moves.is_empty() { stop_duck() }
+  if @shared.is_duck_done() { stop_duck() }
 }
 
 pub fn stop_duck() {
   if not @is_duck_playing { return }
-  @moves = Deque()
+  @shared.give_duck([])
 
-  // The duck's last stroke ends here, while it's still the duck's.
+  // The duck's last stroke ends here. It catches a running record, so that the next run is all the
+  // player's.
+  if @deck.splitter.current?.mover == strokes.Mover.deck { take_input(@deck.time(), :grab(0)) }
   take_input(@deck.time(), :let_go)
   take_input(@deck.time(), :fader(@is_fader_open))
   take_input(@deck.time(), :motor(@motor_switch else false))

@@ -98,6 +98,8 @@ pub fn Deck.take_input(edit self, time: Int, input: Input) -> Outcome {
     old @previous == attempt.out
       and result.finished == attempt.back
       and strokes.is_true_to(attempt.out, @splitter.history)
+      and attempt.out.last <= attempt.back.first
+      and attempt.back.last == (old @splitter.history).size - 1
   }
 
   now = max(time, @time())

@@ -4,6 +4,7 @@ import storage
 import ./deck { Attempt }
 import ./scratches { Scratch }
 import ./sketch { Sketch }
+import ./stage { Played }
 import ./tape { Tape }
 
 const tries_kept = 6
@@ -11,6 +12,15 @@ const tries_kept = 6
 // The keys are the scratches' names.
 data Tally { landed: Map<Text, u32> = Map() }
 Tally is Json
+
+fn Tally.add(edit self, name: Str) {
+  claim @landed.get(name) == ((old @landed).get(name) else 0) + 1
+  claim every other: Text {
+    other == name or @landed.get(other) == (old @landed).get(other)
+  }
+
+  @landed.get_or_insert(name, 0) += 1
+}
 
 // `streak` counts the attempts in a row that have had this name and this player.
 pub data Verdict { attempt: Attempt, is_ducks: Bool, streak: Int }
@@ -28,7 +38,9 @@ pub fn times_landed(scratch: Scratch) -> Int { Int(@tally.value.landed.get(scrat
 
 pub fn forget_latest() { @latest = none }
 
-pub fn note(attempt: Attempt, is_ducks: Bool, recording: Tape) {
+pub fn note(played: Played, recording: Tape) {
+  attempt = played.outcome.attempt else return
+  is_ducks = played.is_ducks
   streak = match @latest {
     some(last) if last.attempt.scratch == attempt.scratch and last.is_ducks == is_ducks =>
       last.streak + 1
@@ -36,11 +48,16 @@ pub fn note(attempt: Attempt, is_ducks: Bool, recording: Tape) {
   }
 
   @latest = Verdict { attempt, is_ducks, streak }
-  if is_ducks or attempt.is_only_a_catch() { return }
+  if not is_ducks and not attempt.is_only_a_catch() { credit(played, recording) }
+}
 
+// Puts an attempt among the player's tries, and in the tally if it has a name.
+fn credit(played: Played, recording: Tape) {
+  proved require played.outcome.attempt is some(attempt)
+    and not stage.has_ducks_step(attempt, played.performers)
+
+  attempt = played.outcome.attempt else panic("there's no attempt to credit")
   @tries.insert(0, (attempt, sketch.of_attempt(recording, attempt)))
   @tries.truncate(tries_kept)
-  if attempt.scratch is some(scratch) {
-    @tally.change(it => it.landed.get_or_insert(scratch.name, 0) += 1)
-  }
+  if attempt.scratch is some(scratch) { @tally.change(it => it.add(scratch.name)) }
 }

@@ -1,5 +1,5 @@
 import test_tabs { BrowserTab, css, open_blank_tab, open_tab, wait }
-import ./hands { eased_angle, grab, open_still, point_finely, scratch_once, sweep }
+import ./hands { eased_angle, grab, names, open_still, point_finely, scratch_once, sweep }
 
 with test_tabs
 
@@ -42,6 +42,47 @@ test "the duck's scratches aren't the player's, even if it's interrupted during 
   tab.press("space")
   wait(1s)
   expect remark(tab) == "Your turn." and tab.is_visible("You've landed 0 of 12.")
+}
+
+// The duck lets the motor run from 450 ms, catches the record at 900 ms, and then pulls it back.
+test "pulling back a run that the duck played isn't the player's drop" {
+  set_time_limit(120s)
+  taken_after = each(700ms, 910ms)
+  tab = open_still()
+  tab.click("Hold to play")
+  tab.click("Drop")
+  wait(taken_after)
+  grab(tab, 90)
+  sweep(tab, [60, 30])
+  wait(600ms)
+  expect ticked_tiles(tab).is_empty() and tab.count(css(".tries li")) == 0
+  expect names(tab) == ["Drop"] and remark(tab) == "Your turn."
+}
+
+test "once the duck has been stopped, the motor's run is the player's to drop" {
+  tab = open_tab("/")
+  tab.click("Motor")
+  tab.click("Drop")
+  wait(700ms)
+  tab.click("Stop the duck")
+  wait(400ms)
+  tab.key_down("space")
+  grab(tab, 90)
+  sweep(tab, [60, 30])
+  wait(600ms)
+  expect ticked_tiles(tab) == ["Drop ✓ 1"]
+}
+
+test "a scratch that the duck's arrival finishes is still the player's" {
+  tab = open_still()
+  tab.key_down("right")
+  wait(300ms)
+  tab.key_up("right")
+  tab.key_down("left")
+  wait(300ms)
+  tab.click("Chirp")
+  wait(3s)
+  expect ticked_tiles(tab) == ["Baby ✓ 1"]
 }
 
 test "a tally that can't be read starts again from nothing" {
