@@ -45,7 +45,12 @@ pub type Needle {
 
 pub fn Needle.new(take pressing: Groove) -> Needle { Needle { pressing } }
 
-pub fn Needle.change_record(edit self, take pressing: Groove) { @pressing = pressing }
+pub fn Needle.change_record(edit self, take pressing: Groove) {
+  // The needle keeps its place, its time and the readings that it has yet to play.
+  claim identical(self, Needle { ..old self, pressing: old pressing })
+
+  @pressing = pressing
+}
 
 // Takes the readings since the last frame, and the time of this one.
 pub fn Needle.follow(edit self, readings: [Reading], now: Int) {
