@@ -8,6 +8,7 @@ import { createServer } from "node:http";
 import { tmpdir } from "node:os";
 import { extname, join } from "node:path";
 import { setTimeout as sleep } from "node:timers/promises";
+import { identify, turn } from "./helpers/identify.mjs";
 
 const types = { ".html": "text/html", ".js": "text/javascript", ".css": "text/css" };
 const server = createServer((request, response) => {
@@ -22,7 +23,7 @@ const profile = mkdtempSync(join(tmpdir(), "duck-record-"));
 const chromium = spawn(
   process.env.CHROME_PATH ?? "chromium",
   ["--headless", "--no-sandbox", "--remote-debugging-pipe", "--window-size=1280,900", `--user-data-dir=${profile}`],
-  { stdio: ["ignore", "ignore", "ignore", "pipe", "pipe"], timeout: 120_000 },
+  { stdio: ["ignore", "ignore", "ignore", "pipe", "pipe"], timeout: 300_000 },
 );
 chromium.on("error", () => {
   writeFileSync(process.env.SKIP_FILE, "Chromium isn't installed.");
@@ -49,17 +50,23 @@ async function evaluate(expression) {
   return (await call("Runtime.evaluate", { expression, returnByValue: true }))?.result.value;
 }
 
-// This runs in the page. It gives the peak of the last two thirds of a second of sound.
+// This runs in the page. `peak` is that of the last two thirds of a second of sound, and `scrap` is
+// the last 8 ms of it, with the angle that the record is drawn at.
 function tapTheSpeaker() {
   const connect = AudioNode.prototype.connect;
   AudioNode.prototype.connect = function (destination) {
     const analyser = new AnalyserNode(this.context, { fftSize: 32768 });
     connect.call(this, analyser);
-    window.peak = () => {
+    const latest = () => {
       const samples = new Float32Array(analyser.fftSize);
       analyser.getFloatTimeDomainData(samples);
-      return samples.reduce((peak, sample) => Math.max(peak, Math.abs(sample)), 0);
+      return samples;
     };
+    window.peak = () => latest().reduce((peak, sample) => Math.max(peak, Math.abs(sample)), 0);
+    window.scrap = () => ({
+      heard: [...latest().slice(-384)],
+      degrees: parseFloat(document.querySelector(".vinyl").style.rotate),
+    });
     return connect.call(this, destination);
   };
 }
@@ -69,6 +76,26 @@ async function expectSoon(what, condition, meanwhile = () => sleep(50)) {
   while (!(await evaluate(condition))) {
     if (Date.now() > deadline) throw new Error(`It never happened that ${what}.`);
     await meanwhile();
+  }
+  console.log(`ok: ${what}`);
+}
+
+// The record is turning at `speed` samples a millisecond. A scrap may fall in a silence, in a
+// syllable that the record repeats or in a busy machine's stall, so this listens until three are right.
+async function expectToHear(what, title, speed) {
+  const deadline = Date.now() + 60_000;
+  const misses = [];
+  for (let hits = 0; hits < 3; ) {
+    if (Date.now() > deadline) throw new Error(`It never happened that ${what}.\n${misses.slice(-10).join("\n")}`);
+    await sleep(200);
+    const { heard, degrees } = await evaluate("window.scrap()");
+    const found = identify(heard, Math.abs(speed) / 48);
+    const gap = (degrees / 360) * turn - found.position;
+    const behindMs = (gap - Math.round(gap / turn) * turn) / speed;
+    const isRight = found.likeness > 0.9 && found.title === title && found.way === Math.sign(speed)
+      && 0 < behindMs && behindMs < 150;
+    if (isRight) hits++;
+    else misses.push(JSON.stringify({ ...found, behindMs }));
   }
   console.log(`ok: ${what}`);
 }
@@ -91,10 +118,14 @@ try {
     x: box.x + box.width * (0.5 + 0.4 * Math.sin(angle)),
     y: box.y + box.height * (0.5 - 0.4 * Math.cos(angle)),
   });
+  const key = (type, code) => call("Input.dispatchKeyEvent", { type, code });
   const space = (type) => call("Input.dispatchKeyEvent", { type, code: "Space", key: " " });
+  const click = (label) =>
+    evaluate(`[...document.querySelectorAll("button")].find((it) => it.textContent === "${label}").click()`);
   const clickBeat = () => evaluate("document.querySelector('.beat').click()");
   const pull = () => { angle -= 0.06; return mouse("mouseMoved"); };
 
+  await click("Duckling");
   await mouse("mousePressed");
   await expectSoon("a record that's pulled back is heard", loud, pull);
   await expectSoon("a record that's held is silent", silent);
@@ -108,6 +139,30 @@ try {
   await expectSoon("the beat stops", silent);
   await space("keyUp");
   await expectSoon("the sound comes back", loud);
+  await expectToHear("the record that was chosen before any sound is the one that plays", "Duckling", 48);
+
+  await click("Mallard");
+  await expectToHear("a record that's changed as it plays is heard at the platter's position", "Mallard", 48);
+
+  // This winds the record back about twelve turns, in uneven pulls with pushes between them.
+  await mouse("mousePressed");
+  for (let move = 0; move < 120; move++) {
+    angle += [-1.3, -1.1, 0.5][move % 3];
+    await mouse("mouseMoved");
+  }
+  await mouse("mouseReleased");
+  await expectToHear("it's still so after scratching", "Mallard", 48);
+
+  await key("keyDown", "Digit3");
+  await key("keyUp", "Digit3");
+  await expectToHear("it's still so after a cue", "Mallard", 48);
+
+  await click("Motor");
+  await expectSoon("a record that has coasted to a stop is silent", silent);
+  await sleep(1000);
+  await click("Old Drake");
+  await key("keyDown", "ArrowLeft");
+  await expectToHear("a record that's changed while the deck dozes plays backward in a pull", "Old Drake", -64);
 } finally {
   // If Chromium were killed, its helpers would still be writing to the profile as it's removed.
   sessionId = undefined;
