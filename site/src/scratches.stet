@@ -116,5 +116,17 @@ pub fn name_of(out: Stroke, back: Stroke) -> Scratch? {
     (scratch is :scribble | :baby | :tear | :clover) == (out.cuts + back.cuts == 0)
   }
 
+  // Nor with a speed, a stop or a silence that wasn't there. These don't go through the tables.
+  spec is_quick = out.moving_ms() <= 100 and back.moving_ms() <= 100
+  claim match result {
+    some(:scribble) => out.pauses == 0 and back.pauses == 0 and is_quick
+    some(:baby) => out.pauses == 0 and back.pauses == 0 and not is_quick
+    some(:tear) => out.pauses == 0 and back.pauses > 0
+    some(:clover) => out.pauses > 0 and back.pauses > 0
+    some(:stab | :drop) => out.is_heard() and not back.is_heard()
+    some(:chirp) => back.is_heard()
+    else => true
+  }
+
   Scratch.all.first_where(scratch => scratch.fits(out, back))
 }

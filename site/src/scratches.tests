@@ -90,3 +90,62 @@ test "the strokes have to come in order, with nothing between them" {
   expect name_of(push, Stroke { ..pull, first: 11 }) is none
   expect name_of(push, Stroke { ..pull, mover: :deck }) is none
 }
+
+// What can be told of a stroke, in a world that's small enough to try all of.
+data Shape { is_open: Bool, cuts: Int, stops: Int, is_heard: Bool, is_quick: Bool }
+
+fn every_shape() -> List<Shape> {
+  List.filled_by(8 * 3 * 5, n => Shape {
+    is_open: n % 2 == 0,
+    is_heard: n / 2 % 2 == 0,
+    is_quick: n / 4 % 2 == 0,
+    stops: n / 8 % 3,
+    cuts: n / 24,
+  })
+}
+
+fn shaped(direction: Direction, shape: Shape) -> Stroke {
+  plain =
+    lasting(stroke(direction, shape.is_open, shape.cuts), if shape.is_quick { 100 } else { 101 })
+  Stroke { ..plain, pauses: shape.stops, heard: if shape.is_heard { 361 } else { 360 } }
+}
+
+// The book again, as a turntablist would go through it. It's kept apart from the tables on purpose.
+fn plain_name(out: Shape, back: Shape, is_run: Bool) -> Scratch? {
+  is_rewound = out.is_heard and not back.is_open and back.cuts == 0 and not back.is_heard
+  if is_run {
+    return if is_rewound { Scratch.drop } else { none }
+  }
+
+  if is_rewound and out.cuts == 1 { return Scratch.stab }
+  match (out.is_open, out.cuts, back.is_open, back.cuts) {
+    (true, 0, true, 0) if back.stops > 0 => if out.stops > 0 {
+      Scratch.clover
+    } else {
+      Scratch.tear
+    }
+    (true, 0, true, 0) if out.stops == 0 => if out.is_quick and back.is_quick {
+      Scratch.scribble
+    } else {
+      Scratch.baby
+    }
+    (true, 1, false, 0) if back.is_heard => Scratch.chirp
+    (true, 1, true, 0) => Scratch.flare
+    (true, 1, true, 1) => Scratch.orbit
+    (true, 2, true, 2) => Scratch.double_orbit
+    (true, 3..=4, true, 0) => Scratch.crab
+    (false, 2..=4, false, 2..=4) => Scratch.transformer
+    else => none
+  }
+}
+
+test "every pair of small strokes gets the name that a plain reading of the book gives" {
+  mover = each(Mover.hand, Mover.deck)
+  shapes = every_shape()
+  for out in shapes {
+    for back in shapes {
+      found = name_of(Stroke { ..shaped(:forward, out), mover }, shaped(:back, back))
+      expect (out, back, found) == (out, back, plain_name(out, back, mover == :deck))
+    }
+  }
+}
