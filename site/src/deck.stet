@@ -113,6 +113,11 @@ pub fn Deck.take_input(edit self, time: Int, input: Input) -> Outcome {
   }
 
   @platter.advance(now - @time())
+
+  // Time alone changes what drives the record only when a cue lands, and a cue has no stroke to
+  // end.
+  prove @platter.drive == old @platter.drive or mover == :cue
+
   apply(edit @platter, input)
 
   reading = Reading { time: now, position: @platter.position, is_open, mover }

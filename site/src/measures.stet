@@ -145,8 +145,6 @@ pub proof fn what_a_rest_is(way: Direction, readings: [Reading], from: Int) {
   }
 
   if is_still { standing_still_gains_nothing(way, readings, from) }
-  if never_turns(way, readings) { never_turned(way, readings, from) }
-  stays_near_the_gain(way, readings)
   nothing_is_past_the_furthest(way, readings[..from + 1])
 }
 
@@ -249,7 +247,6 @@ pub proof fn no_stop_is_missed(stroke: Stroke, readings: [Reading], from: Int, t
   if place - along(way, stroke.origin) > margin + tremble
       and along(way, stroke.reach) - place > margin + tremble {
     a_gain_is_near_the_front(way, readings[..from + 1])
-    a_gain_is_near_the_front(way, readings)
     never_turned(way, readings, from)
     standing_still_is_a_wait(way, readings, from, to)
   }

@@ -77,6 +77,7 @@ pub fn Platter.cue(edit self, angle: Angle) {
 // Time passes a millisecond at a time, so the motion doesn't depend on the screen's frame rate.
 pub fn Platter.advance(edit self, ms: Size) {
   claim if old @is_held() { @position == old @position and @drive == old @drive }
+  claim @drive == old @drive or (old @drive is :cueing(_) and @drive == :free)
 
   // Left alone, the motor has the record at full speed within 1.2 seconds, and then keeps it there.
   spec is_driven = old @drive == :free and old @is_motor_on

@@ -1,4 +1,5 @@
-// Prints each record on a line of its own, as its title and its samples, for sound.mjs to listen for.
+// Prints each record on a line of its own, as its title and its samples, for sound.mjs to listen
+// for.
 import /site/src/records { Record }
 
 fn main() {

@@ -29,7 +29,6 @@ proof fn a_gain_is_near_the_front(way: Direction, readings: [Reading]) {
   claim place <= furthest(way, readings) <= place + tremble
   claim every i in 0..gain { along(way, readings[i].position) < place }
 
-  nothing_is_past_the_furthest(way, readings[..readings.size - 1])
   if readings.size > 2 { a_gain_is_near_the_front(way, readings[..readings.size - 1]) }
 }
 
@@ -66,11 +65,6 @@ proof fn each_wait_lingered(way: Direction, readings: [Reading]) {
     spec earlier = readings[..readings.size - 1]
     each_wait_lingered(way, earlier)
     stays_near_the_gain(way, earlier)
-    prove every place in waits(way, earlier) { lingers_at(way, place, readings) }
-    spec began = earlier[latest_gain(way, earlier)]
-    prove if earlier[earlier.size - 1].time - began.time >= shortest_stop_ms {
-      lingers_at(way, began.position, readings)
-    }
   }
 }
 
@@ -111,8 +105,6 @@ proof fn standing_still_is_a_wait(way: Direction, readings: [Reading], from: Int
 
   if readings.size > to + 1 {
     standing_still_is_a_wait(way, readings[..readings.size - 1], from, to)
-  } else {
-    standing_still_gains_nothing(way, readings, from)
   }
 }
 
@@ -123,7 +115,6 @@ proof fn standing_still_gains_nothing(way: Direction, readings: [Reading], from:
 
   if readings.size > from + 1 {
     standing_still_gains_nothing(way, readings[..readings.size - 1], from)
-    stays_near_the_gain(way, readings[..readings.size - 1])
   }
 }
 
