@@ -131,6 +131,11 @@ try {
   await expectSoon("a record that's held is silent", silent);
   await mouse("mouseReleased");
   await expectSoon("the motor plays a record that's let go", loud);
+  await key("keyDown", "ArrowLeft");
+  await sleep(2000);
+  await expectToHear("a pull that goes back past where the record began is heard backward", "Duckling", -64);
+  await key("keyUp", "ArrowLeft");
+  await sleep(1000);
   await space("keyDown");
   await expectSoon("Space cuts the sound", silent);
   await clickBeat();
