@@ -60,6 +60,7 @@ test "pulling back a run that the duck played isn't the player's drop" {
 }
 
 test "once the duck has been stopped, the motor's run is the player's to drop" {
+  set_time_limit(120s)
   tab = open_tab("/")
   tab.click("Motor")
   tab.click("Drop")

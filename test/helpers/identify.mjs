@@ -3,7 +3,7 @@ import { execFileSync } from "node:child_process";
 
 export const turn = 86_400;
 
-const printed = execFileSync("stet", ["run", "test/helpers/pressings.stet"], { maxBuffer: 1 << 24 });
+const printed = execFileSync("stet", ["run", "dev/pressings.stet"], { maxBuffer: 1 << 24 });
 const records = String(printed).trim().split("\n").map((line) => {
   const [title, ...samples] = line.split(",");
 
