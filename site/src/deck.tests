@@ -51,6 +51,16 @@ test "catching the motor's run and pulling it back in silence is a drop" {
   expect names_from(run + pull + finish) == ["drop"]
 }
 
+test "a run that came to rest, or was cued away, can't be pulled back" {
+  run: List<Input> = [:motor(true), :wait, :wait, :motor(false), :wait, :fader(false)]
+  caught: List<Input> = [:grab(60 * degree)]
+  cued: List<Input> = [:cue(180 * degree), :wait]
+  expect names_from(run + caught + pull + finish) == ["drop"]
+  expect names_from(run + List.filled(16, Input.wait) + caught + pull + finish).is_empty()
+  expect names_from(run + cued + caught + pull + finish).is_empty()
+  expect names_from(run + caught + [:let_go] + cued + caught + pull + finish).is_empty()
+}
+
 test "an input that arrives late doesn't turn the clock back" {
   var deck = Deck()
   _ = deck.take_input(100, :wait)

@@ -111,6 +111,23 @@ test "catching the running record isn't a miss, and with the fader closed it's a
   expect remark(tab) == "Drop!" and ticked_tiles(tab) == ["Drop ✓ 1"]
 }
 
+test "pulling back a record that ran down minutes ago isn't a drop" {
+  set_time_limit(120s)
+  tab = open_tab("/")
+  tab.click("Motor")
+  wait(500ms)
+  tab.click("Motor")
+  wait(200ms)
+  tab.click("Hold to play")
+  wait(10m)
+  tab.key_down("left")
+  wait(300ms)
+  tab.key_up("left")
+  wait(600ms)
+  expect tab.attribute(css(".strokes li:last-child"), "title") == "Pull 80°, 0 cuts"
+  expect names(tab).is_empty() and ticked_tiles(tab).is_empty()
+}
+
 test "a beginner's slow baby is ticked off and tallied as a baby" {
   set_time_limit(120s)
   tab = open_still()
