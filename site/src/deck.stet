@@ -102,6 +102,15 @@ pub fn Deck.take_input(edit self, time: Int, input: Input) -> Outcome {
       and attempt.back.last == (old @splitter.history).size - 1
   }
 
+  // Nobody is credited with pulling back a stroke that was over before their hand was on the
+  // record, or one that the record has since been cued away from.
+  claim if result.attempt is some(attempt) {
+    @splitter.history[attempt.out.last + 1].mover == :hand
+      and every i in attempt.out.last + 1..=attempt.back.first {
+        @splitter.history[i].mover != :cue
+      }
+  }
+
   now = max(time, @time())
   is_open = if input is :fader(opens) { opens } else { @is_open() }
 
