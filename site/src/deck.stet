@@ -32,12 +32,20 @@ pub data Outcome { reading: Reading, finished: Stroke?, attempt: Attempt? }
 pub type Deck {
   pub readonly platter: Platter = Platter(),
   pub readonly splitter: Splitter = Splitter(),
+  // The last stroke to finish, while it can still be pulled back.
   previous: Stroke? = none,
 }
   claim @splitter.latest.position == @platter.position
   claim if @splitter.latest.mover == :hand { @platter.drive is not :cueing(_) }
   claim measures.is_in_time_order(@splitter.history)
   claim if @previous is some(stroke) { strokes.is_true_to(stroke, @splitter.history) }
+  claim if @previous is some(stroke) { was_caught(stroke, @splitter.history) }
+
+// A hand was on the record as the stroke ended, and the record hasn't been cued since.
+spec fn was_caught(stroke: Stroke, history: [Reading]) -> Bool {
+  history.get(stroke.last + 1)?.mover == Mover.hand
+    and every i in stroke.last + 1..history.size { history[i].mover != :cue }
+}
 
 pub fn Deck.new() -> Deck { Deck {} }
 
@@ -88,12 +96,18 @@ pub fn Deck.take_input(edit self, time: Int, input: Input) -> Outcome {
 
   claim if result.finished is not none { result.finished == old @splitter.current }
 
-  // An attempt is made of the last two strokes to finish, whenever those are a pair.
+  // An attempt is made of the last two strokes to finish, whenever those are a pair and the first
+  // was caught.
   claim if old @previous is some(out) and result.finished is some(back) {
     (result.attempt is not none) == scratches.are_a_pair(out, back)
   }
 
-  claim @previous == if result.finished is none { old @previous } else { result.finished }
+  claim @previous == match result.reading.mover {
+    :hand => if result.finished is none { old @previous } else { result.finished }
+    :deck => if result.finished is none { old @previous } else { none }
+    :cue => none
+  }
+
   claim if result.attempt is some(attempt) {
     old @previous == attempt.out
       and result.finished == attempt.back
@@ -104,12 +118,7 @@ pub fn Deck.take_input(edit self, time: Int, input: Input) -> Outcome {
 
   // Nobody is credited with pulling back a stroke that was over before their hand was on the
   // record, or one that the record has since been cued away from.
-  claim if result.attempt is some(attempt) {
-    @splitter.history[attempt.out.last + 1].mover == :hand
-      and every i in attempt.out.last + 1..=attempt.back.first {
-        @splitter.history[i].mover != :cue
-      }
-  }
+  claim if result.attempt is some(attempt) { was_caught(attempt.out, old @splitter.history) }
 
   now = max(time, @time())
   is_open = if input is :fader(opens) { opens } else { @is_open() }
@@ -132,7 +141,10 @@ pub fn Deck.take_input(edit self, time: Int, input: Input) -> Outcome {
   reading = Reading { time: now, position: @platter.position, is_open, mover }
   finished = @splitter.feed(reading)
   attempt = attempt_of(@previous, finished)
-  if finished is not none { @previous = finished }
+  if finished is not none or mover == :cue {
+    @previous = if mover == :hand { finished } else { none }
+  }
+
   Outcome { reading, finished, attempt }
 }
 
