@@ -37,6 +37,11 @@ test "the fader decides between scratches that move alike" {
   expect names_from(grab + close + push + pull + finish) == ["no name"]
 }
 
+test "a stab is still a stab if the hand trembles once the fader has been opened again" {
+  trembling: List<Input> = [:drag(degree / 2), :drag(0)]
+  expect names_held(push + close + pull + open + trembling.repeat(4)) == ["stab"]
+}
+
 test "closing a fader that's already closed isn't another cut" {
   expect names_from(grab + push + close + close + open + pull + finish) == ["flare"]
 }
