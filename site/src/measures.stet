@@ -168,6 +168,23 @@ pub proof fn what_is_heard(stroke: Stroke, readings: [Reading]) {
   open_travel_covers_the_reach(stroke.direction, readings)
 }
 
+// Whenever the fader is open, the record stays in the 1.5° that begin this far on.
+spec fn only_trembles_while_open(way: Direction, place: Int, readings: [Reading]) -> Bool {
+  every i in 1..readings.size {
+    if readings[i - 1].is_open {
+      place <= along(way, readings[i - 1].position)
+        and along(way, readings[i].position) <= place + tremble
+    }
+  }
+}
+
+// However long a hand trembles in one place, that doesn't make a silent stroke heard.
+pub proof fn a_tremble_is_not_heard(stroke: Stroke, readings: [Reading], place: Int) {
+  require is_measured_by(stroke, readings)
+  require only_trembles_while_open(stroke.direction, place, readings)
+  claim not stroke.is_heard()
+}
+
 // A stroke is timed from its first reading to its last gain.
 pub proof fn how_long_it_takes(stroke: Stroke, readings: [Reading]) {
   require is_measured_by(stroke, readings)
