@@ -23,12 +23,12 @@ pub spec fn readings_in(stroke: Stroke, history: [Reading]) -> [Reading] {
   history[stroke.first..stroke.last + 1]
 }
 
-// How far the record goes this way, over all the steps that begin with the fader open.
+// How much new ground the record covers this way, in all the steps that begin with the fader open.
 pub spec fn open_travel(way: Direction, readings: [Reading]) -> Int {
   if readings.size < 2 { return 0 }
-  (from, to) = (readings[readings.size - 2], readings[readings.size - 1])
-  gone = along(way, to.position) - along(way, from.position)
-  open_travel(way, readings[..readings.size - 1]) + if from.is_open and gone > 0 { gone } else { 0 }
+  earlier = readings[..readings.size - 1]
+  gone = furthest(way, readings) - furthest(way, earlier)
+  open_travel(way, earlier) + if readings[readings.size - 2].is_open { gone } else { 0 }
 }
 
 // The furthest on that the record gets.
@@ -148,23 +148,26 @@ pub proof fn what_a_rest_is(way: Direction, readings: [Reading], from: Int) {
   nothing_is_past_the_furthest(way, readings[..from + 1])
 }
 
-// A stroke is heard if it goes more than 1.5° its own way while the fader is open.
+spec fn is_still_while_open(readings: [Reading]) -> Bool {
+  every i in 1..readings.size {
+    not readings[i - 1].is_open or readings[i].position == readings[i - 1].position
+  }
+}
+
+// A stroke is heard if it covers more than 1.5° of new ground while the fader is open.
 pub proof fn what_is_heard(stroke: Stroke, readings: [Reading]) {
   require is_measured_by(stroke, readings)
   claim stroke.is_heard() == (open_travel(stroke.direction, readings) > tremble)
 
   // Nobody is told that a stroke was heard if the fader was closed whenever the record moved.
-  claim if every i in 1..readings.size {
-    not readings[i - 1].is_open or readings[i].position == readings[i - 1].position
-  } {
-    not stroke.is_heard()
-  }
+  claim if is_still_while_open(readings) { not stroke.is_heard() }
 
   // Nor that it was silent, if it went more than 3° with the fader open all the way.
   claim if stroke.length() > 3 * degree and every reading in readings { reading.is_open } {
     stroke.is_heard()
   }
 
+  standing_still_covers_no_ground(stroke.direction, readings)
   open_travel_covers_the_reach(stroke.direction, readings)
 }
 
@@ -183,6 +186,8 @@ pub proof fn a_tremble_is_not_heard(stroke: Stroke, readings: [Reading], place: 
   require is_measured_by(stroke, readings)
   require only_trembles_while_open(stroke.direction, place, readings)
   claim not stroke.is_heard()
+
+  a_tremble_covers_its_ground_once(stroke.direction, place, readings)
 }
 
 // A stroke is timed from its first reading to its last gain.

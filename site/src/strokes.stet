@@ -39,7 +39,7 @@ pub data Stroke {
   pauses: Int = 0,
   // Where it has paused within the margin of `reach`. These count only if it goes far enough on.
   pending_pauses: List<Int> = [],
-  // How far it has gone with the fader open.
+  // How much new ground it has covered with the fader open. A tremble covers the same ground again.
   heard: Int = 0,
 }
 
@@ -60,7 +60,8 @@ fn Stroke.goes_on(self, reading: Reading) -> Bool {
 
 // `earlier` has the stroke's readings so far, which only the proofs need.
 fn Stroke.extend(edit self, reading: Reading, earlier: ProofOnly<List<Reading>>) {
-  proved require earlier.last() == @end and @direction.distance(reading.position, @reach) <= slack
+  proved require earlier.last() == @end
+  proved require not measures.is_a_turn(@direction, earlier, reading.position)
   proved require if earlier.size == 1 {
     self == stroke_toward(reading, @origin, @start, @first)
       and @start == @end
@@ -73,11 +74,12 @@ fn Stroke.extend(edit self, reading: Reading, earlier: ProofOnly<List<Reading>>)
   claim has_the_stops_of(self, earlier + [reading])
 
   if @end.is_open and not reading.is_open { @cuts += 1 }
-  if @end.is_open {
-    @heard += max(0, @direction.distance(@end.position, reading.position))
+  new_ground = @direction.distance(@reach, reading.position)
+  if new_ground > 0 {
+    @reach = reading.position
+    if @end.is_open { @heard += new_ground }
   }
 
-  if @direction.distance(@reach, reading.position) > 0 { @reach = reading.position }
   if @direction.distance(@headway.position, reading.position) > slack {
     if @end.time - @headway.time >= pause_ms
         and @direction.distance(@origin, @headway.position) > end_margin {
@@ -239,7 +241,7 @@ fn stroke_toward(reading: Reading, origin: Int, start: Reading, number: Int) -> 
     start,
     end: start,
     origin,
-    reach: reading.position,
+    reach: start.position,
     headway: reading,
   }
 }

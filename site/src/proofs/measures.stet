@@ -13,6 +13,24 @@ proof fn open_travel_covers_the_reach(way: Direction, readings: [Reading]) {
   }
 }
 
+proof fn standing_still_covers_no_ground(way: Direction, readings: [Reading]) {
+  claim if is_still_while_open(readings) { open_travel(way, readings) == 0 }
+
+  if readings.size > 1 {
+    standing_still_covers_no_ground(way, readings[..readings.size - 1])
+    nothing_is_past_the_furthest(way, readings[..readings.size - 1])
+  }
+}
+
+proof fn a_tremble_covers_its_ground_once(way: Direction, place: Int, readings: [Reading]) {
+  require only_trembles_while_open(way, place, readings)
+  claim open_travel(way, readings) <= max(0, min(furthest(way, readings) - place, tremble))
+
+  if readings.size > 1 {
+    a_tremble_covers_its_ground_once(way, place, readings[..readings.size - 1])
+  }
+}
+
 proof fn nothing_is_past_the_furthest(way: Direction, readings: [Reading]) {
   claim every i in 0..readings.size { along(way, readings[i].position) <= furthest(way, readings) }
 
