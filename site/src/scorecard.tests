@@ -59,6 +59,21 @@ test "pulling back a run that the duck played isn't the player's drop" {
   expect names(tab) == ["Drop"] and remark(tab) == "Your turn."
 }
 
+test "a duck that's stopped in mid-push doesn't throw the player a run to drop" {
+  set_time_limit(120s)
+  tab = open_still()
+  tab.click("Baby")
+  wait(600ms)
+  tab.click("Stop the duck")
+  wait(250ms)
+  tab.key_down("space")
+  grab(tab, 90)
+  sweep(tab, [60, 30])
+  wait(600ms)
+  expect tab.attribute(css(".strokes li:last-child"), "title") == "Pull 60°, 0 cuts"
+  expect ticked_tiles(tab).is_empty() and tab.count(css(".tries li")) == 0
+}
+
 test "once the duck has been stopped, the motor's run is the player's to drop" {
   set_time_limit(120s)
   tab = open_tab("/")
