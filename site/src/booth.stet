@@ -146,13 +146,6 @@ fn play_moves(now: Int) {
 
 pub fn stop_duck() {
   if not @is_duck_playing { return }
-  @shared.give_duck([])
-
-  // The duck's last stroke ends here. It catches a running record, so that the next run is all the
-  // player's.
-  if @deck.splitter.current?.mover == strokes.Mover.deck { take_input(@deck.time(), :grab(0)) }
-  take_input(@deck.time(), :let_go)
-  take_input(@deck.time(), :fader(@is_fader_open))
-  take_input(@deck.time(), :motor(@motor_switch else false))
+  for played in @shared.stop_duck(@is_fader_open, @motor_switch else false) { pass_on(played) }
   @hand = none
 }

@@ -2,6 +2,7 @@
 // the deck only as the duck's.
 import ./deck { Attempt, Deck, Input, Outcome }
 import ./routines { Move }
+import ./strokes
 
 pub type Performer = player | duck
 
@@ -73,4 +74,24 @@ pub fn Stage.play_ducks_move(edit self, now: Int) -> Played? {
   if move.time > now { return none }
   _ = @moves.pop_front()
   @take_input(:duck, move.time, move.input)
+}
+
+// The duck drops what it had still to do, and leaves the fader and the motor as it's told.
+pub fn Stage.stop_duck(edit self, is_open: Bool, is_motor_on: Bool) -> List<Played> {
+  // Nothing that the duck set going carries on, so whatever the record does next is the player's.
+  claim @deck.platter.speed == 0
+  claim @deck.platter.drive == :free
+  claim @deck.splitter.current is none
+
+  @moves = Deque()
+  now = @deck.time()
+  var played = List<Played>()
+  if @deck.splitter.current?.mover == strokes.Mover.deck {
+    played.push(@take_input(:duck, now, :grab(0)))
+  }
+
+  played.push(@take_input(:duck, now, :let_go))
+  played.push(@take_input(:duck, now, :fader(is_open)))
+  played.push(@take_input(:duck, now, :motor(is_motor_on)))
+  played
 }
