@@ -2,7 +2,6 @@
 // the deck only as the duck's.
 import ./deck { Attempt, Deck, Input, Outcome }
 import ./routines { Move }
-import ./strokes
 
 pub type Performer = player | duck
 
@@ -76,22 +75,21 @@ pub fn Stage.play_ducks_move(edit self, now: Int) -> Played? {
   @take_input(:duck, move.time, move.input)
 }
 
-// The duck drops what it had still to do, and leaves the fader and the motor as it's told.
+// The duck drops what it had still to do, catches the record and lets it go. It leaves the fader
+// and the motor as it's told.
 pub fn Stage.stop_duck(edit self, is_open: Bool, is_motor_on: Bool) -> List<Played> {
   // Nothing that the duck set going carries on, so whatever the record does next is the player's.
   claim @deck.platter.speed == 0
   claim @deck.platter.drive == :free
   claim @deck.splitter.current is none
+  claim @performers == old @performers + [Performer.duck, :duck, :duck, :duck]
 
   @moves = Deque()
   now = @deck.time()
-  var played = List<Played>()
-  if @deck.splitter.current?.mover == strokes.Mover.deck {
-    played.push(@take_input(:duck, now, :grab(0)))
-  }
-
-  played.push(@take_input(:duck, now, :let_go))
-  played.push(@take_input(:duck, now, :fader(is_open)))
-  played.push(@take_input(:duck, now, :motor(is_motor_on)))
-  played
+  [
+    @take_input(:duck, now, :grab(0)),
+    @take_input(:duck, now, :let_go),
+    @take_input(:duck, now, :fader(is_open)),
+    @take_input(:duck, now, :motor(is_motor_on)),
+  ]
 }
