@@ -50,3 +50,12 @@ test "a nudge of an arrow at the end of the push doesn't spoil a baby" {
   wait(1s)
   expect names(tab) == ["Baby"]
 }
+
+test "a sound can be cued just after an arrow has been let go" {
+  tab = open_still()
+  hold(tab, "right", 300ms)
+  wait(300ms)
+  tab.press("3")
+  wait(400ms)
+  expect turned(tab) == 180
+}
