@@ -1,5 +1,5 @@
 import test_tabs { css, open_tab, wait }
-import ./hands { is_on, names, open_still, turned }
+import ./hands { grab, is_on, names, open_still, sweep, turned }
 
 with test_tabs
 
@@ -56,4 +56,46 @@ test "over the beat, the duck waits for it, whenever it's asked to play" {
   expect names(tab).is_empty()
   wait(150ms)
   expect names(tab) == ["Baby"]
+}
+
+type Mover = pointer | arrow | duck | motor
+
+test "whatever last moved the record, a cue lands as long as the player isn't holding it" {
+  set_time_limit(120s)
+  (mover, is_by_key) = (each(Mover.all), each(true, false))
+  tab = open_still()
+  match mover {
+    :pointer => {
+      grab(tab, 0)
+      sweep(tab, [30])
+      tab.pointer_up()
+    }
+    :arrow => {
+      tab.key_down("right")
+      wait(100ms)
+      tab.key_up("right")
+    }
+    :duck => {
+      tab.click("Baby")
+      wait(600ms)
+    }
+    :motor => {
+      tab.click("Motor")
+      wait(200ms)
+      tab.click("Motor")
+    }
+  }
+
+  if is_by_key { tab.press("3") } else { tab.click("Cue Splash") }
+  wait(400ms)
+  expect turned(tab) == 180
+}
+
+test "a record that the player is holding isn't cued" {
+  is_by_arrow = each(true, false)
+  tab = open_still()
+  if is_by_arrow { tab.key_down("right") } else { grab(tab, 0) }
+  tab.press("3")
+  wait(300ms)
+  expect turned(tab) < 90 and tab.count(css(".platter.held")) == 1
 }
