@@ -34,6 +34,8 @@ pub fn lift(direction: Direction, stamp: F64) {
 
 pub fn lift_all() { @held = Set() }
 
+pub fn are_all_up() -> Bool { @held.is_empty() }
+
 // Brings the hand up to date, at each key and each frame.
 pub fn move(stamp: F64) {
   wanted = top_speed * (Int(@held.has(:forward)) - Int(@held.has(:back)))
@@ -48,5 +50,5 @@ pub fn move(stamp: F64) {
 
 pub fn on_frame(stamp: F64) {
   move(stamp)
-  if @held.is_empty() and stamp - @lifted_at > linger_ms { booth.let_go(:arrows, stamp) }
+  if are_all_up() and stamp - @lifted_at > linger_ms { booth.let_go(:arrows, stamp) }
 }

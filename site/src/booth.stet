@@ -110,7 +110,11 @@ pub fn set_fader(is_open: Bool, stamp: F64) {
   take_over(stamp, :fader(is_open))
 }
 
-pub fn cue(band: Band, stamp: F64) { take_over(stamp, :cue(band.start())) }
+// A held record isn't cued, but the arrows' hand only rests on it once their keys are up.
+pub fn cue(band: Band, stamp: F64) {
+  if arrows.are_all_up() { let_go(:arrows, stamp) }
+  take_over(stamp, :cue(band.start()))
+}
 
 pub fn put_on(chosen: Record) { @record = chosen }
 
