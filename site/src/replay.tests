@@ -1,5 +1,5 @@
 import test_tabs { css, role, wait }
-import ./hands { grab, open_still, scratch_once, sweep }
+import ./hands { grab, open_still, scratch_once, sweep, tap_fader }
 
 with test_tabs
 
@@ -41,4 +41,22 @@ test "a finger that waits at the far end and creeps on has played a baby, creep 
 
   wait(600ms)
   expect tab.texts(css(".tries li")) == ["Baby Push 62°, 0 cuts Pull 62°, 0 cuts"]
+}
+
+test "a slow try's picture has all of its cuts, even one made after the pull has stopped" {
+  set_time_limit(120s)
+  tab = open_still()
+  grab(tab, 0)
+  for degrees in 4..=80 by 4 {
+    sweep(tab, [degrees])
+    if degrees is 8 | 60 { tap_fader(tab) }
+  }
+
+  sweep(tab, [40, 0])
+  wait(100ms)
+  tap_fader(tab)
+  wait(600ms)
+  expect tab.texts(css(".tries li")) == ["No name Push 80°, 2 cuts Pull 80°, 1 cut"]
+  dots = tab.attribute(css(".tries .cuts"), "d") else ""
+  expect dots.bytes.count(byte => byte == 'M') == 3
 }
