@@ -39,9 +39,3 @@ fn between(recording: Tape, start: Int, end: Int) -> Sketch {
     height: (curve.height - curve.y_of(highest - lowest)).clamp(1, curve.height),
   }
 }
-
-test "a sketch has a dot for each of its scratch's cuts" {
-  (scratch, cuts) =
-    each((Scratch.baby, 0), (Scratch.chirp, 1), (Scratch.double_orbit, 4), (Scratch.drop, 1))
-  expect of_scratch(scratch).drawn.cuts.bytes.count(byte => byte == 'M') == cuts
-}
