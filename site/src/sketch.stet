@@ -3,31 +3,40 @@ import ./curve { Curve }
 import ./deck { Attempt }
 import ./routines
 import ./scratches { Scratch }
-import ./strokes { Reading }
+import ./strokes { Reading, Stroke }
 import ./tape { Tape }
 
-// The motor may have run for minutes before a drop, so only the end of a long stroke is shown.
+// The motor may have run for minutes before a drop, so only the end of a long run is shown.
 const longest_lead_ms = 1000
 
 pub data Sketch { drawn: Curve, width: Int, height: Int }
 
 pub fn of_attempt(recording: Tape, attempt: Attempt) -> Sketch {
-  start = max(attempt.out.start.time, attempt.out.end.time - longest_lead_ms)
-  between(recording, start, end_of(attempt))
+  of_strokes(recording, attempt.out, attempt.back)
 }
 
 // The scratch as the duck plays it. One scribble looks just like a baby, so that shows four.
 pub fn of_scratch(scratch: Scratch) -> Sketch {
   recording = routines.rehearse([scratch])
   last = recording.attempts[if scratch == :scribble { 3 } else { 0 }]
-  between(recording, recording.attempts[0].out.start.time, end_of(last))
+  of_strokes(recording, recording.attempts[0].out, last.back)
 }
 
-// This leaves out any long wait at the end of the pull.
-fn end_of(attempt: Attempt) -> Int { min(attempt.back.end.time, attempt.back.headway.time + 40) }
+fn of_strokes(recording: Tape, out: Stroke, back: Stroke) -> Sketch {
+  readings = recording.readings_over(out, back)
+  var start = max(out.start.time, recording.start_time())
+  if out.mover == :deck { start = max(start, out.end.time - longest_lead_ms) }
 
-fn between(recording: Tape, start: Int, end: Int) -> Sketch {
-  readings = recording.readings.filter(reading => start <= reading.time <= end)
+  // This leaves out any long wait at the end of the pull, once its cuts are over.
+  var end = min(back.end.time, back.headway.time + 40)
+  for i in 1..readings.size {
+    if readings[i - 1].is_open and not readings[i].is_open { end = max(end, readings[i].time) }
+  }
+
+  draw(readings.filter(reading => start <= reading.time <= end), start, end)
+}
+
+fn draw(readings: [Reading], start: Int, end: Int) -> Sketch {
   lowest = readings.map(reading => reading.position).min() else 0
   highest = readings.map(reading => reading.position).max() else 0
   Sketch {

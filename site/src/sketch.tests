@@ -57,3 +57,10 @@ test "only the last second of the motor's run is drawn" {
   tries = tries_from(running + List.filled(100, (100, Input.wait)) + pull)
   expect tries.map(((_, sketch)) => sketch.width) == [1100]
 }
+
+test "a pull that outlasts the chart is drawn as far back as the chart goes" {
+  push: List<(Int, Input)> = [(0, :grab(0)), (100, :drag(150 * degree))]
+  pull = List.filled_by(60, i => (100, Input.drag((148 - 2 * i) * degree)))
+  tries = tries_from(push + pull + [(0, :let_go), (0, :wait)])
+  expect tries.map(((_, sketch)) => sketch.width) == [tape.span_ms]
+}

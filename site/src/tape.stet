@@ -9,6 +9,8 @@ pub type Tape {
   pub readonly readings: List<Reading> = [],
   pub readonly strokes: List<Stroke> = [],
   pub readonly attempts: List<Attempt> = [],
+  // The number of the oldest reading. The deck has reading 0 before it takes any input.
+  first_number: Int = 1,
 }
 
 pub fn Tape.new() -> Tape { Tape {} }
@@ -23,9 +25,16 @@ pub fn Tape.add(edit self, outcome: Outcome) {
 
   // One reading from before the start is kept, so that the curve reaches the chart's edge.
   start = @start_time()
-  @readings.remove_range(0, @readings.find_last_where(reading => reading.time <= start) else 0)
+  forgotten = @readings.find_last_where(reading => reading.time <= start) else 0
+  @readings.remove_range(0, forgotten)
+  @first_number += forgotten
   @strokes.retain(stroke => stroke.end.time > start)
   @attempts.retain(attempt => attempt.back.end.time > start)
+}
+
+// The readings from the start of one stroke to the end of another, but for any that are forgotten.
+pub fn Tape.readings_over(self, from: Stroke, to: Stroke) -> [Reading] {
+  @readings[max(0, from.first - @first_number)..max(0, to.last + 1 - @first_number)]
 }
 
 // A name on the chart, which covers one scratch, or several of a kind in an unbroken row.

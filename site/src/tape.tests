@@ -9,6 +9,9 @@ test "the tape forgets what has scrolled off the chart" {
 
   expect tape.readings.size == 24 and tape.readings[0].time == 15_400
   expect tape.strokes.size == 22 and tape.attempts.size == 11
+
+  newest = tape.strokes[21]
+  expect tape.readings_over(newest, newest) == [newest.start, newest.end]
 }
 
 test "repeats of a scratch share a label, unless something comes between them" {
