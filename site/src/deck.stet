@@ -71,6 +71,15 @@ pub fn Deck.take_input(edit self, time: Int, input: Input) -> Outcome {
       == if input is :drag(hand) { groove.shortest_way(grip.hand, hand) } else { 0 }
   }
 
+  // A record that's let go is the motor's, which pulls it up for as long as it's left alone.
+  claim @platter.is_motor_on
+    == if input is :motor(is_on) { is_on } else { old @platter.is_motor_on }
+  claim if old @platter.is_held() and input == :let_go { @platter.drive == :free }
+  claim if old @platter.drive == :free and old @platter.is_motor_on and input is :wait | :fader(_) {
+    @platter.drive == :free
+      and platter.is_pulled_up(old @platter.speed, @platter.speed, @time() - old @time())
+  }
+
   claim if result.finished is some(stroke) { strokes.is_true_to(stroke, @splitter.history) }
 
   // The record is in a hand from a grab until a release, and only then is its motion a hand's.

@@ -74,6 +74,12 @@ pub fn Platter.cue(edit self, angle: Angle) {
   @speed = 0
 }
 
+// The speed is on course to be full within 1.2 seconds, even from the fastest backspin, which is
+// 1200 × 280 away. This adds up over any number of short steps.
+pub spec fn is_pulled_up(before: Int, after: Int, ms: Int) -> Bool {
+  (after - full_speed).abs() <= max(0, (before - full_speed).abs() - 280 * ms)
+}
+
 // Time passes a millisecond at a time, so the motion doesn't depend on the screen's frame rate.
 pub fn Platter.advance(edit self, ms: Size) {
   claim if old @is_held() { @position == old @position and @drive == old @drive }
@@ -81,6 +87,7 @@ pub fn Platter.advance(edit self, ms: Size) {
 
   // Left alone, the motor has the record at full speed within 1.2 seconds, and then keeps it there.
   spec is_driven = old @drive == :free and old @is_motor_on
+  claim if is_driven { is_pulled_up(old @speed, @speed, ms) }
   claim if is_driven and ms >= 1200 { @speed == full_speed }
   claim if is_driven and old @speed == full_speed {
     @speed == full_speed and @position == old @position + ms * groove.samples_per_ms
