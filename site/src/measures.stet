@@ -144,7 +144,6 @@ pub proof fn what_a_rest_is(way: Direction, readings: [Reading], from: Int) {
     not is_at_rest(way, readings)
   }
 
-  if is_still { standing_still_gains_nothing(way, readings, from) }
   nothing_is_past_the_furthest(way, readings[..from + 1])
 }
 

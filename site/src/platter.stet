@@ -95,6 +95,8 @@ pub fn Platter.advance(edit self, ms: Size) {
 
   for passed in 0..ms {
     invariant if is_driven { @speed >= min(full_speed, old @speed + passed * torque) }
+
+    // A record that was thrown too fast is slowed down in the same way.
     invariant if is_driven { @speed <= max(full_speed, old @speed - passed * torque) }
 
     match @drive {

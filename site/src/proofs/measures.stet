@@ -18,7 +18,6 @@ proof fn standing_still_covers_no_ground(way: Direction, readings: [Reading]) {
 
   if readings.size > 1 {
     standing_still_covers_no_ground(way, readings[..readings.size - 1])
-    nothing_is_past_the_furthest(way, readings[..readings.size - 1])
   }
 }
 
@@ -123,16 +122,6 @@ proof fn standing_still_is_a_wait(way: Direction, readings: [Reading], from: Int
 
   if readings.size > to + 1 {
     standing_still_is_a_wait(way, readings[..readings.size - 1], from, to)
-  }
-}
-
-proof fn standing_still_gains_nothing(way: Direction, readings: [Reading], from: Int) {
-  require 1 <= from < readings.size
-  require every i in from..readings.size { readings[i].position == readings[from].position }
-  claim latest_gain(way, readings) == latest_gain(way, readings[..from + 1])
-
-  if readings.size > from + 1 {
-    standing_still_gains_nothing(way, readings[..readings.size - 1], from)
   }
 }
 
