@@ -8,6 +8,7 @@ part proofs/measures
 
 pub const tremble = degree + degree / 2
 const shortest_stop_ms = 80
+const latest_cut_ms = 100
 const shortest_rest_ms = 500
 const margin = 5 * degree
 
@@ -52,6 +53,29 @@ pub spec fn latest_gain(way: Direction, readings: [Reading]) -> Int {
   before = latest_gain(way, readings[..newest])
   gone = along(way, readings[newest].position) - along(way, readings[before].position)
   if gone > tremble { newest } else { before }
+}
+
+// The fader goes from open to closed at this reading.
+spec fn closes_at(readings: [Reading], at: Int) -> Bool {
+  readings[at - 1].is_open and not readings[at].is_open
+}
+
+// If a stroke's last gain is reading `gain`, this one is in the wait at its far end.
+spec fn is_in_wait(readings: [Reading], gain: Int, at: Int) -> Bool {
+  0 <= gain < at and readings[at].time - readings[gain].time > latest_cut_ms
+}
+
+// How many times the fader closes, other than in the wait that follows reading `gain`.
+spec fn closures_outside_wait(readings: [Reading], gain: Int) -> Int {
+  if readings.size < 2 { return 0 }
+  newest = readings.size - 1
+  closures_outside_wait(readings[..newest], gain)
+    + Int(closes_at(readings, newest) and not is_in_wait(readings, gain, newest))
+}
+
+// The stroke has one cut for each closure, but for those in the wait at its far end.
+pub spec fn has_the_cuts_of(stroke: Stroke, readings: [Reading]) -> Bool {
+  stroke.cuts == closures_outside_wait(readings, latest_gain(stroke.direction, readings))
 }
 
 // Each place where the record gained, then went 80 ms with no gain, and then gained again. A wait

@@ -1,6 +1,8 @@
 // Splits the record's motion into strokes, and counts the cuts in each.
 import ./groove
-import ./measures { has_the_stops_of, is_clear, is_measured_by, readings_in, tremble }
+import ./measures {
+  has_the_cuts_of, has_the_stops_of, is_clear, is_measured_by, readings_in, tremble,
+}
 
 // Motion of up to a degree and a half is a hand's tremble, and doesn't start or turn a stroke.
 pub const slack = groove.degree * 3 / 2
@@ -67,10 +69,13 @@ fn Stroke.extend(edit self, reading: Reading, earlier: ProofOnly<List<Reading>>)
       and @start == @end
       and (@origin - @start.position).abs() <= slack
   } else {
-    is_measured_by(self, earlier) and has_the_stops_of(self, earlier)
+    is_measured_by(self, earlier)
+      and has_the_cuts_of(self, earlier)
+      and has_the_stops_of(self, earlier)
   }
 
   claim is_measured_by(self, earlier + [reading])
+  claim has_the_cuts_of(self, earlier + [reading])
   claim has_the_stops_of(self, earlier + [reading])
 
   if @end.is_open and not reading.is_open { @cuts += 1 }
@@ -115,20 +120,13 @@ fn Stroke.count_pauses_left_behind(edit self) {
   @pending_pauses.retain(place => direction.distance(place, reach) <= end_margin)
 }
 
-// How many times the fader goes from open to closed, from one of these readings to the next.
-spec fn closures(readings: [Reading]) -> Int {
-  if readings.size < 2 { return 0 }
-  newest = readings.size - 1
-  closures(readings[..newest]) + Int(readings[newest - 1].is_open and not readings[newest].is_open)
-}
-
-// The stroke is a stretch of the history. It has exactly as many cuts as that has closures, and the
-// speed, the sound and the stops that it shows.
+// The stroke is a stretch of the history, and has the cuts, the speed, the sound and the stops that
+// it shows.
 pub spec fn is_true_to(stroke: Stroke, history: [Reading]) -> Bool {
   0 <= stroke.first < stroke.last < history.size
     and stroke.start == history[stroke.first]
     and stroke.end == history[stroke.last]
-    and stroke.cuts == closures(readings_in(stroke, history))
+    and has_the_cuts_of(stroke, readings_in(stroke, history))
     and is_measured_by(stroke, readings_in(stroke, history))
     and has_the_stops_of(stroke, readings_in(stroke, history))
 }

@@ -87,8 +87,15 @@ test "strokes don't overlap, and their cuts match a recount" (steps: List<Step>)
   readings = readings_of(steps)
   var previous_last = 0
   for stroke in split(steps) {
+    way = if stroke.direction == :forward { 1 } else { -1 }
+    var gain = readings[stroke.first + 1]
+    for reading in readings[stroke.first + 1..stroke.last + 1] {
+      if way * (reading.position - gain.position) > 360 { gain = reading }
+    }
+
     var closed = 0
     for i in stroke.first..stroke.last {
+      if readings[i + 1].time > gain.time + 100 { break }
       if readings[i].is_open and not readings[i + 1].is_open { closed += 1 }
     }
 
