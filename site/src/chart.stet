@@ -15,6 +15,12 @@ live shown = if @is_example { routines.rehearse([:chirp, :double_orbit]) } else 
 
 live start_time = @shown.start_time()
 
+// The stroke that's still being played is shown too.
+live shown_strokes = match booth.deck.splitter.current {
+  some(stroke) => @shown.strokes + [stroke]
+  none => @shown.strokes
+}
+
 // How far across the chart a time is, as a percentage.
 fn across(time: Int) -> F64 {
   (100.0 * F64(max(0, time - @start_time)) / F64(span_ms)).round_to(2)
@@ -36,7 +42,9 @@ pub view Chart() {
               height={curve.y_of(0) - curve.y_of(band.size())}
             />
           }
-          <Line drawn={curve.through(@shown.readings, @start_time)}/>
+          <Line
+            drawn={curve.through(@shown.readings, @shown.cuts_of(@shown_strokes), @start_time)}
+          />
         </svg>
         <Strokes/>
       </div>
@@ -83,8 +91,7 @@ view Names() {
 
 view Strokes() {
   <ol class="strokes" aria-label="Strokes">
-    for stroke in @shown.strokes key stroke.first { <StrokeCell stroke={stroke}/> }
-    if booth.deck.splitter.current is some(stroke) { <StrokeCell stroke={stroke}/> }
+    for stroke in @shown_strokes key stroke.first { <StrokeCell stroke={stroke}/> }
   </ol>
 }
 

@@ -45,6 +45,23 @@ test "the chart draws the motion, counts each stroke's cuts, and names only what
   expect heights(tab, "cuts") == [40, 30, 45]
 }
 
+test "a tap in the wait at the far end is drawn as closed, and has a dot only if the push goes on" {
+  set_time_limit(120s)
+  (next, titles, dots) =
+    each((20, "Push 40°, 0 cuts; Pull 20°, 0 cuts", 0), (60, "Push 60°, 1 cut", 1))
+  tab = open_still()
+  grab(tab, 0)
+  sweep(tab, [20, 40])
+  wait(150ms)
+  tab.key_down("space")
+  wait(25ms)
+  tab.key_up("space")
+  expect stroke_titles(tab) == ["Push 40°, 0 cuts"] and heights(tab, "cuts").is_empty()
+  sweep(tab, [next])
+  expect stroke_titles(tab).join("; ") == titles and heights(tab, "cuts") == List.filled(dots, 40)
+  expect heights(tab, "closed") == [40]
+}
+
 test "a name sits over its two strokes" {
   tab = open_still()
   grab(tab, 0)

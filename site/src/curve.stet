@@ -5,7 +5,7 @@ import ./strokes { Reading }
 
 pub const height = 3600
 
-// `cuts` has a dot for each time that the fader closed.
+// `open` and `closed` follow the fader, and `cuts` has a dot for each cut.
 pub data Curve { open: Text = "", closed: Text = "", cuts: Text = "" }
 
 // The top is 0, so the curve rises as the record goes forward.
@@ -31,16 +31,17 @@ fn Pen.step(edit self, from: Reading, to: Reading, start_time: Int) {
   }
 }
 
-pub fn through(readings: [Reading], start_time: Int) -> Curve {
-  var open = Pen {}, closed = Pen {}, cuts = ""
+pub fn through(readings: [Reading], cuts: [Reading], start_time: Int) -> Curve {
+  var open = Pen {}, closed = Pen {}, dots = ""
   for i in 1..readings.size {
     (from, to) = (readings[i - 1], readings[i])
     edit pen = if from.is_open { open } else { closed }
     pen.step(from, to, start_time)
-    if from.is_open and not to.is_open {
-      cuts.add("M{to.time - start_time} {y_of(groove.angle_of(to.position))}h0")
-    }
   }
 
-  Curve { open: open.path, closed: closed.path, cuts }
+  for cut in cuts {
+    dots.add("M{cut.time - start_time} {y_of(groove.angle_of(cut.position))}h0")
+  }
+
+  Curve { open: open.path, closed: closed.path, cuts: dots }
 }

@@ -60,6 +60,12 @@ spec fn closes_at(readings: [Reading], at: Int) -> Bool {
   readings[at - 1].is_open and not readings[at].is_open
 }
 
+// How many times the fader closes.
+spec fn closures(readings: [Reading]) -> Int {
+  if readings.size < 2 { return 0 }
+  closures(readings[..readings.size - 1]) + Int(closes_at(readings, readings.size - 1))
+}
+
 // If a stroke's last gain is reading `gain`, this one is in the wait at its far end.
 spec fn is_in_wait(readings: [Reading], gain: Int, at: Int) -> Bool {
   0 <= gain < at and readings[at].time - readings[gain].time > latest_cut_ms
@@ -67,6 +73,8 @@ spec fn is_in_wait(readings: [Reading], gain: Int, at: Int) -> Bool {
 
 // How many times the fader closes, other than in the wait that follows reading `gain`.
 spec fn closures_outside_wait(readings: [Reading], gain: Int) -> Int {
+  claim if gain >= readings.size - 1 { result == closures(readings) }
+
   if readings.size < 2 { return 0 }
   newest = readings.size - 1
   closures_outside_wait(readings[..newest], gain)
@@ -76,6 +84,7 @@ spec fn closures_outside_wait(readings: [Reading], gain: Int) -> Int {
 // The stroke has one cut for each closure, but for those in the wait at its far end.
 pub spec fn has_the_cuts_of(stroke: Stroke, readings: [Reading]) -> Bool {
   stroke.cuts == closures_outside_wait(readings, latest_gain(stroke.direction, readings))
+    and stroke.cuts + stroke.pending_cuts == closures(readings)
 }
 
 // Each place where the record gained, then went 80 ms with no gain, and then gained again. A wait

@@ -12,39 +12,42 @@ const longest_lead_ms = 1000
 pub data Sketch { drawn: Curve, width: Int, height: Int }
 
 pub fn of_attempt(recording: Tape, attempt: Attempt) -> Sketch {
-  of_strokes(recording, attempt.out, attempt.back)
+  of_strokes(recording, [attempt.out, attempt.back])
 }
 
 // The scratch as the duck plays it. One scribble looks just like a baby, so that shows four.
 pub fn of_scratch(scratch: Scratch) -> Sketch {
   recording = routines.rehearse([scratch])
-  last = recording.attempts[if scratch == :scribble { 3 } else { 0 }]
-  of_strokes(recording, recording.attempts[0].out, last.back)
+  attempts = recording.attempts[..if scratch == :scribble { 4 } else { 1 }]
+  of_strokes(recording, attempts.flat_map(attempt => [attempt.out, attempt.back]))
 }
 
-fn of_strokes(recording: Tape, out: Stroke, back: Stroke) -> Sketch {
+fn of_strokes(recording: Tape, shown: [Stroke]) -> Sketch {
+  (out, back) = (shown[0], shown[shown.size - 1])
   readings = recording.readings_over(out, back)
   var start = max(out.start.time, recording.start_time())
   if out.mover == :deck { start = max(start, out.end.time - longest_lead_ms) }
 
-  // This leaves out any long wait at the end of the pull, once its cuts are over.
+  // This leaves out any long wait at the end of the pull, once the fader has last closed.
   var end = min(back.end.time, back.headway.time + 40)
   for i in 1..readings.size {
-    if readings[i - 1].is_open and not readings[i].is_open { end = max(end, readings[i].time) }
+    if strokes.is_closure(readings[i - 1], readings[i]) { end = max(end, readings[i].time) }
   }
 
-  draw(readings.filter(reading => start <= reading.time <= end), start, end)
+  cuts = recording.cuts_of(shown).filter(cut => cut.time >= start)
+  draw(readings.filter(reading => start <= reading.time <= end), cuts, start, end)
 }
 
-fn draw(readings: [Reading], start: Int, end: Int) -> Sketch {
+fn draw(readings: [Reading], cuts: [Reading], start: Int, end: Int) -> Sketch {
   lowest = readings.map(reading => reading.position).min() else 0
   highest = readings.map(reading => reading.position).max() else 0
   Sketch {
-    drawn: curve.through(
-      readings.map(reading => Reading { ..reading, position: reading.position - lowest }),
-      start,
-    ),
+    drawn: curve.through(lowered(readings, lowest), lowered(cuts, lowest), start),
     width: max(1, end - start),
     height: (curve.height - curve.y_of(highest - lowest)).clamp(1, curve.height),
   }
+}
+
+fn lowered(readings: [Reading], distance: Int) -> List<Reading> {
+  readings.map(reading => Reading { ..reading, position: reading.position - distance })
 }

@@ -64,3 +64,11 @@ test "a pull that outlasts the chart is drawn as far back as the chart goes" {
   tries = tries_from(push + pull + [(0, :let_go), (0, :wait)])
   expect tries.map(((_, sketch)) => sketch.width) == [tape.span_ms]
 }
+
+test "closing the fader on a run that has been caught is no stroke's cut, and has no dot" {
+  running: List<(Int, Input)> = [(0, :motor(true)), (200, :wait), (0, :grab(90 * degree))]
+  pull: List<(Int, Input)> = [(50, :fader(false)), (100, :drag(0)), (0, :let_go), (0, :wait)]
+  tries = tries_from(running + pull)
+  expect tries.map(((attempt, sketch)) => (attempt.scratch, dots(sketch)))
+    == [(some(Scratch.drop), 0)]
+}

@@ -13,6 +13,9 @@ pub const pause_ms = 80
 // A hand eases in and out, so a pause counts only if it begins more than this far from both ends.
 const end_margin = 5 * groove.degree
 
+// The wait at a stroke's far end begins more than this long after its last gain, and has no cuts.
+const grace_ms = 100
+
 // A stroke is over once the record has stood still this long.
 pub const rest_ms = 500
 
@@ -23,7 +26,9 @@ pub type Direction = forward | back
 // The deck at one instant. One is taken for every input, so the quickest tap has two readings.
 pub data Reading { time: Int = 0, position: Int = 0, is_open: Bool = true, mover: Mover = :deck }
 
-// A run of motion one way. It includes the wait at its far end, until the record turns round.
+pub fn is_closure(from: Reading, to: Reading) -> Bool { from.is_open and not to.is_open }
+
+// A run of motion one way. It lasts through the wait at its far end, until the record turns round.
 pub data Stroke {
   direction: Direction,
   mover: Mover,
@@ -38,6 +43,8 @@ pub data Stroke {
   // The latest reading at which it made headway.
   headway: Reading,
   cuts: Int = 0,
+  // The closures in its wait. If it gains again, that wasn't the far end, and they become cuts.
+  pending_cuts: Int = 0,
   pauses: Int = 0,
   // Where it has paused within the margin of `reach`. These count only if it goes far enough on.
   pending_pauses: List<Int> = [],
@@ -53,6 +60,20 @@ fn Direction.distance(self, from: Int, to: Int) -> Int {
 pub fn Stroke.length(self) -> Int { @direction.distance(@origin, @reach) }
 pub fn Stroke.moving_ms(self) -> Int { @headway.time - @start.time }
 pub fn Stroke.is_heard(self) -> Bool { @heard > slack }
+
+fn Stroke.is_waiting_at(self, reading: Reading) -> Bool { reading.time - @headway.time > grace_ms }
+
+// Which of these readings are its cuts. They have to be a stretch of its own.
+pub fn Stroke.cuts_among(self, readings: [Reading]) -> List<Reading> {
+  var cuts = List<Reading>()
+  for i in 1..readings.size {
+    if is_closure(readings[i - 1], readings[i]) and not @is_waiting_at(readings[i]) {
+      cuts.push(readings[i])
+    }
+  }
+
+  cuts
+}
 
 fn Stroke.goes_on(self, reading: Reading) -> Bool {
   reading.mover == @mover
@@ -78,7 +99,10 @@ fn Stroke.extend(edit self, reading: Reading, earlier: ProofOnly<List<Reading>>)
   claim has_the_cuts_of(self, earlier + [reading])
   claim has_the_stops_of(self, earlier + [reading])
 
-  if @end.is_open and not reading.is_open { @cuts += 1 }
+  if is_closure(@end, reading) {
+    if @is_waiting_at(reading) { @pending_cuts += 1 } else { @cuts += 1 }
+  }
+
   new_ground = @direction.distance(@reach, reading.position)
   if new_ground > 0 {
     @reach = reading.position
@@ -91,6 +115,8 @@ fn Stroke.extend(edit self, reading: Reading, earlier: ProofOnly<List<Reading>>)
       @pending_pauses.push(@headway.position)
     }
 
+    @cuts += @pending_cuts
+    @pending_cuts = 0
     @headway = reading
   }
 

@@ -37,6 +37,11 @@ pub fn Tape.readings_over(self, from: Stroke, to: Stroke) -> [Reading] {
   @readings[max(0, from.first - @first_number)..max(0, to.last + 1 - @first_number)]
 }
 
+// The readings at which these strokes were cut, but for any that are forgotten.
+pub fn Tape.cuts_of(self, strokes: [Stroke]) -> List<Reading> {
+  strokes.flat_map(stroke => stroke.cuts_among(@readings_over(stroke, stroke)))
+}
+
 // A name on the chart, which covers one scratch, or several of a kind in an unbroken row.
 pub data Label { scratch: Scratch, count: Int, start_time: Int, last: Stroke }
 
