@@ -74,7 +74,10 @@ pub view Lesson() {
       <h2>{words.title(@lesson)}</h2>
       <button class="small" on.click={demonstrate(@lesson, event.time_stamp)}>"Show me"</button>
     </header>
-    <p>{words.advice(@lesson)}</p>
+    <p>
+      {words.advice(@lesson)}
+      if @lesson.takes_a_late_close() { " {words.late_close}" }
+    </p>
     <Checklist
       label={words.motion(@lesson.mover(), :forward)}
       conditions={@lesson.going_out()}

@@ -12,12 +12,24 @@ test "choosing a scratch shows its definition, and the duck plays it" {
   tab = open_tab("/")
   tab.click("Chirp")
   expect tab.texts(css(".checklist"))
-    == ["Push starts open 1 cut", "Pull starts closed no cuts is heard"]
+    == ["Push starts open 1 cut, counting a late close", "Pull starts closed no cuts is heard"]
   wait(1s)
   expect tab.is_visible("Stop the duck") and tab.count(css(".foot")) == 1
   wait(2500ms)
   expect names(tab) == ["Chirp ×3"]
   expect tab.is_visible("Let the duck play") and tab.count(css(".foot")) == 0
+}
+
+test "only three lessons say that a late close will do" {
+  set_time_limit(120s)
+  tab = open_tab("/")
+  var saying_so = List<Scratch>()
+  for scratch in syllabus {
+    tab.click(words.title(scratch))
+    if tab.has_text(css(".lesson p"), "A late close") { saying_so.push(scratch) }
+  }
+
+  expect saying_so == [Scratch.stab, Scratch.chirp, Scratch.transformer]
 }
 
 test "the duck leaves the motor and the fader as it found them" {

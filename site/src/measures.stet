@@ -81,10 +81,24 @@ spec fn closures_outside_wait(readings: [Reading], gain: Int) -> Int {
     + Int(closes_at(readings, newest) and not is_in_wait(readings, gain, newest))
 }
 
-// The stroke has one cut for each closure, but for those in the wait at its far end.
+// Whether the fader is open at the last reading before that wait.
+spec fn is_open_before_wait(readings: [Reading], gain: Int) -> Bool {
+  last = readings.last() else return false
+  if is_in_wait(readings, gain, readings.size - 1) {
+    is_open_before_wait(readings[..readings.size - 1], gain)
+  } else {
+    last.is_open
+  }
+}
+
+// The stroke has one cut for each closure, but for those in the wait at its far end. It has a late
+// close if the fader is open as that wait begins, and closed as the stroke ends.
 pub spec fn has_the_cuts_of(stroke: Stroke, readings: [Reading]) -> Bool {
-  stroke.cuts == closures_outside_wait(readings, latest_gain(stroke.direction, readings))
+  gain = latest_gain(stroke.direction, readings)
+  stroke.cuts == closures_outside_wait(readings, gain)
     and stroke.cuts + stroke.pending_cuts == closures(readings)
+    and stroke.was_open_before_wait == is_open_before_wait(readings, gain)
+    and stroke.end == readings.last()
 }
 
 // Each place where the record gained, then went 80 ms with no gain, and then gained again. A wait
@@ -220,6 +234,24 @@ pub proof fn a_tremble_is_not_heard(stroke: Stroke, readings: [Reading], place: 
   claim not stroke.is_heard()
 
   a_tremble_covers_its_ground_once(stroke.direction, place, readings)
+}
+
+// The wait at the far end is all the readings from `from` on.
+spec fn wait_begins_at(way: Direction, readings: [Reading], from: Int) -> Bool {
+  gain = latest_gain(way, readings)
+  2 <= from <= readings.size
+    and every at in 0..readings.size { is_in_wait(readings, gain, at) == (at >= from) }
+}
+
+// Nothing that the fader does in the wait is a cut, and all that matters is how it's left. So a tap
+// that begins and ends there, from open or from closed, isn't a late close either.
+pub proof fn taps_in_the_wait_count_for_nothing(stroke: Stroke, readings: [Reading], from: Int) {
+  require has_the_cuts_of(stroke, readings) and wait_begins_at(stroke.direction, readings, from)
+  claim stroke.cuts == closures(readings[..from])
+  claim stroke.has_late_close()
+    == (readings[from - 1].is_open and not readings[readings.size - 1].is_open)
+
+  a_wait_adds_nothing(readings, latest_gain(stroke.direction, readings), from)
 }
 
 // A stroke is timed from its first reading to its last gain.

@@ -26,22 +26,29 @@ pub type Condition =
   | starts_closed
   | cuts(Int)
   | cuts_at_least(Int)
+  // In these two, a late close stands for one of the cuts.
+  | closes(Int)
+  | closes_at_least(Int)
   | smooth
   | paused
   | heard
   | silent
   | quick
 
+fn closes_of(stroke: Stroke) -> Int { stroke.cuts + Int(stroke.has_late_close()) }
+
 pub table Condition.holds(self, stroke: Stroke) -> Bool {
-  :starts_open          | _ => stroke.start.is_open
-  :starts_closed        | _ => not stroke.start.is_open
-  :cuts(count)          | _ => stroke.cuts == count
-  :cuts_at_least(count) | _ => stroke.cuts >= count
-  :smooth               | _ => stroke.pauses == 0
-  :paused               | _ => stroke.pauses > 0
-  :heard                | _ => stroke.is_heard()
-  :silent               | _ => not stroke.is_heard()
-  :quick                | _ => stroke.moving_ms() <= quick_ms
+  :starts_open            | _ => stroke.start.is_open
+  :starts_closed          | _ => not stroke.start.is_open
+  :cuts(count)            | _ => stroke.cuts == count
+  :cuts_at_least(count)   | _ => stroke.cuts >= count
+  :closes(count)          | _ => closes_of(stroke) == count
+  :closes_at_least(count) | _ => closes_of(stroke) >= count
+  :smooth                 | _ => stroke.pauses == 0
+  :paused                 | _ => stroke.pauses > 0
+  :heard                  | _ => stroke.is_heard()
+  :silent                 | _ => not stroke.is_heard()
+  :quick                  | _ => stroke.moving_ms() <= quick_ms
 }
 
 // What moves the record forward. It's always a hand that brings it back.
@@ -54,13 +61,13 @@ pub table Scratch.going_out(self) -> List<Condition> {
   :baby         => [:starts_open, :cuts(0), :smooth]
   :tear         => [:starts_open, :cuts(0), :smooth]
   :clover       => [:starts_open, :cuts(0), :paused]
-  :stab         => [:heard, :cuts(1)]
-  :chirp        => [:starts_open, :cuts(1)]
+  :stab         => [:heard, :closes(1)]
+  :chirp        => [:starts_open, :closes(1)]
   :drop         => [:heard]
   :flare        => [:starts_open, :cuts(1)]
   :orbit        => [:starts_open, :cuts(1)]
   :double_orbit => [:starts_open, :cuts(2)]
-  :transformer  => [:starts_closed, :cuts_at_least(2)]
+  :transformer  => [:starts_closed, :closes_at_least(2)]
   :crab         => [:starts_open, :cuts_at_least(3)]
 }
 
@@ -75,8 +82,14 @@ pub table Scratch.coming_back(self) -> List<Condition> {
   :flare        => [:starts_open, :cuts(0)]
   :orbit        => [:starts_open, :cuts(1)]
   :double_orbit => [:starts_open, :cuts(2)]
-  :transformer  => [:starts_closed, :cuts_at_least(2)]
+  :transformer  => [:starts_closed, :closes_at_least(2)]
   :crab         => [:starts_open, :cuts(0)]
+}
+
+pub fn Scratch.takes_a_late_close(self) -> Bool {
+  claim result == (self is :stab | :chirp | :transformer)
+
+  (@going_out() + @coming_back()).any(condition => condition is :closes(_) | :closes_at_least(_))
 }
 
 // Whether `back` is a pull that brings the record straight back from `out`.
@@ -112,8 +125,19 @@ pub fn name_of(out: Stroke, back: Stroke) -> Scratch? {
     out.direction == :forward and back.direction == :back and out.last <= back.first
   }
 
-  claim if result is some(scratch) and scratch != :drop {
-    (scratch is :scribble | :baby | :tear | :clover) == (out.cuts + back.cuts == 0)
+  // A late close stands for a cut only in a stab, a chirp or a transformer.
+  spec out_late = Int(out.has_late_close())
+  spec back_late = Int(back.has_late_close())
+  claim match result {
+    some(:scribble | :baby | :tear | :clover) => out.cuts == 0 and back.cuts == 0
+    some(:stab | :chirp) => out.cuts + out_late == 1 and back.cuts == 0
+    some(:transformer) => out.cuts + out_late >= 2 and back.cuts + back_late >= 2
+    some(:flare) => out.cuts == 1 and back.cuts == 0
+    some(:orbit) => out.cuts == 1 and back.cuts == 1
+    some(:double_orbit) => out.cuts == 2 and back.cuts == 2
+    some(:crab) => out.cuts >= 3 and back.cuts == 0
+    some(:drop) => back.cuts == 0
+    none => true
   }
 
   // Nor with a speed, a stop or a silence that wasn't there. These don't go through the tables.

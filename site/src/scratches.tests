@@ -92,22 +92,33 @@ test "the strokes have to come in order, with nothing between them" {
 }
 
 // What can be told of a stroke, in a world that's small enough to try all of.
-data Shape { is_open: Bool, cuts: Int, stops: Int, is_heard: Bool, is_quick: Bool }
+data Shape { is_open: Bool, cuts: Int, stops: Int, is_heard: Bool, is_quick: Bool, is_late: Bool }
 
 fn every_shape() -> List<Shape> {
-  List.filled_by(8 * 3 * 5, n => Shape {
+  List.filled_by(8 * 3 * 5 * 2, n => Shape {
     is_open: n % 2 == 0,
     is_heard: n / 2 % 2 == 0,
     is_quick: n / 4 % 2 == 0,
     stops: n / 8 % 3,
-    cuts: n / 24,
+    cuts: n / 24 % 5,
+    is_late: n >= 120,
   })
 }
 
 fn shaped(direction: Direction, shape: Shape) -> Stroke {
   plain =
     lasting(stroke(direction, shape.is_open, shape.cuts), if shape.is_quick { 100 } else { 101 })
-  Stroke { ..plain, pauses: shape.stops, heard: if shape.is_heard { 361 } else { 360 } }
+  Stroke {
+    ..plain,
+    pauses: shape.stops,
+    heard: if shape.is_heard { 361 } else { 360 },
+    was_open_before_wait: shape.is_late,
+    end: Reading { ..plain.end, is_open: false },
+  }
+}
+
+fn is_in_bursts(shape: Shape) -> Bool {
+  not shape.is_open and (shape.cuts >= 2 or (shape.cuts == 1 and shape.is_late))
 }
 
 // The book again, as a turntablist would go through it. It's kept apart from the tables on purpose.
@@ -117,7 +128,13 @@ fn plain_name(out: Shape, back: Shape, is_run: Bool) -> Scratch? {
     return if is_rewound { Scratch.drop } else { none }
   }
 
-  if is_rewound and out.cuts == 1 { return Scratch.stab }
+  is_closed_once = (out.cuts, out.is_late) is (1, false) | (0, true)
+  if is_rewound and is_closed_once { return Scratch.stab }
+  if out.is_open and is_closed_once and not back.is_open and back.cuts == 0 and back.is_heard {
+    return Scratch.chirp
+  }
+
+  if is_in_bursts(out) and is_in_bursts(back) { return Scratch.transformer }
   match (out.is_open, out.cuts, back.is_open, back.cuts) {
     (true, 0, true, 0) if back.stops > 0 => if out.stops > 0 {
       Scratch.clover
@@ -129,12 +146,10 @@ fn plain_name(out: Shape, back: Shape, is_run: Bool) -> Scratch? {
     } else {
       Scratch.baby
     }
-    (true, 1, false, 0) if back.is_heard => Scratch.chirp
     (true, 1, true, 0) => Scratch.flare
     (true, 1, true, 1) => Scratch.orbit
     (true, 2, true, 2) => Scratch.double_orbit
     (true, 3..=4, true, 0) => Scratch.crab
-    (false, 2..=4, false, 2..=4) => Scratch.transformer
     else => none
   }
 }

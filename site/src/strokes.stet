@@ -45,6 +45,8 @@ pub data Stroke {
   cuts: Int = 0,
   // The closures in its wait. If it gains again, that wasn't the far end, and they become cuts.
   pending_cuts: Int = 0,
+  // How the fader stood as its wait began, or how it stands now if the stroke isn't waiting.
+  was_open_before_wait: Bool = false,
   pauses: Int = 0,
   // Where it has paused within the margin of `reach`. These count only if it goes far enough on.
   pending_pauses: List<Int> = [],
@@ -60,6 +62,7 @@ fn Direction.distance(self, from: Int, to: Int) -> Int {
 pub fn Stroke.length(self) -> Int { @direction.distance(@origin, @reach) }
 pub fn Stroke.moving_ms(self) -> Int { @headway.time - @start.time }
 pub fn Stroke.is_heard(self) -> Bool { @heard > slack }
+pub fn Stroke.has_late_close(self) -> Bool { @was_open_before_wait and not @end.is_open }
 
 fn Stroke.is_waiting_at(self, reading: Reading) -> Bool { reading.time - @headway.time > grace_ms }
 
@@ -120,6 +123,7 @@ fn Stroke.extend(edit self, reading: Reading, earlier: ProofOnly<List<Reading>>)
     @headway = reading
   }
 
+  if not @is_waiting_at(reading) { @was_open_before_wait = reading.is_open }
   @count_pauses_left_behind()
   @end = reading
   @last += 1

@@ -50,26 +50,35 @@ pub table advice(scratch: Scratch) -> Str {
   :crab         => "Rattle off three or more taps in one push. Two fingers can share X and C."
 }
 
+pub const late_close = "A late close, after the record stops, will do."
+
 pub table demand(condition: Condition) -> Text {
-  :starts_open          => "starts open"
-  :starts_closed        => "starts closed"
-  :cuts(0)              => "no cuts"
-  :cuts(count)          => count.with_noun("cut", "cuts")
-  :cuts_at_least(count) => "{count} or more cuts"
-  :smooth               => "no stops"
-  :paused               => "stops partway"
-  :heard                => "is heard"
-  :silent               => "is silent"
-  :quick                => "{scratches.quick_ms} ms at most"
+  :starts_open            => "starts open"
+  :starts_closed          => "starts closed"
+  :cuts(0)                => "no cuts"
+  :cuts(count)            => count.with_noun("cut", "cuts")
+  :cuts_at_least(count)   => "{count} or more cuts"
+  :closes(count)          => "{count.with_noun("cut", "cuts")}, counting a late close"
+  :closes_at_least(count) => "{count} or more cuts, counting a late close"
+  :smooth                 => "no stops"
+  :paused                 => "stops partway"
+  :heard                  => "is heard"
+  :silent                 => "is silent"
+  :quick                  => "{scratches.quick_ms} ms at most"
+}
+
+fn cuts_and_late_close(stroke: Stroke) -> Text {
+  if stroke.has_late_close() { "{stroke.cuts} and a late close" } else { "{stroke.cuts}" }
 }
 
 // What a stroke did, when it failed to meet a condition.
 pub table shortfall(condition: Condition, stroke: Stroke) -> Text {
-  :starts_open                  | _ => "was closed"
-  :starts_closed                | _ => "was open"
-  :cuts(_) or :cuts_at_least(_) | _ => "had {stroke.cuts}"
-  :smooth                       | _ => "had {stroke.pauses}"
-  :paused or :heard             | _ => "missed"
-  :silent                       | _ => "was heard"
-  :quick                        | _ => "took {stroke.moving_ms()}"
+  :starts_open                      | _ => "was closed"
+  :starts_closed                    | _ => "was open"
+  :cuts(_) or :cuts_at_least(_)     | _ => "had {stroke.cuts}"
+  :closes(_) or :closes_at_least(_) | _ => "had {cuts_and_late_close(stroke)}"
+  :smooth                           | _ => "had {stroke.pauses}"
+  :paused or :heard                 | _ => "missed"
+  :silent                           | _ => "was heard"
+  :quick                            | _ => "took {stroke.moving_ms()}"
 }

@@ -30,6 +30,17 @@ proof fn a_tremble_covers_its_ground_once(way: Direction, place: Int, readings: 
   }
 }
 
+proof fn a_wait_adds_nothing(readings: [Reading], gain: Int, from: Int) {
+  require 1 <= from <= readings.size
+  require every at in 0..readings.size { is_in_wait(readings, gain, at) == (at >= from) }
+  claim closures_outside_wait(readings, gain) == closures(readings[..from])
+  claim is_open_before_wait(readings, gain) == readings[from - 1].is_open
+
+  if readings.size > 1 {
+    a_wait_adds_nothing(readings[..readings.size - 1], gain, min(from, readings.size - 1))
+  }
+}
+
 proof fn nothing_is_past_the_furthest(way: Direction, readings: [Reading]) {
   claim every i in 0..readings.size { along(way, readings[i].position) <= furthest(way, readings) }
 
