@@ -32,6 +32,12 @@ test "only three lessons say that a late close will do" {
   expect saying_so == [Scratch.stab, Scratch.chirp, Scratch.transformer]
 }
 
+test "the drop's lesson offers the motor, and doesn't demand it" {
+  tab = open_tab("/")
+  tab.click("Drop")
+  expect tab.has_text(css(".lesson p"), "the motor is the easy way, but a throw will do")
+}
+
 test "the duck leaves the motor and the fader as it found them" {
   tab = open_tab("/")
   tab.click("Motor")

@@ -56,6 +56,11 @@ test "catching the motor's run and pulling it back in silence is a drop" {
   expect names_from(run + pull + finish) == ["drop"]
 }
 
+test "a drop doesn't need the motor" {
+  thrown = grab + push + [:let_go, :wait, :fader(false), :grab(60 * degree), :wait]
+  expect names_from(thrown + pull + finish) == ["drop"]
+}
+
 test "a run that came to rest, or was cued away, can't be pulled back" {
   run: List<Input> = [:motor(true), :wait, :wait, :motor(false), :wait, :fader(false)]
   caught: List<Input> = [:grab(60 * degree)]

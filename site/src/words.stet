@@ -42,7 +42,7 @@ pub table advice(scratch: Scratch) -> Str {
   :clover       => "Stop once on the way out and once on the way back, for four sounds in all."
   :stab         => "Let one burst of the push through, and rewind in silence. Try “Hold to play”."
   :chirp        => "Close the fader as you finish the push, and open it once you're pulling back."
-  :drop         => "With the motor on, let the sound play. Then cut it, and rewind in silence."
+  :drop         => "Let the record run: the motor is the easy way, but a throw will do. Cut it, and rewind in silence."
   :flare        => "Tap the fader once in the middle of the push, and come back with it open."
   :orbit        => "Tap the fader once in the middle of the push, and once in the pull."
   :double_orbit => "Two taps on the way out, and two on the way back. Long strokes help."
