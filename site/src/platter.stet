@@ -94,6 +94,7 @@ pub fn Platter.advance(edit self, ms: Size) {
   }
 
   for passed in 0..ms {
+    // A slow record gains speed in every millisecond, until it has full speed.
     invariant if is_driven { @speed >= min(full_speed, old @speed + passed * torque) }
 
     // A record that was thrown too fast is slowed down in the same way.
