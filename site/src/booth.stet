@@ -1,8 +1,8 @@
 // The page's state: the deck, whose hand is on it, and the loop that keeps it turning.
 import ./arrows
-import ./beat
 import ./deck { Input }
 import ./groove { Angle }
+import ./pulse { Pulse }
 import ./records { Band, Record }
 import ./routines
 import ./scorecard
@@ -28,6 +28,7 @@ pub var recent = Tape()
 pub var record = Record.mallard
 pub live pressing = @record.press()
 pub var has_beat = false
+pub var timing = Pulse {}
 
 pub var hand: Hand? = none
 pub var has_been_grabbed = false
@@ -133,7 +134,7 @@ pub fn start_duck(phrases: [Scratch], stamp: F64) {
   free_the_record(stamp)
   take_over(stamp, :wait)
   first_push = @deck.time() + routines.cueing_ms
-  delay = if @has_beat { beat.next_beat(first_push) - first_push } else { 0 }
+  delay = if @has_beat { @timing.time_of(@timing.next_beat(first_push)) - first_push } else { 0 }
   @shared.give_duck(routines.perform(phrases, @deck.time() + delay))
   @hand = Hand.duck
   scorecard.forget_latest()

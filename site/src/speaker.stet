@@ -62,11 +62,12 @@ task play {
       await output.run((edit it) => it.pickup.change_record(pressing))
     }
 
-    (news, now, has_beat) = (@readings, @frame_time, booth.has_beat)
+    (news, now, has_beat, timing) = (@readings, @frame_time, booth.has_beat, booth.timing)
     @readings = []
     await output.run((edit it) => {
       it.pickup.follow(news, now)
       it.has_beat = has_beat
+      it.drums.follow(timing)
     })
 
     await until @frame_time != now
