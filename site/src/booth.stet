@@ -135,7 +135,7 @@ pub fn start_duck(phrases: [Scratch], stamp: F64) {
   take_over(stamp, :wait)
   first_push = @deck.time() + routines.cueing_ms
   delay = if @has_beat { @timing.time_of(@timing.next_beat(first_push)) - first_push } else { 0 }
-  @shared.give_duck(routines.perform(phrases, @deck.time() + delay))
+  @shared.give_duck(routines.perform(phrases, @deck.time() + delay, @timing.tempo))
   @hand = Hand.duck
   scorecard.forget_latest()
   @stirred_at = @deck.time()

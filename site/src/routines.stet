@@ -3,60 +3,80 @@
 import math { pi }
 import ./deck { Deck, Input }
 import ./groove { degree }
+import ./pulse { Tempo }
 import ./records { Band }
 import ./scratches { Scratch }
 import ./tape { Tape }
 
-// A phrase is one bar. The duck cues the sound, scratches for three beats, and lets go.
-pub const phrase_ms = 2400
+// The routines are written in ticks, which are equal parts of a beat.
+const ticks_per_beat = 24
+
+// A phrase is one bar. The duck cues the sound, scratches for three beats, and lets go. A cue takes
+// as long at any tempo, and fits in a beat at the fastest.
+const phrase_ticks = pulse.beats_per_bar * ticks_per_beat
+const scratching_ticks = 3 * ticks_per_beat
 pub const cueing_ms = 450
-const scratching_ms = 1800
 
 pub const step_ms = 5
+const settling_ms = 130
 const home = 270 * degree
 
 pub data Move { time: Int, input: Input }
 
 // `flips` are when the fader moves. Each is a percentage of a stroke, so the pull starts at 100.
-data Figure { band: Band, degrees: Int, stroke_ms: Int, starts_open: Bool, flips: List<Int> }
+data Figure { band: Band, degrees: Int, stroke_ticks: Int, starts_open: Bool, flips: List<Int> }
 
 fn Figure.new(
   band: Band,
   degrees: Int,
-  stroke_ms: Int,
+  stroke_ticks: Int,
   starts_open: Bool = true,
   take flips: List<Int> = [],
 ) -> Figure {
-  Figure { band, degrees, stroke_ms, starts_open, flips }
+  Figure { band, degrees, stroke_ticks, starts_open, flips }
 }
 
-table figure_of(scratch: Scratch) -> Figure {
-  :scribble     => Figure(:vowel, 22, 75)
-  :baby         => Figure(:quack, 52, 300)
-  :tear         => Figure(:vowel, 90, 450)
-  :clover       => Figure(:chatter, 80, 450)
-  :stab         => Figure(:quack, 56, 300, starts_open: false, flips: [20, 80])
-  :chirp        => Figure(:quack, 52, 300, flips: [70, 130])
-  :drop         => Figure(:quack, 74, 450, flips: [85, 199])
-  :flare        => Figure(:splash, 64, 300, flips: [42, 60])
-  :orbit        => Figure(:vowel, 70, 300, flips: [42, 60, 142, 160])
-  :double_orbit => Figure(:vowel, 100, 450, flips: [30, 41, 59, 70, 130, 141, 159, 170])
-  :transformer  => Figure(:vowel, 100, 450, starts_open: false, flips: [20, 42, 58, 80, 120, 142, 158, 180])
-  :crab         => Figure(:vowel, 100, 450, flips: [24, 31, 39, 46, 54, 61, 69, 76])
+// A drop has no degrees of its own, since it goes as far as the motor takes it.
+table figure_of(scratch: Scratch, tempo: Tempo) -> Figure {
+  :scribble     | _ => Figure(:vowel, 22, scribble_ticks(tempo))
+  :baby         | _ => Figure(:quack, 52, 12)
+  :tear         | _ => Figure(:vowel, 90, 18)
+  :clover       | _ => Figure(:chatter, 80, 18)
+  :stab         | _ => Figure(:quack, 56, 12, starts_open: false, flips: [20, 80])
+  :chirp        | _ => Figure(:quack, 52, 12, flips: [70, 130])
+  :drop         | _ => Figure(:quack, 0, 18, flips: [85, 199])
+  :flare        | _ => Figure(:splash, 64, 12, flips: [42, 60])
+  :orbit        | _ => Figure(:vowel, 70, 12, flips: [42, 60, 142, 160])
+  :double_orbit | _ => Figure(:vowel, 100, 18, flips: [30, 41, 59, 70, 130, 141, 159, 170])
+  :transformer  | _ => Figure(:vowel, 100, 18, starts_open: false, flips: [20, 42, 58, 80, 120, 142, 158, 180])
+  :crab         | _ => Figure(:vowel, 100, 18, flips: [24, 31, 39, 46, 54, 61, 69, 76])
 }
 
-pub fn perform(phrases: [Scratch], start_time: Int) -> List<Move> {
+fn ms_of(ticks: Int, tempo: Tempo) -> Int {
+  pulse.length_ms(tempo, ticks, per_beat: ticks_per_beat)
+}
+
+// A scribble that slowed down with the beat would become a baby, so a slow beat has more of them.
+fn scribble_ticks(tempo: Tempo) -> Int {
+  if ms_of(3, tempo) <= scratches.quick_ms { 3 } else { 2 }
+}
+
+// How far the motor takes a record that was still. It loses 80 ms in getting up to speed.
+fn run_length(ms: Int) -> Int { (ms - 80) * groove.samples_per_ms }
+
+pub fn perform(phrases: [Scratch], start_time: Int, tempo: Tempo) -> List<Move> {
   var moves = List<Move>()
   for index, scratch in phrases {
-    add_phrase(edit moves, scratch, start_time + index * phrase_ms)
+    add_phrase(edit moves, scratch, start_time + ms_of(index * phrase_ticks, tempo), tempo)
   }
 
   moves.sort_by(move => move.time)
   moves
 }
 
-fn add_phrase(edit moves: List<Move>, scratch: Scratch, time: Int) {
-  figure = figure_of(scratch)
+fn add_phrase(edit moves: List<Move>, scratch: Scratch, time: Int, tempo: Tempo) {
+  figure = figure_of(scratch, tempo)
+  (phrase_ms, scratching_ms) = (ms_of(phrase_ticks, tempo), ms_of(scratching_ticks, tempo))
   add(edit moves, time, [:fader(false), :motor(false), :cue(figure.band.start() + 3 * degree)])
   add(edit moves, time + cueing_ms - 100, [
     :grab(home),
@@ -69,8 +89,9 @@ fn add_phrase(edit moves: List<Move>, scratch: Scratch, time: Int) {
     }
   }
 
-  for elapsed in 0..scratching_ms by 2 * figure.stroke_ms {
-    add_figure(edit moves, scratch, figure, time + cueing_ms + elapsed)
+  for tick in 0..scratching_ticks by 2 * figure.stroke_ticks {
+    (start, end) = (ms_of(tick, tempo), ms_of(tick + 2 * figure.stroke_ticks, tempo))
+    add_figure(edit moves, scratch, figure, time + cueing_ms + start, (end - start) / 2)
   }
 
   add(edit moves, time + phrase_ms - step_ms, [:motor(false), :let_go, :wait])
@@ -80,16 +101,18 @@ fn add(edit moves: List<Move>, time: Int, inputs: [Input]) {
   for input in inputs { moves.push(Move { time, input }) }
 }
 
-fn add_figure(edit moves: List<Move>, scratch: Scratch, figure: Figure, time: Int) {
-  (length, ms) = (figure.degrees * degree, figure.stroke_ms)
-  for elapsed in step_ms..=ms by step_ms {
+// The push and the pull take `ms` each.
+fn add_figure(edit moves: List<Move>, scratch: Scratch, figure: Figure, time: Int, ms: Int) {
+  length = if scratch == :drop { run_length(ms) } else { figure.degrees * degree }
+  for step in 1..=ms.ceil_div(step_ms) {
+    elapsed = min(step * step_ms, ms)
     progress = F64(elapsed) / F64(ms)
     out = travel(length, progress, scratch == :clover)
 
     // A drop is pulled back early, so that the record is still when it's let go again.
     back = travel(
       length,
-      if scratch == :drop { progress * 1.4 } else { progress },
+      if scratch == :drop { F64(elapsed) / F64(ms - settling_ms) } else { progress },
       scratch is :tear | :clover,
     )
     add(edit moves, time + elapsed, [if scratch == :drop { :wait } else { to(out) }])
@@ -123,8 +146,8 @@ fn travel(length: Int, progress: F64, is_torn: Bool) -> Int {
 fn ease(progress: F64) -> F64 { (1.0 - (pi * progress.clamp(0.0, 1.0)).cos()) / 2.0 }
 
 // What the chart would show after these phrases, on a deck of their own.
-pub fn rehearse(phrases: [Scratch]) -> Tape {
+pub fn rehearse(phrases: [Scratch], tempo: Tempo = pulse.usual_tempo) -> Tape {
   var player = Deck(), recording = Tape()
-  for move in perform(phrases, 0) { recording.add(player.take_input(move.time, move.input)) }
+  for move in perform(phrases, 0, tempo) { recording.add(player.take_input(move.time, move.input)) }
   recording
 }

@@ -1,4 +1,5 @@
 import ./groove { degree }
+import ./pulse
 
 fn to(degrees: Int) -> Input { :drag(groove.angle_of(degrees * degree)) }
 
@@ -26,7 +27,7 @@ test is_ducks_if_it_makes {
 
 test "the duck makes each move when it's due, and its scratches are its own" {
   var stage = Stage(), verdicts = List<Bool>()
-  stage.give_duck(routines.perform([:baby], 100))
+  stage.give_duck(routines.perform([:baby], 100, pulse.usual_tempo))
   expect stage.play_ducks_move(99) is none and stage.play_ducks_move(100) is not none
   while stage.play_ducks_move(2500) is some(played) {
     if played.outcome.attempt is not none { verdicts.push(played.is_ducks) }
