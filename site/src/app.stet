@@ -7,13 +7,15 @@ import ./crate { Crate }
 import ./duck { Duck }
 import ./fader { Fader }
 import ./keyboard
+import ./metronome
 import ./replay { Replay }
 import ./scorecard
 import ./speaker
 import ./turntable { Turntable }
 
-// Only `credit` saves the tally, and it's never given an attempt in which the duck made a step.
-claim never uses Storage.set except [scorecard.credit]
+// Only `credit` saves the tally, and it's never given an attempt in which the duck made a step. The
+// others that are listed save only their own slots.
+claim never uses Storage.set except [scorecard.credit, metronome.remember]
 
 // A key or a button that's let go in another window is never reported.
 task let_go_on_leaving {

@@ -30,6 +30,8 @@ h2 { margin: 0; color: var(--cream); font-size: 1.35rem; font-weight: 800 }
 .lesson button:hover { background: #ffd23f22 }
 .lesson p { margin: 0; color: var(--faded); font-size: 0.92rem }
 
+.practice { display: flex; flex-wrap: wrap; align-items: center; gap: 6px 12px }
+
 .checklist { display: grid; grid-template-columns: 2.8rem 1fr; align-items: baseline; font-size: 0.82rem }
 .checklist ul { display: flex; flex-wrap: wrap; gap: 5px; margin: 0; padding: 0; list-style: none }
 .checklist li { margin: 0; padding: 2px 9px; border-radius: 99px; background: #ffffff14 }

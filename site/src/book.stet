@@ -3,6 +3,7 @@ import ./booth
 import ./chart
 import ./curve
 import ./deck { Attempt }
+import ./metronome { Metronome }
 import ./scorecard
 import ./scratches { Condition, Scratch }
 import ./sketch { Sketch }
@@ -74,6 +75,7 @@ pub view Lesson() {
       <h2>{words.title(@lesson)}</h2>
       <button class="small" on.click={demonstrate(@lesson, event.time_stamp)}>"Show me"</button>
     </header>
+    <div class="practice"><Metronome/></div>
     <p>
       {words.advice(@lesson)}
       if @lesson.takes_a_late_close() { " {words.late_close}" }

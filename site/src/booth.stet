@@ -2,7 +2,8 @@
 import ./arrows
 import ./deck { Input }
 import ./groove { Angle }
-import ./pulse { Pulse }
+import ./metronome
+import ./pulse { Pulse, Tempo }
 import ./records { Band, Record }
 import ./routines
 import ./scorecard
@@ -28,7 +29,7 @@ pub var recent = Tape()
 pub var record = Record.mallard
 pub live pressing = @record.press()
 pub var has_beat = false
-pub var timing = Pulse {}
+pub var timing = Pulse { tempo: metronome.remembered() }
 
 pub var hand: Hand? = none
 pub var has_been_grabbed = false
@@ -124,6 +125,11 @@ pub fn switch_beat(is_on: Bool) {
 
   // The speaker only hears of this with the next frame.
   @stirred_at = @deck.time()
+}
+
+pub fn set_tempo(tempo: Tempo) {
+  stop_duck()
+  @timing = Pulse { tempo, start: @deck.time() }
 }
 
 pub fn free_the_record(stamp: F64) {
