@@ -15,6 +15,8 @@
 .paper, .margin { display: grid; grid-template-rows: var(--row) minmax(0, 1fr) var(--row) }
 .paper > svg { position: relative; z-index: 1; width: 100%; height: 100% }
 .lane { fill: var(--band); opacity: 0.09 }
+.tick { stroke: var(--duck); stroke-dasharray: 3 5; opacity: 0.45; vector-effect: non-scaling-stroke }
+.tick.bar { stroke-width: 2px; stroke-dasharray: none }
 
 .line { fill: none; stroke-linecap: round; stroke-linejoin: round; vector-effect: non-scaling-stroke }
 .line.open { stroke: var(--cream); stroke-width: var(--line-width, 3px) }

@@ -2,6 +2,7 @@
 import ./booth
 import ./curve { Curve }
 import ./groove
+import ./pulse
 import ./records { Band }
 import ./routines
 import ./strokes { Stroke }
@@ -42,6 +43,7 @@ pub view Chart() {
               height={curve.y_of(0) - curve.y_of(band.size())}
             />
           }
+          if booth.has_beat and not @is_example { <Beats/> }
           <Line
             drawn={curve.through(@shown.readings, @shown.cuts_of(@shown_strokes), @start_time)}
           />
@@ -63,6 +65,16 @@ pub view Chart() {
       <span class="heading">"Cuts per stroke"</span>
     </div>
   </section>
+}
+
+// Any beats before the latest start went by another timing, so they aren't drawn.
+view Beats() {
+  live first = max(0, booth.timing.next_beat(@start_time))
+
+  for beat in @first..booth.timing.next_beat(@shown.end_time() + 1) {
+    x = booth.timing.time_of(beat) - @start_time
+    <line class="tick" class.bar={beat % pulse.beats_per_bar == 0} x1={x} x2={x} y2={curve.height}/>
+  }
 }
 
 view Legend() {

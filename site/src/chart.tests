@@ -1,5 +1,5 @@
 import test_tabs { BrowserTab, css, open_tab, wait }
-import ./hands { grab, names, open_still, sweep, tap_fader }
+import ./hands { grab, names, open_still, set_tempo, sweep, tap_fader }
 
 with test_tabs
 
@@ -125,4 +125,32 @@ test "the curve ends at the pen, which is level with the sound under the needle"
   for splash in [tab.bounding_box(css(".lane.splash")), tab.bounding_box("Cue Splash")] {
     expect (pen.y + pen.height / 2.0).is_near(splash.y + splash.height * 2.0 / 9.0, 1.5)
   }
+}
+
+// How many milliseconds ago each beat that's drawn fell.
+fn beats_ago(tab: BrowserTab) -> List<Int> {
+  List.filled_by(tab.count(css(".tick")), i => {
+    x = tab.attribute(css(".tick:nth-of-type({i + 1})"), "x1")?.to_int() else panic("no x1")
+    span_ms - x
+  })
+}
+
+test "the chart shows the beats while they play, at the chosen tempo" {
+  set_time_limit(120s)
+  tab = open_still()
+  tab.set_frame_rate(20)
+  wait(200ms)
+  expect beats_ago(tab).is_empty()
+  tab.click("Beat")
+  set_tempo(tab, 120)
+  wait(2250ms)
+  latest = beats_ago(tab).last() else panic("no beat is drawn")
+  expect 200 <= latest <= 300
+  expect beats_ago(tab).map(ago => ago - latest) == [2000, 1500, 1000, 500, 0]
+  expect tab.count(css(".tick.bar")) == 2 and tab.count(css(".line ~ .tick")) == 0
+
+  wait(3s)
+  expect beats_ago(tab).size == 9
+  tab.click("Beat")
+  expect beats_ago(tab).is_empty()
 }
