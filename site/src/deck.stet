@@ -26,6 +26,12 @@ pub type Attempt {
 // Catching a running record and pulling it back is how most sessions start, and isn't a mistake.
 pub fn Attempt.is_only_a_catch(self) -> Bool { @scratch is none and @out.mover == :deck }
 
+// The time that a drill goes by. A catch isn't a try, and one whose first stroke is silent has
+// none.
+pub fn Attempt.try_time(self) -> Int? {
+  if @is_only_a_catch() { none } else { @out.heard_at }
+}
+
 // What came of an input.
 pub data Outcome { reading: Reading, finished: Stroke?, attempt: Attempt? }
 
@@ -51,6 +57,18 @@ pub fn Deck.new() -> Deck { Deck {} }
 
 pub fn Deck.time(self) -> Int { @splitter.latest.time }
 pub fn Deck.is_open(self) -> Bool { @splitter.latest.is_open }
+
+// The time of a stroke that has been heard, and could still turn out to begin a try.
+pub fn Deck.try_under_way(self) -> Int? {
+  match @splitter.current {
+    some(stroke) if stroke.direction == :forward => stroke.heard_at
+    some(pull) => attempt_of(@previous, pull)?.try_time()
+    none => {
+      out = try @previous
+      if scratches.can_wait_for_pull(out, @time()) { out.heard_at } else { none }
+    }
+  }
+}
 
 // The latest input was a grab, a release or a cue, so the next reading will have a new mover.
 spec fn is_changing_hands(deck: Deck) -> Bool {
@@ -129,6 +147,12 @@ pub fn Deck.take_input(edit self, time: Int, input: Input) -> Outcome {
   // record, or one that the record has since been cued away from.
   claim if result.attempt is some(attempt) { was_caught(attempt.out, old @splitter.history) }
 
+  // A try is under way from its time until it's handed over, so none ever comes unforeseen.
+  claim if result.attempt?.try_time() is some(heard_at) { old @try_under_way() == heard_at }
+  claim if @try_under_way() is some(heard_at) {
+    heard_at == @time() or old @try_under_way() == heard_at
+  }
+
   now = max(time, @time())
   is_open = if input is :fader(opens) { opens } else { @is_open() }
 
@@ -174,7 +198,7 @@ fn apply(edit record: Platter, input: Input) {
   }
 }
 
-fn attempt_of(previous: Stroke?, finished: Stroke?) -> Attempt? {
+fn attempt_of(previous: Stroke?, finished: read Stroke?) -> Attempt? {
   (out, back) = (try previous, try finished)
   if not scratches.are_a_pair(out, back) { return none }
   Attempt { out, back, scratch: scratches.name_of(out, back) }

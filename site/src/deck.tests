@@ -124,3 +124,32 @@ test "a run ends at the input after a grab, even if that's another grab" {
 
   expect deck.take_input(deck.time(), :grab(0)).finished?.mover == Mover.deck
 }
+
+// With an input every 50 ms, the first of them at 50.
+fn under_way_after(inputs: [Input]) -> Int? {
+  var deck = Deck()
+  for input in inputs { _ = deck.take_input(deck.time() + 50, input) }
+  deck.try_under_way()
+}
+
+test "a try is under way from when its push is first heard until its pull is over" {
+  expect under_way_after(grab + close + push) is none
+  expect under_way_after(grab + close + push + open) is none
+  expect under_way_after(grab + close + push + open + [to(61), to(62), to(80)]) == 400
+  expect under_way_after(grab + push + pull) == 100
+  expect under_way_after(grab + push + pull + finish) is none
+}
+
+test "a push that has rested can't become a try" {
+  expect under_way_after(grab + push + hold_on) is none
+  expect under_way_after(grab + push + hold_on + pull) is none
+}
+
+// The motor covers exactly 1.5° in its first 50 ms, so the run is heard one reading later.
+test "a caught run is under way for as long as it could be a drop" {
+  caught: List<Input> = [:motor(true), :wait, :wait, :grab(60 * degree)]
+  expect under_way_after(caught + hold_on) == 150
+  expect under_way_after(caught + hold_on + [:wait]) is none
+  expect under_way_after(caught + close + pull) == 150
+  expect under_way_after(caught + pull) is none
+}

@@ -32,6 +32,14 @@ pub spec fn open_travel(way: Direction, readings: [Reading]) -> Int {
   open_travel(way, earlier) + if readings[readings.size - 2].is_open { gone } else { 0 }
 }
 
+// The time of the first reading by which there has been more than 1.5° of that.
+pub spec fn first_heard(way: Direction, readings: [Reading]) -> Int? {
+  claim (result is none) == (open_travel(way, readings) <= tremble)
+
+  if readings.size < 2 or open_travel(way, readings) <= tremble { return none }
+  first_heard(way, readings[..readings.size - 1]) else readings[readings.size - 1].time
+}
+
 // The furthest on that the record gets.
 pub spec fn furthest(way: Direction, readings: [Reading]) -> Int {
   last = readings.last() else return 0
@@ -150,7 +158,7 @@ spec fn never_turns(way: Direction, readings: [Reading]) -> Bool {
     and never_turns(way, readings[..readings.size - 1])
 }
 
-// The stroke's far end, its speed and whether it was heard are just what its readings show.
+// The stroke's far end, its speed, and whether and when it was heard are just what its readings show.
 pub spec fn is_measured_by(stroke: Stroke, readings: [Reading]) -> Bool {
   way = stroke.direction
   readings.size >= 2
@@ -161,6 +169,7 @@ pub spec fn is_measured_by(stroke: Stroke, readings: [Reading]) -> Bool {
     and along(way, stroke.reach) == furthest(way, readings)
     and stroke.headway == readings[latest_gain(way, readings)]
     and stroke.heard == open_travel(way, readings)
+    and stroke.heard_at == first_heard(way, readings)
 }
 
 // This position is more than 1.5° back from the furthest that the readings get.

@@ -103,6 +103,11 @@ pub fn are_a_pair(out: Stroke, back: Stroke) -> Bool {
   out.direction == :forward and back.direction == :back and back.mover == :hand and is_next
 }
 
+// Whether a pull that sets out at this time, after a gap, would still make a pair with `out`.
+pub fn can_wait_for_pull(out: Stroke, time: Int) -> Bool {
+  out.direction == :forward and out.mover != :hand and time - out.end.time <= catch_ms
+}
+
 pub fn Scratch.fits(self, out: Stroke, back: Stroke) -> Bool {
   are_a_pair(out, back)
     and out.mover == @mover()

@@ -52,6 +52,8 @@ pub data Stroke {
   pending_pauses: List<Int> = [],
   // How much new ground it has covered with the fader open. A tremble covers the same ground again.
   heard: Int = 0,
+  // The time of the reading at which it first counted as heard.
+  heard_at: Int? = none,
 }
 
 // How far it is from one position to another, which is negative if that's against the direction.
@@ -110,6 +112,7 @@ fn Stroke.extend(edit self, reading: Reading, earlier: ProofOnly<List<Reading>>)
   if new_ground > 0 {
     @reach = reading.position
     if @end.is_open { @heard += new_ground }
+    if @heard_at is none and @is_heard() { @heard_at = reading.time }
   }
 
   if @direction.distance(@headway.position, reading.position) > slack {
