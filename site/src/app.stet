@@ -7,7 +7,9 @@ import ./crate { Crate }
 import ./duck { Duck }
 import ./fader { Fader }
 import ./keyboard
+import ./marks { Marks }
 import ./metronome
+import ./practice
 import ./replay { Replay }
 import ./scorecard
 import ./speaker
@@ -22,6 +24,7 @@ task let_go_on_leaving {
   loop {
     await Window.wait_for(["blur", "visibilitychange"])
     now = window.performance.now()
+    practice.abandon()
     booth.free_the_record(now)
     fader.lift_all(now)
     arrows.lift_all()
@@ -46,6 +49,7 @@ view Page() {
         "The sound couldn't start. It needs a recent browser, and an address that begins with https."
       </p>
     }
+    <Marks/>
     <section class="plinth" aria-label="Deck">
       <Turntable/>
       <Fader/>

@@ -24,7 +24,8 @@
 .picture { flex: none; --line-width: 2.2px; width: 64px; height: 32px; margin-bottom: 6px; overflow: visible }
 
 .lesson { display: grid; align-content: center; gap: 7px }
-.lesson header { display: flex; align-items: center; justify-content: space-between; gap: 12px }
+.lesson header { display: flex; align-items: center; flex-wrap: wrap; gap: 6px 8px }
+.lesson h2 { margin-right: auto }
 h2 { margin: 0; color: var(--cream); font-size: 1.35rem; font-weight: 800 }
 .lesson button { border: 1px solid var(--duck); background: none; color: var(--duck); font-weight: 700 }
 .lesson button:hover { background: #ffd23f22 }

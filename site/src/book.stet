@@ -4,6 +4,7 @@ import ./chart
 import ./curve
 import ./deck { Attempt }
 import ./metronome { Metronome }
+import ./practice
 import ./scorecard
 import ./scratches { Condition, Scratch }
 import ./sketch { Sketch }
@@ -18,10 +19,13 @@ const syllabus: List<Scratch> = [
 
 var lesson = Scratch.baby
 
-fn demonstrate(scratch: Scratch, stamp: F64) {
+fn pick(scratch: Scratch, stamp: F64) {
   @lesson = scratch
-  booth.start_duck([scratch], stamp)
+  practice.clear()
+  demonstrate(stamp)
 }
+
+fn demonstrate(stamp: F64) { booth.start_duck([@lesson], stamp) }
 
 // A push by hand isn't a try at a drop, and nor is the motor's run a try at anything else. The
 // duck's set has other scratches in it, which aren't tries at this one either.
@@ -43,7 +47,7 @@ pub view Book() {
         class="tile plain"
         aria-pressed={scratch == @lesson}
         aria-label={words.title(scratch)}
-        on.click={demonstrate(scratch, event.time_stamp)}
+        on.click={pick(scratch, event.time_stamp)}
       >
         <Picture drawing={sketch.of_scratch(scratch)}/>
         <b>{words.title(scratch)}</b>
@@ -73,7 +77,8 @@ pub view Lesson() {
   <div class="lesson">
     <header>
       <h2>{words.title(@lesson)}</h2>
-      <button class="small" on.click={demonstrate(@lesson, event.time_stamp)}>"Show me"</button>
+      <button class="small" on.click={demonstrate(event.time_stamp)}>"Show me"</button>
+      <button class="small" on.click={practice.start(@lesson, event.time_stamp)}>"Drill it"</button>
     </header>
     <div class="practice"><Metronome/></div>
     <p>

@@ -3,6 +3,7 @@ import ./arrows
 import ./deck { Input }
 import ./groove { Angle }
 import ./metronome
+import ./practice
 import ./pulse { Pulse, Tempo }
 import ./records { Band, Record }
 import ./routines
@@ -56,6 +57,7 @@ fn pass_on(played: Played) {
   speaker.send(played.outcome.reading)
   @recent.add(played.outcome)
   scorecard.note(played, @recent)
+  practice.note(played)
   if @hand is not none { @stirred_at = @deck.time() }
 }
 
@@ -121,13 +123,21 @@ pub fn cue(band: Band, stamp: F64) {
 pub fn put_on(chosen: Record) { @record = chosen }
 
 pub fn switch_beat(is_on: Bool) {
+  if not is_on { practice.abandon() }
   @has_beat = is_on
 
   // The speaker only hears of this with the next frame.
   @stirred_at = @deck.time()
 }
 
+pub fn restart_beat(stamp: F64) {
+  take_over(stamp, :wait)
+  @timing.start = @deck.time()
+  switch_beat(true)
+}
+
 pub fn set_tempo(tempo: Tempo) {
+  practice.abandon()
   stop_duck()
   @timing = Pulse { tempo, start: @deck.time() }
 }
@@ -137,6 +147,8 @@ pub fn free_the_record(stamp: F64) {
 }
 
 pub fn start_duck(phrases: [Scratch], stamp: F64) {
+  // This comes first, since letting go of the record could end a try, and so finish the drill.
+  practice.abandon()
   free_the_record(stamp)
   take_over(stamp, :wait)
   first_push = @deck.time() + routines.cueing_ms

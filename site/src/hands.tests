@@ -50,7 +50,9 @@ pub fn open_still() -> BrowserTab {
 
 pub fn set_tempo(tab: BrowserTab, tempo: Int) {
   now = tab.texts(css(".metronome b")).join("").to_int() else panic("no tempo is shown")
-  for _ in 0..(tempo - now).abs() / 5 { tab.click(if tempo > now { "Faster" } else { "Slower" }) }
+  for _ in 0..(tempo - now).abs() / 5 {
+    tab.click(if tempo > now { "Faster" } else { "Slower" })
+  }
 }
 
 pub fn names(tab: BrowserTab) -> List<Text> { tab.texts(css(".names li")) }

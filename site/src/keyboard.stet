@@ -2,6 +2,7 @@
 import ./arrows
 import ./booth
 import ./fader
+import ./practice
 import ./records { Band }
 import ./speaker
 import ./strokes { Direction }
@@ -23,6 +24,7 @@ table control_for(code: Str) -> Control? {
 pub fn press(event: KeyEvent) {
   if event.ctrl or event.meta or event.alt { return }
   speaker.wake()
+  if event.key == "Escape" { practice.abandon() }
   control = control_for(event.code) else return
   event.prevent_default()
   if event.repeat { return }

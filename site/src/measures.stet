@@ -158,7 +158,8 @@ spec fn never_turns(way: Direction, readings: [Reading]) -> Bool {
     and never_turns(way, readings[..readings.size - 1])
 }
 
-// The stroke's far end, its speed, and whether and when it was heard are just what its readings show.
+// The stroke's far end, its speed, and whether and when it was heard are just what its readings
+// show.
 pub spec fn is_measured_by(stroke: Stroke, readings: [Reading]) -> Bool {
   way = stroke.direction
   readings.size >= 2

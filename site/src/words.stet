@@ -1,4 +1,5 @@
 // What the page calls things.
+import ./drill { Verdict }
 import ./groove
 import ./scratches { Condition, Scratch }
 import ./strokes { Direction, Mover, Stroke }
@@ -81,4 +82,20 @@ pub table shortfall(condition: Condition, stroke: Stroke) -> Text {
   :paused or :heard                 | _ => "missed"
   :silent                           | _ => "was heard"
   :quick                            | _ => "took {stroke.moving_ms()}"
+}
+
+pub fn score(hits: Int) -> Text { "{hits} of {drill.marks}" }
+
+pub fn off(ms: Int) -> Text {
+  if ms < 0 { "{-ms} ms early" } else if ms > 0 { "{ms} ms late" } else { "0 ms off" }
+}
+
+// A verdict's word, and what's said beneath it.
+pub table verdict(given: Verdict) -> (Text, Text) {
+  :hit(ms)             => ("Hit", off(ms))
+  :early(ms)           => ("Early", "{ms} ms")
+  :late(ms)            => ("Late", "{ms} ms")
+  :wrong(some(played)) => ("Wrong", title(played))
+  :wrong(none)         => ("Wrong", "No name")
+  :missed              => ("Missed", "")
 }

@@ -1,0 +1,156 @@
+// Drills on the page. Times are milliseconds from pressing "Drill it".
+import test_tabs { BrowserTab, css, wait }
+import ./drill { at, babies, moving, ragged, usual_marks }
+import ./hands { grab, is_on, open_still, point_finely }
+import ./routines { Move }
+
+with test_tabs
+
+// With few frames, a whole drill is quick enough to test.
+pub fn open_for_drills() -> BrowserTab {
+  tab = open_still()
+  tab.set_frame_rate(10)
+  tab
+}
+
+// The pointer may be holding the record, so this uses the keyboard.
+pub fn press(tab: BrowserTab, button: Str) { tab.press_in(button, "enter") }
+
+pub fn begin(tab: BrowserTab) {
+  press(tab, "Drill it")
+  if tab.count(css(".platter.held")) == 0 { grab(tab, 0) }
+}
+
+pub fn play(tab: BrowserTab, moves: [Move], until: Int, from: Int = 0) {
+  var now = from
+  for move in moves.sorted_by(it => it.time) + at(until, :wait) {
+    wait(Duration.from_ms(move.time - now))
+    now = move.time
+    match move.input {
+      :drag(angle) => point_finely(tab, angle)
+      :fader(is_open) => if is_open { tab.key_up("x") } else { tab.key_down("x") }
+      :wait => {}
+      else => panic("the tests' hands can't do that")
+    }
+  }
+}
+
+pub fn marks_shown(tab: BrowserTab) -> List<Text> { tab.texts(css(".marks li")) }
+pub fn result_shown(tab: BrowserTab) -> Text? { tab.texts(css(".result")).first() }
+
+pub const no_verdicts: List<Text> = ["1", "2", "3", "4", "5", "6", "7", "8"]
+
+test "each verdict is given in words, and they stay until a lesson is picked" {
+  set_time_limit(180s)
+  tab = open_for_drills()
+  begin(tab)
+  play(tab, ragged, 12_000)
+  verdicts: List<Text> = [
+    "Hit 70 ms early", "Hit 70 ms late", "Early 71 ms", "Late 71 ms", "Late 300 ms", "Missed",
+    "Missed", "Wrong Flare",
+  ]
+  expect marks_shown(tab) == verdicts and result_shown(tab) == "2 of 8 60 ms late on average"
+  expect tab.texts(css(".tile:has(.landed)")) == ["Baby ✓ 6", "Flare ✓ 1"]
+  expect tab.texts(css(".checklist .missed")) == ["✗ no cuts (had 1)"]
+  expect is_on(tab, "Beat") and not tab.is_visible(css(".drill button"))
+
+  tab.press("escape")
+  for button in ["Faster", "Beat", "Show me"] { press(tab, button) }
+  tab.hide()
+  tab.show()
+  expect marks_shown(tab) == verdicts and tab.is_visible("Baby at 100")
+  press(tab, "Baby")
+  expect marks_shown(tab) == no_verdicts and result_shown(tab) is none
+}
+
+test "a drill stops the duck, counts in a fresh bar, and shows each mark coming" {
+  set_time_limit(180s)
+  tab = open_for_drills()
+  tab.click("Let the duck play")
+  wait(1450ms)
+  tab.click("Drill it")
+  expect tab.is_visible("Let the duck play")
+  wait(150ms)
+  for count in ["1", "2", "3", "4"] {
+    expect tab.texts(css(".count-in .now")) == [count] and tab.texts(css(".next")) == ["1"]
+    expect tab.count(css(".next .ball")) == Int(count == "4")
+    wait(600ms)
+  }
+
+  for number in 2..=8 {
+    expect tab.count(css(".count-in")) == 0 and tab.texts(css(".next")) == ["{number}"]
+    wait(600ms)
+    expect tab.bounding_box(css(".next .ball")).x < tab.bounding_box(css(".next .sign")).x
+    wait(600ms)
+  }
+
+  wait(400ms)
+  expect marks_shown(tab) == List.filled(8, "Missed") and result_shown(tab) == "0 of 8"
+  expect tab.is_visible("You've landed 0 of 12.")
+  tab.click("Drill it")
+  expect marks_shown(tab) == no_verdicts and result_shown(tab) is none
+}
+
+test "the ball is in the ring on the mark" {
+  set_time_limit(120s)
+  tab = open_for_drills()
+  tab.click("Drill it")
+  wait(2200ms)
+  tab.set_frame_rate(60)
+  wait(205ms)
+  (ball, ring) = (tab.bounding_box(css(".ball")), tab.bounding_box(css(".sign", text: "1")))
+  expect (ball.x + ball.width / 2.0).is_near(ring.x + ring.width / 2.0, 2.0)
+}
+
+test "the last mark waits for a push that's never pulled, until two bars have gone by" {
+  set_time_limit(180s)
+  tab = open_for_drills()
+  begin(tab)
+  push = moving(10_800, List.filled_by(96, i => 15 * (i + 1)))
+  play(tab, babies(usual_marks[..7]) + push, 15_599)
+  expect marks_shown(tab)[7] == "8" and result_shown(tab) is none
+  play(tab, moving(15_600, [15]), 15_600, from: 15_599)
+  expect marks_shown(tab)[7] == "Missed" and result_shown(tab) == "7 of 8 0 ms off on average"
+}
+
+pub const ways_to_give_up: List<Text> = [
+  "Stop", "escape", "Slower", "Beat", "Baby", "Show me", "Let the duck play", "leave",
+]
+
+pub fn give_up(tab: BrowserTab, way: Str) {
+  match way {
+    "escape" => tab.press("escape")
+    "leave" => {
+      tab.hide()
+      tab.show()
+    }
+    else => press(tab, way)
+  }
+}
+
+test "an abandoned drill has no result, though its scratches are tallied" {
+  set_time_limit(600s)
+  way = each(ways_to_give_up)
+  tab = open_for_drills()
+  tab.set_frame_rate(6)
+  begin(tab)
+  play(tab, babies(usual_marks[..7]) + moving(10_500, [0, 0]), 10_600)
+  expect marks_shown(tab)[..7] == List.filled(7, "Hit 0 ms off")
+  give_up(tab, way)
+  wait(1s)
+  expect marks_shown(tab) == no_verdicts and result_shown(tab) is none
+  expect tab.texts(css(".tile:has(.landed)")) == ["Baby ✓ 7"]
+  expect is_on(tab, "Beat") == (way != "Beat")
+}
+
+test "cueing, the motor, another record and a tempo that can't go higher don't abandon it" {
+  set_time_limit(120s)
+  tab = open_for_drills()
+  hands.set_tempo(tab, 120)
+  tab.click("Drill it")
+  for button in ["Cue Aah", "Motor", "Motor", "Old Drake", "Faster"] { tab.click(button) }
+  wait(500ms)
+  grab(tab, 0)
+  play(tab, babies([2000]), 3200, from: 500)
+  expect marks_shown(tab)[0] == "Hit 0 ms off" and tab.is_visible(css(".drill button"))
+}
