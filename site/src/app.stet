@@ -17,7 +17,7 @@ import ./turntable { Turntable }
 
 // Only `credit` saves the tally, and it's never given an attempt in which the duck made a step. The
 // others that are listed save only their own slots.
-claim never uses Storage.set except [scorecard.credit, metronome.remember]
+claim never uses Storage.set except [scorecard.credit, metronome.remember, practice.keep_best]
 
 // A key or a button that's let go in another window is never reported.
 task let_go_on_leaving {

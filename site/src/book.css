@@ -5,6 +5,7 @@
 
 .tile {
   display: grid;
+  align-content: start;
   justify-items: center;
   gap: 2px;
   padding: 12px 2px 7px;
@@ -21,6 +22,7 @@
 .tile[aria-pressed="true"] { border-color: var(--duck); box-shadow: 0 0 0 1px var(--duck) }
 .tile small { color: var(--faded); font-size: 0.75rem }
 .tile .landed { color: var(--duck); font-weight: 700 }
+.tile .fastest { color: #c3f591 }
 .picture { flex: none; --line-width: 2.2px; width: 64px; height: 32px; margin-bottom: 6px; overflow: visible }
 
 .lesson { display: grid; align-content: center; gap: 7px }
@@ -32,6 +34,8 @@ h2 { margin: 0; color: var(--cream); font-size: 1.35rem; font-weight: 800 }
 .lesson p { margin: 0; color: var(--faded); font-size: 0.92rem }
 
 .practice { display: flex; flex-wrap: wrap; align-items: center; gap: 6px 12px }
+.best { color: var(--faded); font-size: 0.82rem; white-space: nowrap }
+.best b { color: var(--duck) }
 
 .checklist { display: grid; grid-template-columns: 2.8rem 1fr; align-items: baseline; font-size: 0.82rem }
 .checklist ul { display: flex; flex-wrap: wrap; gap: 5px; margin: 0; padding: 0; list-style: none }

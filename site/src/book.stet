@@ -3,6 +3,7 @@ import ./booth
 import ./chart
 import ./curve
 import ./deck { Attempt }
+import ./drill
 import ./metronome { Metronome }
 import ./practice
 import ./scorecard
@@ -55,6 +56,9 @@ pub view Book() {
         <small class.landed={landed > 0}>
           if landed > 0 { "✓ {landed.with_commas()}" } else { "not yet" }
         </small>
+        if practice.kept.fastest_perfect(scratch) is some(tempo) {
+          <small class="fastest">"{words.score(drill.marks)} at {tempo}"</small>
+        }
       </button>
     }
   </section>
@@ -80,7 +84,7 @@ pub view Lesson() {
       <button class="small" on.click={demonstrate(event.time_stamp)}>"Show me"</button>
       <button class="small" on.click={practice.start(@lesson, event.time_stamp)}>"Drill it"</button>
     </header>
-    <div class="practice"><Metronome/></div>
+    <div class="practice"><Metronome/><Best/></div>
     <p>
       {words.advice(@lesson)}
       if @lesson.takes_a_late_close() { " {words.late_close}" }
@@ -92,6 +96,20 @@ pub view Lesson() {
     />
     <Checklist label="Pull" conditions={@lesson.coming_back()} stroke={@attempt?.back}/>
   </div>
+}
+
+view Best() {
+  live tempo = booth.timing.tempo
+
+  <span class="best">
+    match practice.kept.at(@lesson, @tempo) {
+      none => "No best yet at {@tempo}"
+      some(hits) => {
+        "Best at {@tempo}: "
+        <b>{words.score(hits)}</b>
+      }
+    }
+  </span>
 }
 
 // What a stroke has to do, ticked off against the last one that was tried.

@@ -14,7 +14,7 @@ pub fn open_for_drills() -> BrowserTab {
 }
 
 // The pointer may be holding the record, so this uses the keyboard.
-pub fn press(tab: BrowserTab, button: Str) { tab.press_in(button, "enter") }
+fn press(tab: BrowserTab, button: Str) { tab.press_in(button, "enter") }
 
 pub fn begin(tab: BrowserTab) {
   press(tab, "Drill it")
@@ -37,8 +37,9 @@ pub fn play(tab: BrowserTab, moves: [Move], until: Int, from: Int = 0) {
 
 pub fn marks_shown(tab: BrowserTab) -> List<Text> { tab.texts(css(".marks li")) }
 pub fn result_shown(tab: BrowserTab) -> Text? { tab.texts(css(".result")).first() }
+pub fn best_shown(tab: BrowserTab) -> Text { tab.texts(css(".best")).join("") }
 
-pub const no_verdicts: List<Text> = ["1", "2", "3", "4", "5", "6", "7", "8"]
+const no_verdicts: List<Text> = ["1", "2", "3", "4", "5", "6", "7", "8"]
 
 test "each verdict is given in words, and they stay until a lesson is picked" {
   set_time_limit(180s)
@@ -113,11 +114,11 @@ test "the last mark waits for a push that's never pulled, until two bars have go
   expect marks_shown(tab)[7] == "Missed" and result_shown(tab) == "7 of 8 0 ms off on average"
 }
 
-pub const ways_to_give_up: List<Text> = [
+const ways_to_give_up: List<Text> = [
   "Stop", "escape", "Slower", "Beat", "Baby", "Show me", "Let the duck play", "leave",
 ]
 
-pub fn give_up(tab: BrowserTab, way: Str) {
+fn give_up(tab: BrowserTab, way: Str) {
   match way {
     "escape" => tab.press("escape")
     "leave" => {
@@ -128,7 +129,7 @@ pub fn give_up(tab: BrowserTab, way: Str) {
   }
 }
 
-test "an abandoned drill has no result, though its scratches are tallied" {
+test "an abandoned drill has no result and no best, though its scratches are tallied" {
   set_time_limit(600s)
   way = each(ways_to_give_up)
   tab = open_for_drills()
@@ -141,6 +142,20 @@ test "an abandoned drill has no result, though its scratches are tallied" {
   expect marks_shown(tab) == no_verdicts and result_shown(tab) is none
   expect tab.texts(css(".tile:has(.landed)")) == ["Baby ✓ 7"]
   expect is_on(tab, "Beat") == (way != "Beat")
+  expect tab.stored(:local, "bests") is none
+}
+
+test "giving up in the last pull sets no best, even if that lets go of the record" {
+  set_time_limit(300s)
+  way = each("Baby", "Let the duck play", "leave")
+  tab = open_for_drills()
+  tab.set_frame_rate(6)
+  begin(tab)
+  play(tab, babies([10_800]), 11_200)
+  give_up(tab, way)
+  wait(500ms)
+  expect result_shown(tab) is none and best_shown(tab) == "No best yet at 100"
+  expect tab.texts(css(".tile:has(.landed)")) == ["Baby ✓ 1"]
 }
 
 test "cueing, the motor, another record and a tempo that can't go higher don't abandon it" {
