@@ -48,7 +48,7 @@ h1 em { color: var(--duck); font-style: normal }
 
 .plinth {
   display: grid;
-  grid-template-rows: auto 1fr;
+  align-self: start;
   gap: 10px;
   padding: 12px;
   border-radius: 20px;
@@ -69,7 +69,8 @@ kbd {
   font: 600 0.75rem var(--font-sans);
 }
 
-.readout { display: grid; grid-template-rows: 1fr auto; gap: 14px }
+/* A lesson that grows takes nothing from the chart, and doesn't stretch the deck. */
+.readout { display: grid; grid-template-rows: clamp(300px, 24vw, 336px) 1fr; gap: 14px }
 
 .coach {
   display: grid;
@@ -89,6 +90,12 @@ kbd {
   .booth .with-mouse, kbd { display: none }
 }
 
+/* The page's height follows the lesson's. That mustn't add a scrollbar, or undo a scroll to the marks. */
+@media (width >= 860px) {
+  html { scrollbar-gutter: stable }
+  .booth:has(.drill:not(.unused)) { min-height: calc(100dvh + 4rem) }
+}
+
 @media (width < 1100px) {
   .booth { grid-template-columns: repeat(2, minmax(0, 1fr)) }
   .coach { grid-template-columns: minmax(0, 1fr); gap: 10px }
@@ -102,4 +109,23 @@ kbd {
   .booth > header { gap: 8px }
   .controls { display: contents }
   h1 { order: -2; font-size: clamp(1rem, 4.7vw, 1.6rem) }
+}
+
+/* On a short phone, the record leaves room for the fader and a drill's marks. */
+@media (width < 560px), (width < 860px) and (height >= 500px) {
+  .booth .turntable { justify-self: center; width: clamp(200px, (100svh - 16rem) * 530 / 480, 100%) }
+}
+
+/* On its side, a phone has the marks and the chart beside the deck. */
+@media (width >= 560px) and (height < 500px) {
+  .booth {
+    grid-template-columns: clamp(230px, (100svh - 5rem) * 530 / 480, 50%) minmax(0, 1fr);
+    grid-auto-flow: dense;
+    max-width: 1000px;
+  }
+
+  .readout { display: contents }
+  .plinth { grid-area: span 2 / 1 }
+  .booth .drill, .booth .chart { order: 0; grid-column: 2 }
+  .coach { grid-column: 1 / -1 }
 }

@@ -50,7 +50,7 @@ view Page() {
       </p>
     }
     <Marks/>
-    <section class="plinth" aria-label="Deck">
+    <section id="deck" class="plinth" aria-label="Deck">
       <Turntable/>
       <Fader/>
     </section>
@@ -69,6 +69,7 @@ view Keys() {
     <span><kbd>"Space"</kbd> " " <kbd>"X"</kbd> " " <kbd>"C"</kbd> " hold the fader"</span>
     <span><kbd>"←"</kbd> " " <kbd>"→"</kbd> " pull and push the record"</span>
     <span><kbd>"1"</kbd> " to " <kbd>"4"</kbd> " cue a sound"</span>
+    <span><kbd>"Esc"</kbd> " stops a drill"</span>
     <span><kbd>"Enter"</kbd> " presses a button"</span>
   </footer>
 }

@@ -28,6 +28,13 @@ fn pick(scratch: Scratch, stamp: F64) {
 
 fn demonstrate(stamp: F64) { booth.start_duck([@lesson], stamp) }
 
+fn start_drill(stamp: F64) {
+  practice.start(@lesson, stamp)
+
+  // If there isn't room for all of these, the later ones win.
+  for id in ["chart", "deck", "drill"] { Window.scroll_into_view(id) }
+}
+
 // A push by hand isn't a try at a drop, and nor is the motor's run a try at anything else. The
 // duck's set has other scratches in it, which aren't tries at this one either.
 fn attempt_at(scratch: Scratch) -> Attempt? {
@@ -82,7 +89,7 @@ pub view Lesson() {
     <header>
       <h2>{words.title(@lesson)}</h2>
       <button class="small" on.click={demonstrate(event.time_stamp)}>"Show me"</button>
-      <button class="small" on.click={practice.start(@lesson, event.time_stamp)}>"Drill it"</button>
+      <button class="small" on.click={start_drill(event.time_stamp)}>"Drill it"</button>
     </header>
     <div class="practice"><Metronome/><Best/></div>
     <p>

@@ -30,7 +30,7 @@ fn across(time: Int) -> F64 {
 pub view Chart() {
   live position_y = curve.y_of(groove.angle_of(@shown.readings.last()?.position else 0))
 
-  <section class="chart" aria-label="The record's motion">
+  <section id="chart" class="chart" aria-label="The record's motion">
     <div class="window">
       <div class="paper">
         <Names/>

@@ -85,10 +85,12 @@ li small { font-size: 0.68rem; line-height: inherit }
   translate: -50% -50%;
 }
 
-@media (width < 960px) {
-  .drill { grid-template: "progress stop" "marks marks" / minmax(0, 1fr) auto; padding: 4px 10px }
+@media (width < 1000px), (height < 500px) {
+  .drill { grid-template: "progress stop" "marks marks" / minmax(0, 1fr) auto; column-gap: 0; padding: 4px 10px }
 }
 
-@media (width < 860px) {
+/* A phone has no room to spare until it's needed. From then on this stays, so the deck doesn't jump. */
+@media (width < 860px), (height < 500px) {
+  .unused { display: none }
   .marks { grid-template-columns: repeat(4, minmax(0, 1fr)) }
 }

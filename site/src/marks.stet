@@ -19,7 +19,7 @@ fn ball_at(mark: Int) -> F64? {
 }
 
 pub view Marks() {
-  <section class="drill" aria-label="Drill">
+  <section id="drill" class="drill" class.unused={not practice.has_drilled} aria-label="Drill">
     <div class="progress" role="status">
       match practice.latest {
         none => <small>"“Drill it” counts you in, and times your scratch on eight marks."</small>

@@ -10,12 +10,14 @@ live saved = storage.slot("bests", Bests())
 pub live kept = @saved.value
 
 pub var latest: Drill? = none
+pub var has_drilled = false
 pub live is_running = @latest is some(it) and not it.is_finished()
 
 pub fn start(scratch: Scratch, stamp: F64) {
   clear()
   booth.restart_beat(stamp)
   @latest = Drill(scratch, booth.timing)
+  @has_drilled = true
 }
 
 pub fn note(played: Played) {
