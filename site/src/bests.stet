@@ -6,6 +6,17 @@ import ./scratches { Scratch }
 
 // The outer keys are the scratches' names.
 pub type Bests { hits: Map<Text, Map<Tempo, Score>> = Map() }
+  // A best never goes down, and is never lost.
+  claim every method {
+    every scratch: Scratch {
+      every tempo: Tempo {
+        if (old self).at(scratch, tempo) is some(was) {
+          @at(scratch, tempo) is some(now) and now >= was
+        }
+      }
+    }
+  }
+
 pub Bests is Json
 
 pub fn Bests.new() -> Bests { Bests {} }
@@ -16,6 +27,18 @@ pub fn Bests.at(self, scratch: Scratch, tempo: Tempo) -> Score? {
 
 pub fn Bests.add(edit self, finished: Drill) {
   proved require finished.is_finished()
+
+  // Only that drill's own best can change, and then only to its score.
+  claim every scratch: Scratch {
+    every tempo: Tempo {
+      @at(scratch, tempo)
+        == if scratch == finished.scratch and tempo == finished.timing.tempo {
+          some(max(finished.hits(), (old self).at(scratch, tempo) else 0))
+        } else {
+          (old self).at(scratch, tempo)
+        }
+    }
+  }
 
   edit best =
     @hits.get_or_insert(finished.scratch.name, Map()).get_or_insert(finished.timing.tempo, 0)

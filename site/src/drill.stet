@@ -32,9 +32,78 @@ pub type Drill {
   pub readonly scratch: Scratch,
   pub readonly timing: Pulse,
   pub readonly verdicts: List<Verdict?>,
+  // All that has been played in it. Only the proofs have this.
+  seen: ProofOnly<List<Played>> = proof_only([]),
+}
+  claim @verdicts.size == marks
+  claim every mark, verdict in @verdicts {
+    if verdict is some(:hit(_)) {
+      any played in @seen { earns_a_hit(played, @scratch, @timing, mark) }
+    }
+  }
+  // A verdict never changes, and nor does what's being drilled.
+  claim every method {
+    (@scratch, @timing) == (old @scratch, old @timing)
+      and every mark, verdict in old @verdicts { verdict is none or @verdicts[mark] == verdict }
+  }
+
+// It's an attempt with no step of the duck's and with this name, heard at most 70 ms from the mark.
+spec fn earns_a_hit(played: Played, scratch: Scratch, timing: Pulse, mark: Int) -> Bool {
+  played.outcome.attempt is some(attempt)
+    and not stage.has_ducks_step(attempt, played.performers)
+    and attempt.scratch == scratch
+    and attempt.out.heard_at is some(time)
+    and (time - timing.time_of(4 + 2 * mark)).abs() <= 70
+}
+
+pub proof fn each_hit_has_its_own_try(
+  played: Played,
+  scratch: Scratch,
+  timing: Pulse,
+  a: Int,
+  b: Int,
+) {
+  require 0 <= a < b < marks
+  claim not (earns_a_hit(played, scratch, timing, a) and earns_a_hit(played, scratch, timing, b))
+}
+
+spec fn is_within_half_a_beat(time: Int, timing: Pulse, mark: Int) -> Bool {
+  2 * (time - timing.time_of(4 + 2 * mark)).abs() * timing.tempo <= 60_000
+}
+
+// What a mark that had no verdict should have after this input. The drill ends on beat 26.
+spec fn is_judged_rightly(drill: Drill, mark: Int, played: Played, under_way: Int?) -> Bool {
+  (timing, verdict, now) = (drill.timing, drill.verdicts[mark], played.outcome.reading.time)
+  (due, end) = (timing.time_of(4 + 2 * mark), timing.time_of(26))
+  if now <= end
+      and played.outcome.attempt is some(attempt)
+      and not stage.has_ducks_step(attempt, played.performers)
+      and (attempt.scratch is not none or attempt.out.mover != :deck)
+      and attempt.out.heard_at is some(time)
+      and is_within_half_a_beat(time, timing, mark) {
+    is_named = attempt.scratch == drill.scratch
+    return match verdict {
+      some(:hit(off)) => is_named and off == time - due and off.abs() <= 70
+      some(:early(ms)) => is_named and ms == due - time and ms > 70
+      some(:late(ms)) => is_named and ms == time - due and ms > 70
+      some(:wrong(name)) => not is_named and name == attempt.scratch
+      some(:missed) | none => false
+    }
+  }
+
+  is_past = now > due and not is_within_half_a_beat(now, timing, mark)
+  is_awaited = under_way is some(time) and is_within_half_a_beat(time, timing, mark)
+  if now >= end or (is_past and not is_awaited) {
+    verdict == Verdict.missed
+  } else {
+    verdict is none
+  }
 }
 
 pub fn Drill.new(scratch: Scratch, timing: Pulse) -> Drill {
+  claim result.scratch == scratch and result.timing == timing
+  claim every verdict in result.verdicts { verdict is none }
+
   Drill { scratch, timing, verdicts: List.filled(marks, none) }
 }
 
@@ -62,6 +131,12 @@ pub fn Drill.average_off(self) -> Int? {
 
 // Takes what came of an input, and the time of any try that's under way after it.
 pub fn Drill.note(edit self, played: Played, under_way: Int?) {
+  claim @seen == old @seen + [played]
+  claim every mark, verdict in old @verdicts {
+    if verdict is none { is_judged_rightly(self, mark, played, under_way) }
+  }
+
+  @seen = proof_only(@seen + [played])
   for mark in 0..marks {
     if @verdicts[mark] is none { @verdicts[mark] = @verdict_on(mark, played, under_way) }
   }

@@ -82,6 +82,7 @@ spec fn is_in_wait(readings: [Reading], gain: Int, at: Int) -> Bool {
 // How many times the fader closes, other than in the wait that follows reading `gain`.
 spec fn closures_outside_wait(readings: [Reading], gain: Int) -> Int {
   claim if gain >= readings.size - 1 { result == closures(readings) }
+  claim result <= closures(readings)
 
   if readings.size < 2 { return 0 }
   newest = readings.size - 1

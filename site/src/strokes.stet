@@ -210,6 +210,16 @@ pub fn Splitter.feed(edit self, reading: Reading) -> Stroke? {
         == (before.first, before.origin, before.direction)
   }
 
+  // A stroke that goes on loses no cut and nothing that was heard.
+  claim if result is none and old @current is some(before) and @current is some(after) {
+    after.cuts >= before.cuts and after.heard >= before.heard
+  }
+
+  // It's first heard now, unless it had been already.
+  claim if @current?.heard_at is some(time) {
+    time == reading.time or (result is none and old @current?.heard_at == time)
+  }
+
   // A change of direction ends the stroke, and begins one the other way.
   claim if old @current is some(before)
       and reading.mover == before.mover
