@@ -51,7 +51,8 @@ async function evaluate(expression) {
 }
 
 // This runs in the page. `peak` is that of the last two thirds of a second of sound, and `scrap` is
-// the last 8 ms of it, with the angle that the record is drawn at.
+// the last 8 ms of it, with the angle that the record is drawn at. `lull` is the longest silence between
+// two sounds in those two thirds of a second, in milliseconds.
 function tapTheSpeaker() {
   const connect = AudioNode.prototype.connect;
   AudioNode.prototype.connect = function (destination) {
@@ -63,6 +64,10 @@ function tapTheSpeaker() {
       return samples;
     };
     window.peak = () => latest().reduce((peak, sample) => Math.max(peak, Math.abs(sample)), 0);
+    window.lull = () => {
+      const sounding = [...latest()].flatMap((sample, at) => (Math.abs(sample) > 0.0001 ? [at] : []));
+      return sounding.reduce((most, at, i) => Math.max(most, at - (sounding[i - 1] ?? at)), 0) / 48;
+    };
     window.scrap = () => ({
       heard: [...latest().slice(-384)],
       degrees: parseFloat(document.querySelector(".vinyl").style.rotate),
@@ -140,6 +145,10 @@ try {
   await expectSoon("Space cuts the sound", silent);
   await clickBeat();
   await expectSoon("the beat plays, whatever the fader does", loud);
+
+  // The longest lull in a bar is half a beat, less the 50 ms of a hat.
+  for (let step = 0; step < 8; step++) await evaluate("document.querySelector('[aria-label=Slower]').click()");
+  await expectSoon("the drums slow down with the tempo", "Math.abs(window.lull() - 450) < 10");
   await clickBeat();
   await expectSoon("the beat stops", silent);
   await space("keyUp");

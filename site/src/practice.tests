@@ -64,6 +64,17 @@ test "each verdict is given in words, and they stay until a lesson is picked" {
   expect marks_shown(tab) == no_verdicts and result_shown(tab) is none
 }
 
+test "a drill is of the lesson that's open, and a stab's silent run-up doesn't matter" {
+  set_time_limit(120s)
+  tab = open_for_drills()
+  tab.click("Stab")
+  tab.key_down("x")
+  begin(tab)
+  play(tab, babies([2300, 3600]) + at(2375, :fader(true)) + at(2425, :fader(false)), 4700)
+  expect marks_shown(tab)[..3] == ["Hit 0 ms off", "Missed", "3"]
+  expect tab.texts(css(".tries b")) == ["No name", "Stab"]
+}
+
 test "a drill stops the duck, counts in a fresh bar, and shows each mark coming" {
   set_time_limit(180s)
   tab = open_for_drills()
