@@ -1,4 +1,5 @@
-// When the beats fall, in the deck's time. The drums, the duck and the chart all go by this.
+// When the beats fall, in the deck's time. The drums, the duck, the chart and a drill all go by
+// this.
 
 pub const slowest = 60
 pub const fastest = 120
