@@ -262,6 +262,7 @@ pub proof fn taps_in_the_wait_count_for_nothing(stroke: Stroke, readings: [Readi
   claim stroke.has_late_close()
     == (readings[from - 1].is_open and not readings[readings.size - 1].is_open)
 
+  // This takes the readings of the wait off the end, one at a time.
   a_wait_adds_nothing(readings, latest_gain(stroke.direction, readings), from)
 }
 
