@@ -1,4 +1,5 @@
 import browser
+import storage
 import ./arrows
 import ./book { Book, Lesson }
 import ./booth
@@ -16,8 +17,14 @@ import ./speaker
 import ./turntable { Turntable }
 
 // Only `credit` saves the tally, and it's never given an attempt in which the duck made a step. The
-// others that are listed save only their own slots.
+// other two that may save have claims that keep them from the tally's slot.
 claim never uses Storage.set except [scorecard.credit, metronome.remember, practice.keep_best]
+
+// Nor can they reach it by a slot of their own, since saved/ fixes the keys of these three.
+claim never uses storage.slot except [scorecard.tally, metronome.saved, practice.saved]
+
+// This doesn't cover `set_if_unchanged`, which slots save by. So tally.tests watches the key too.
+claim before Storage.set(_, key, _) { key != "tally" }
 
 // A key or a button that's let go in another window is never reported.
 task let_go_on_leaving {

@@ -3,12 +3,17 @@ import icons { Icon }
 import storage
 import ./booth
 import ./pulse { Tempo, tempo_step }
+import ./scorecard
 
 live saved = storage.slot<Tempo>("tempo", pulse.usual_tempo)
 
 pub fn remembered() -> Tempo { @saved.value }
 
-fn remember(tempo: Tempo) { @saved.set(tempo) }
+fn remember(tempo: Tempo) {
+  claim never uses scorecard.tally
+
+  @saved.set(tempo)
+}
 
 fn changed_by(step: Int) -> Tempo? { Tempo.of(booth.timing.tempo + step) }
 

@@ -3,6 +3,7 @@ import storage
 import ./bests { Bests }
 import ./booth
 import ./drill { Drill }
+import ./scorecard
 import ./scratches { Scratch }
 import ./stage { Played }
 
@@ -28,6 +29,7 @@ pub fn note(played: Played) {
 
 fn keep_best(finished: Drill) {
   proved require finished.is_finished()
+  claim never uses scorecard.tally
 
   @saved.change(it => it.add(finished))
 }
