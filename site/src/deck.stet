@@ -42,6 +42,7 @@ pub type Deck {
   previous: Stroke? = none,
 }
   claim @splitter.latest.position == @platter.position
+  claim @splitter.latest.travel == @platter.travel
   claim if @splitter.latest.mover == :hand { @platter.drive is not :cueing(_) }
   claim measures.is_in_time_order(@splitter.history)
   claim if @previous is some(stroke) { strokes.is_true_to(stroke, @splitter.history) }
@@ -83,6 +84,12 @@ pub fn Deck.take_input(edit self, time: Int, input: Input) -> Outcome {
   claim result.reading.position == @platter.position
   claim result.reading.time == max(time, old @time())
 
+  // But for a cue, the strokes are given just the motion that's heard and drawn.
+  claim result.reading.travel == @platter.travel
+  claim if old @platter.drive is not :cueing(_) {
+    @platter.travel - old @platter.travel == @platter.position - old @platter.position
+  }
+
   // A held record goes just where the hand drags it.
   claim if old @platter.drive is :held(grip) {
     @platter.position - old @platter.position
@@ -118,7 +125,7 @@ pub fn Deck.take_input(edit self, time: Int, input: Input) -> Outcome {
     (result.finished is not none)
       == (is_changing_hands(old self)
         or is_takeover
-        or strokes.rests_or_turns(stroke, old @splitter.history, @platter.position))
+        or strokes.rests_or_turns(stroke, old @splitter.history, @platter.travel))
   }
 
   claim if result.finished is not none { result.finished == old @splitter.current }
@@ -171,7 +178,14 @@ pub fn Deck.take_input(edit self, time: Int, input: Input) -> Outcome {
 
   apply(edit @platter, input)
 
-  reading = Reading { time: now, position: @platter.position, is_open, mover }
+  reading = Reading {
+    time: now,
+    position: @platter.position,
+    travel: @platter.travel,
+    is_open,
+    mover,
+  }
+
   finished = @splitter.feed(reading)
   attempt = attempt_of(@previous, finished)
   if finished is not none or mover == :cue {

@@ -24,6 +24,8 @@ pub type Drive = free | held(Grip) | cueing(target: Int)
 
 pub type Platter {
   pub readonly position: Int = 0,
+  // How far hands and the deck have moved it, which leaves out the spin of every cue.
+  pub readonly travel: Int = 0,
   pub readonly speed: Speed = 0,
   pub readonly drive: Drive = :free,
   pub readonly is_motor_on: Bool = false,
@@ -53,6 +55,7 @@ pub fn Platter.drag(edit self, hand: Angle) {
   :held(grip) = @drive else return
   moved = shortest_way(grip.hand, hand)
   @position += moved
+  @travel += moved
   @speed = (@speed + moved * 1000 / throw_ms).clamp(-top_speed, top_speed)
   @drive = :held(Grip { hand, spot: grip.spot })
 }
@@ -83,6 +86,7 @@ pub spec fn is_pulled_up(before: Int, after: Int, ms: Int) -> Bool {
 // Time passes a millisecond at a time, so the motion doesn't depend on the screen's frame rate.
 pub fn Platter.advance(edit self, ms: Size) {
   claim if old @is_held() { @position == old @position and @drive == old @drive }
+  claim if old @drive is not :cueing(_) { @travel - old @travel == @position - old @position }
   claim @drive == old @drive or (old @drive is :cueing(_) and @drive == :free)
 
   // Left alone, the motor has the record at full speed within 1.2 seconds, and then keeps it there.
@@ -118,6 +122,7 @@ fn Platter.spin(edit self) {
   }
 
   @position += @speed / 1000
+  @travel += @speed / 1000
 }
 
 fn Platter.seek(edit self, target: Int) {
