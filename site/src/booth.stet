@@ -114,9 +114,10 @@ pub fn set_fader(is_open: Bool, stamp: F64) {
   take_over(stamp, :fader(is_open))
 }
 
-// A held record isn't cued, but the arrows' hand only rests on it once their keys are up.
+// A pointer keeps hold of a record that's cued. The arrows let go of it, unless one is down.
 pub fn cue(band: Band, stamp: F64) {
-  if arrows.are_all_up() { let_go(:arrows, stamp) }
+  if @hand == Hand.arrows and not arrows.are_all_up() { return }
+  let_go(:arrows, stamp)
   take_over(stamp, :cue(band.start()))
 }
 

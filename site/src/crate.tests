@@ -60,7 +60,7 @@ test "over the beat, the duck waits for it, whenever it's asked to play" {
 
 type Mover = pointer | arrow | duck | motor
 
-test "whatever last moved the record, a cue lands as long as the player isn't holding it" {
+test "whatever last moved the record, a cue lands once the player has let go" {
   set_time_limit(120s)
   (mover, is_by_key) = (each(Mover.all), each(true, false))
   tab = open_still()
@@ -91,11 +91,15 @@ test "whatever last moved the record, a cue lands as long as the player isn't ho
   expect turned(tab) == 180
 }
 
-test "a record that the player is holding isn't cued" {
-  is_by_arrow = each(true, false)
+test "nothing is cued while an arrow is pushing the record, and the push goes on" {
+  is_by_key = each(true, false)
   tab = open_still()
-  if is_by_arrow { tab.key_down("right") } else { grab(tab, 0) }
-  tab.press("3")
+  tab.key_down("right")
+  wait(100ms)
+  if is_by_key { tab.press("3") } else { tab.click("Cue Splash") }
+  wait(200ms)
+  tab.key_up("right")
   wait(300ms)
-  expect turned(tab) < 90 and tab.count(css(".platter.held")) == 1
+  expect turned(tab) == 80 and tab.count(css(".platter.held")) == 1
+  expect tab.texts(css(".strokes li")) == ["Push 0"]
 }

@@ -43,12 +43,11 @@ pub type Deck {
 }
   claim @splitter.latest.position == @platter.position
   claim @splitter.latest.travel == @platter.travel
-  claim if @splitter.latest.mover == :hand { @platter.drive is not :cueing(_) }
   claim measures.is_in_time_order(@splitter.history)
   claim if @previous is some(stroke) { strokes.is_true_to(stroke, @splitter.history) }
   claim if @previous is some(stroke) { was_caught(stroke, @splitter.history) }
 
-// A hand was on the record as the stroke ended, and the record hasn't been cued since.
+// A hand was on the record as the stroke ended, and any cue since then has been in hand.
 spec fn was_caught(stroke: Stroke, history: [Reading]) -> Bool {
   history.get(stroke.last + 1)?.mover == Mover.hand
     and every i in stroke.last + 1..history.size { history[i].mover != :cue }
@@ -71,7 +70,7 @@ pub fn Deck.try_under_way(self) -> Int? {
   }
 }
 
-// The latest input was a grab, a release or a cue, so the next reading will have a new mover.
+// The latest input was a grab, a release or an ordinary cue, so the next reading has a new mover.
 spec fn is_changing_hands(deck: Deck) -> Bool {
   mover_for(deck.platter.drive) != deck.splitter.latest.mover
 }
@@ -86,7 +85,7 @@ pub fn Deck.take_input(edit self, time: Int, input: Input) -> Outcome {
 
   // But for a cue, the strokes are given just the motion that's heard and drawn.
   claim result.reading.travel == @platter.travel
-  claim if old @platter.drive is not :cueing(_) {
+  claim if old @platter.target() is none {
     @platter.travel - old @platter.travel == @platter.position - old @platter.position
   }
 
@@ -99,7 +98,7 @@ pub fn Deck.take_input(edit self, time: Int, input: Input) -> Outcome {
   // A record that's let go is the motor's, which pulls it up for as long as it's left alone.
   claim @platter.is_motor_on
     == if input is :motor(is_on) { is_on } else { old @platter.is_motor_on }
-  claim if old @platter.is_held() and input == :let_go { @platter.drive == :free }
+  claim if old @platter.drive is :held(_) and input == :let_go { @platter.drive == :free }
   claim if old @platter.drive == :free and old @platter.is_motor_on and input is :wait | :fader(_) {
     @platter.drive == :free
       and platter.is_pulled_up(old @platter.speed, @platter.speed, @time() - old @time())
@@ -115,7 +114,7 @@ pub fn Deck.take_input(edit self, time: Int, input: Input) -> Outcome {
   claim (result.reading.mover == :cue) == (old @platter.drive is :cueing(_))
 
   // A grab, a release or a cue ends a stroke, which is handed over with the next input at the
-  // latest. Otherwise only a rest or a turn does. A held record can't be cued.
+  // latest. Otherwise only a rest or a turn does. A cue in hand doesn't.
   claim if @splitter.current is not none {
     is_changing_hands(self)
       == if was_held { input is :let_go | :grab(_) } else { input is :grab(_) | :cue(_) }
@@ -151,7 +150,7 @@ pub fn Deck.take_input(edit self, time: Int, input: Input) -> Outcome {
   }
 
   // Nobody is credited with pulling back a stroke that was over before their hand was on the
-  // record, or one that the record has since been cued away from.
+  // record, or one that an ordinary cue has since taken the record away from.
   claim if result.attempt is some(attempt) { was_caught(attempt.out, old @splitter.history) }
 
   // A try is under way from its time until it's handed over, so none ever comes unforeseen.
@@ -164,7 +163,7 @@ pub fn Deck.take_input(edit self, time: Int, input: Input) -> Outcome {
   is_open = if input is :fader(opens) { opens } else { @is_open() }
 
   // When one hand takes the record from another, it's in neither for a step, which ends the stroke.
-  mover = if input is :grab(_) and @splitter.latest.mover == :hand {
+  mover = if input is :grab(_) and @platter.is_held() and @splitter.latest.mover == :hand {
     Mover.deck
   } else {
     mover_for(@platter.drive)
@@ -172,9 +171,8 @@ pub fn Deck.take_input(edit self, time: Int, input: Input) -> Outcome {
 
   @platter.advance(now - @time())
 
-  // Time alone changes what drives the record only when a cue lands, and a cue has no stroke to
-  // end.
-  prove @platter.drive == old @platter.drive or mover == :cue
+  // Time alone changes the mover only when an ordinary cue lands, and that has no stroke to end.
+  prove mover_for(@platter.drive) == mover_for(old @platter.drive) or mover == :cue
 
   apply(edit @platter, input)
 
@@ -196,9 +194,9 @@ pub fn Deck.take_input(edit self, time: Int, input: Input) -> Outcome {
 }
 
 table mover_for(drive: platter.Drive) -> Mover {
-  :free      => :deck
-  :held(_)   => :hand
-  :cueing(_) => :cue
+  :free                             => :deck
+  :held(_) or :cueing_in_hand(_, _) => :hand
+  :cueing(_)                        => :cue
 }
 
 fn apply(edit record: Platter, input: Input) {

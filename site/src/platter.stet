@@ -20,7 +20,12 @@ pub type Speed = Int where -top_speed <= it <= top_speed
 // `hand` is the hand's angle on the deck, and `spot` is the place on the vinyl that it's touching.
 pub data Grip { hand: Angle, spot: Angle }
 
-pub type Drive = free | held(Grip) | cueing(target: Int)
+pub type Drive =
+  | free
+  | held(Grip)
+  | cueing(target: Int)
+  // The record spins under the hand, whose moves go into the travel and the speed as usual.
+  | cueing_in_hand(target: Int, hand: Angle)
 
 pub type Platter {
   pub readonly position: Int = 0,
@@ -30,50 +35,80 @@ pub type Platter {
   pub readonly drive: Drive = :free,
   pub readonly is_motor_on: Bool = false,
 }
-  // The record never slips under the hand, however long it's scratched.
+  // But for a cue, the record never slips under the hand, however long it's scratched.
   claim if @drive is :held(grip) { (@position + grip.spot - grip.hand) % groove.turn == 0 }
 
 pub fn Platter.new() -> Platter { Platter {} }
 
-pub fn Platter.is_held(self) -> Bool { @drive is :held(_) }
+pub fn Platter.hand(self) -> Angle? {
+  match @drive {
+    :held(grip) => grip.hand
+    :cueing_in_hand(_, hand) => hand
+    :free | :cueing(_) => none
+  }
+}
+
+pub fn Platter.is_held(self) -> Bool { @hand() is not none }
+
+// Where it's being cued to.
+pub fn Platter.target(self) -> Int? {
+  if @drive is :cueing(target) | :cueing_in_hand(target, _) { target } else { none }
+}
 
 pub fn Platter.grab(edit self, hand: Angle) {
   claim @is_held() and @position == old @position
 
-  @drive = :held(Grip { hand, spot: angle_of(hand - @position) })
+  @hold(hand)
   @speed = 0
 }
 
+fn Platter.hold(edit self, hand: Angle) {
+  @drive = :held(Grip { hand, spot: angle_of(hand - @position) })
+}
+
 pub fn Platter.drag(edit self, hand: Angle) {
-  claim if old @drive is :held(grip) {
-    @drive == :held(Grip { hand, spot: grip.spot })
+  claim match old @drive {
+    :held(grip) => @drive == :held(Grip { hand, spot: grip.spot })
       and @position == old @position + shortest_way(grip.hand, hand)
-  } else {
-    identical(self, old self)
+    :cueing_in_hand(target, _) =>
+      @drive == :cueing_in_hand(target, hand) and @position == old @position
+    :free | :cueing(_) => identical(self, old self)
   }
 
-  :held(grip) = @drive else return
-  moved = shortest_way(grip.hand, hand)
-  @position += moved
+  from = @hand() else return
+  moved = shortest_way(from, hand)
   @travel += moved
   @speed = (@speed + moved * 1000 / throw_ms).clamp(-top_speed, top_speed)
-  @drive = :held(Grip { hand, spot: grip.spot })
+  if @drive is :held(grip) {
+    @position += moved
+    @drive = :held(Grip { hand, spot: grip.spot })
+  } else if @drive is :cueing_in_hand(target, _) {
+    @drive = :cueing_in_hand(target, hand)
+  }
 }
 
 pub fn Platter.let_go(edit self) {
   claim not @is_held() and @position == old @position
 
-  if @is_held() { @drive = :free }
+  match @drive {
+    :held(_) => @drive = :free
+    :cueing_in_hand(target, _) => @cue_alone(target)
+    :free | :cueing(_) => {}
+  }
 }
 
 pub fn Platter.switch_motor(edit self, is_on: Bool) { @is_motor_on = is_on }
 
-// Spins the record round to an angle, unless a hand is holding it.
+// Spins the record round to an angle. A hand that's holding it stays on it.
 pub fn Platter.cue(edit self, angle: Angle) {
   claim @position == old @position
 
-  if @is_held() { return }
-  @drive = :cueing(@position + shortest_way(angle_of(@position), angle))
+  target = @position + shortest_way(angle_of(@position), angle)
+  if @hand() is some(hand) { @drive = :cueing_in_hand(target, hand) } else { @cue_alone(target) }
+}
+
+fn Platter.cue_alone(edit self, target: Int) {
+  @drive = :cueing(target)
   @speed = 0
 }
 
@@ -85,9 +120,10 @@ pub spec fn is_pulled_up(before: Int, after: Int, ms: Int) -> Bool {
 
 // Time passes a millisecond at a time, so the motion doesn't depend on the screen's frame rate.
 pub fn Platter.advance(edit self, ms: Size) {
-  claim if old @is_held() { @position == old @position and @drive == old @drive }
-  claim if old @drive is not :cueing(_) { @travel - old @travel == @position - old @position }
-  claim @drive == old @drive or (old @drive is :cueing(_) and @drive == :free)
+  claim if old @drive is :held(_) { @position == old @position and @drive == old @drive }
+  claim if old @target() is none { @travel - old @travel == @position - old @position }
+  claim @drive == old @drive or (old @target() is not none and @target() is none)
+  claim @hand() == old @hand()
 
   // Left alone, the motor has the record at full speed within 1.2 seconds, and then keeps it there.
   spec is_driven = old @drive == :free and old @is_motor_on
@@ -104,10 +140,11 @@ pub fn Platter.advance(edit self, ms: Size) {
     // A record that was thrown too fast is slowed down in the same way.
     invariant if is_driven { @speed <= max(full_speed, old @speed - passed * torque) }
 
+    if @is_held() { @speed = @speed * (throw_ms - 1) / throw_ms }
     match @drive {
-      :held(_) => @speed = @speed * (throw_ms - 1) / throw_ms
+      :held(_) => {}
       :free => @spin()
-      :cueing(target) => @seek(target)
+      :cueing(target) | :cueing_in_hand(target, _) => @seek(target)
     }
   }
 }
@@ -126,12 +163,12 @@ fn Platter.spin(edit self) {
 }
 
 fn Platter.seek(edit self, target: Int) {
-  require not @is_held()
+  require @target() == target
 
   left = target - @position
   if left.abs() < cue_share {
     @position = target
-    @drive = :free
+    if @hand() is some(hand) { @hold(hand) } else { @drive = :free }
   } else {
     @position += (left / cue_share).clamp(-longest_cue_step, longest_cue_step)
   }

@@ -87,10 +87,41 @@ test "travel is what hands and the motor have done, and no cue adds to it" {
   expect angle_of(platter.position) == 30 * degree and platter.travel == run + 20 * degree
 }
 
-test "a cue doesn't take the record from a hand" {
-  var platter = Platter()
+test "a cue doesn't take the record from a hand, where it waits even with the motor on" {
+  var platter = spinning()
   platter.grab(0)
   platter.cue(5000)
-  platter.advance(300)
-  expect platter.position == 0 and platter.is_held()
+  expect platter.is_held()
+  platter.advance(1000)
+  expect angle_of(platter.position) == 5000 and platter.is_held()
+}
+
+test "a cue in hand spins just as any other does, however the hand moves" (
+  angle: Angle,
+  path: List<Angle>,
+) {
+  var alone = spinning(), in_hand = spinning()
+  in_hand.grab(0)
+  alone.cue(angle)
+  in_hand.cue(angle)
+  for ms in 0..300 {
+    if path.get(ms) is some(hand) { in_hand.drag(hand) }
+    alone.advance(1)
+    in_hand.advance(1)
+    expect in_hand.position == alone.position and in_hand.target() == alone.target()
+    if alone.target() is none { break }
+  }
+
+  expect angle_of(in_hand.position) == angle and in_hand.drive is :held(_)
+}
+
+test "a hand that lets go during the spin doesn't throw the record off its cue" {
+  var platter = Platter()
+  platter.grab(0)
+  platter.cue(60 * degree)
+  platter.advance(50)
+  platter.drag(90 * degree)
+  platter.let_go()
+  platter.advance(1000)
+  expect platter.position == 60 * degree and platter.drive == :free
 }

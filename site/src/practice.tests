@@ -2,6 +2,7 @@
 import test_tabs { BrowserTab, css, wait }
 import ./drill { at, babies, moving, ragged, usual_marks }
 import ./hands { grab, is_on, open_still, point_finely }
+import ./records
 import ./routines { Move }
 
 with test_tabs
@@ -29,6 +30,8 @@ pub fn play(tab: BrowserTab, moves: [Move], until: Int, from: Int = 0) {
     match move.input {
       :drag(angle) => point_finely(tab, angle)
       :fader(is_open) => if is_open { tab.key_up("x") } else { tab.key_down("x") }
+      :cue(angle) => tab.press("{Int(records.band_at(angle)) + 1}")
+      :let_go => tab.pointer_up()
       :wait => {}
       else => panic("the tests' hands can't do that")
     }

@@ -19,7 +19,8 @@ const grace_ms = 100
 // A stroke is over once the record has stood still this long.
 pub const rest_ms = 500
 
-// What moves the record. With `deck`, it's the motor or the platter's own momentum.
+// What moves the record. With `deck`, it's the motor or the platter's own momentum. A cue in hand
+// leaves the travel to the hand, so `cue` is only for an ordinary one.
 pub type Mover = hand | deck | cue
 pub type Direction = forward | back
 

@@ -1,0 +1,89 @@
+// Cueing on the page while a pointer holds the record. Times are milliseconds.
+import test_tabs { BrowserTab, css, open_tab, wait }
+import ./drill { at, babies, moving, usual_marks }
+import ./hands { grab, open_still, point, turned }
+import ./practice { begin, marks_shown, open_for_drills, play, result_shown }
+import ./records { Band }
+import ./routines { Move }
+
+with test_tabs
+
+fn key(time: Int, number: Int) -> List<Move> { at(time, :cue(Band.all[number - 1].start())) }
+
+fn open_held() -> BrowserTab {
+  tab = open_still()
+  grab(tab, 0)
+  tab
+}
+
+fn ticked_tiles(tab: BrowserTab) -> List<Text> { tab.texts(css(".tile:has(.landed)")) }
+
+test "a cued record waits in the hand with the motor on, and then follows it" {
+  tab = open_tab("/")
+  grab(tab, 0)
+  expect hands.is_on(tab, "Motor")
+  play(tab, key(0, 3), 300)
+  expect turned(tab) == 180
+  wait(1700ms)
+  expect turned(tab) == 180 and tab.count(css(".strokes li")) == 0
+  point(tab, 15)
+  expect turned(tab) == 195
+
+  wait(300ms)
+  tab.pointer_up()
+  wait(300ms)
+  before = turned(tab)
+  wait(1s)
+  expect 196 <= (turned(tab) - before).floor_mod(360) <= 204
+}
+
+test "moving the hand during the spin doesn't change where it lands" {
+  tab = open_held()
+  play(tab, key(0, 3) + moving(50, [20]), 300)
+  expect turned(tab) == 180
+  point(tab, 50)
+  expect turned(tab) == 210
+}
+
+test "a second cue replaces the first, and finishes if the hand lets go" {
+  tab = open_held()
+  play(tab, key(0, 3) + key(50, 2) + at(80, :let_go), 400)
+  expect turned(tab) == 60
+  point(tab, 40)
+  wait(100ms)
+  expect turned(tab) == 60 and tab.count(css(".platter.held")) == 0
+}
+
+test "an arrow that's down doesn't stop a pointer's cue" {
+  tab = open_held()
+  tab.key_down("right")
+  play(tab, key(0, 3), 300)
+  expect turned(tab) == 180
+}
+
+test "a cue between two babies costs neither" {
+  set_time_limit(120s)
+  tab = open_held()
+  play(tab, babies([0]) + key(400, 2), 790)
+  expect turned(tab) == 60
+  play(tab, moving(800, [15, 30, 45, 60]), 960, from: 790)
+  expect turned(tab) == 120
+  play(tab, moving(1000, [45, 30, 15, 0]), 1800, from: 960)
+  expect turned(tab) == 60 and ticked_tiles(tab) == ["Baby ✓ 2"]
+  expect tab.texts(css(".tries li")) == List.filled(2, "Baby Push 60°, 0 cuts Pull 60°, 0 cuts")
+  expect hands.names(tab) == ["Baby ×2"]
+}
+
+test "a drill with a cue after every baby is eight hits" {
+  set_time_limit(180s)
+  tab = open_for_drills()
+  begin(tab)
+  cues = List.filled_by(8, i => key(usual_marks[i] + 450, 2 - i % 2)).flat_map(it => it)
+  moves = babies(usual_marks) + cues
+  play(tab, moves.filter(move => move.time < 3500), 3500)
+  expect turned(tab) == 60
+  play(tab, moves.filter(move => move.time >= 3500), 12_000, from: 3500)
+  expect marks_shown(tab) == List.filled(8, "Hit 0 ms off") and turned(tab) == 0
+  expect result_shown(tab) == "8 of 8 0 ms off on average"
+  expect ticked_tiles(tab) == ["Baby ✓ 8 8 of 8 at 100"]
+}
