@@ -144,6 +144,18 @@ test "a cue plays its own band, and another record goes on from the same place" 
   }
 }
 
+test "after a cue in hand, a push plays the sound that was cued" {
+  mallard = Record.mallard.press()
+  var rig = Rig(mallard)
+  rig.give(:grab(0))
+  for band in [Band.splash, :vowel, :chatter] {
+    rig.give(:cue(band.start()))
+    while rig.deck.platter.target() is not none { rig.frame(moved: -degree) }
+    rig.go_steadily(48, ms: 240)
+    expect records.band_at(rig.deck.platter.position) == band and rig.likeness(mallard, 48) > 0.9
+  }
+}
+
 test "working the fader between two drags doesn't bend the sound" {
   var rig = Rig(noises[0])
   rig.give(:grab(0))
