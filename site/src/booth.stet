@@ -45,6 +45,7 @@ var is_fader_open = true
 pub live position = @deck.platter.position
 pub live is_motor_on = @deck.platter.is_motor_on
 pub live is_duck_playing = @hand == Hand.duck
+pub live is_held_by_pointer = @hand is some(:pointer(_))
 live is_awake = @has_beat or @deck.time() - @stirred_at < doze_ms
 
 fn take_input(time: Int, input: Input) {
@@ -86,7 +87,7 @@ fn take_over(stamp: F64, input: Input) {
 
 // The record has room for one hand, so a second finger is ignored.
 pub fn grab(who: Hand, angle: Angle, stamp: F64) {
-  if @hand is some(:pointer(_)) { return }
+  if @is_held_by_pointer { return }
   take_over(stamp, :grab(angle))
   @hand = who
   @has_been_grabbed = true

@@ -135,12 +135,26 @@ fn outline(band: Band, pressing: groove.Groove) -> Text {
 // A band's sound, drawn on its side at the height where the curve plays it. A click cues it.
 view Sound(band: Band) {
   live degrees = band.size() / groove.degree
+  var has_press_cued = false
+
+  // A browser makes no click of a second finger, so it's the press that cues a held record.
+  fn press(event: PointerEvent) {
+    @has_press_cued = event.button == 0 and booth.is_held_by_pointer
+    if @has_press_cued { booth.cue(band, event.time_stamp) }
+  }
+
+  // A click by the keyboard has a count of 0, and doesn't belong to the last press.
+  fn click(event: PointerEvent) {
+    if event.click_count == 0 or not @has_press_cued { booth.cue(band, event.time_stamp) }
+    @has_press_cued = false
+  }
 
   <button
     class="sound plain {band.name}"
     aria-label="Cue {booth.record.sound_name(band)}"
     style.flex-grow={@degrees}
-    on.click={booth.cue(band, event.time_stamp)}
+    on.pointerdown={press(event)}
+    on.click={click(event)}
   >
     <svg viewBox="0 {-@degrees} 1 {@degrees}" preserveAspectRatio="none" aria-hidden="true">
       <path d={outline(band, booth.pressing)}/>

@@ -1,5 +1,5 @@
 // Cueing on the page while a pointer holds the record. Times are milliseconds.
-import test_tabs { BrowserTab, css, open_tab, wait }
+import test_tabs { BrowserTab, css, open_blank_tab, open_tab, role, wait }
 import ./drill { at, babies, moving, usual_marks }
 import ./hands { grab, open_still, point, turned }
 import ./practice { begin, marks_shown, open_for_drills, play, result_shown }
@@ -86,4 +86,89 @@ test "a drill with a cue after every baby is eight hits" {
   expect marks_shown(tab) == List.filled(8, "Hit 0 ms off") and turned(tab) == 0
   expect result_shown(tab) == "8 of 8 0 ms off on average"
   expect ticked_tiles(tab) == ["Baby ✓ 8 8 of 8 at 100"]
+}
+
+const record = role(:img, "The record")
+
+// A finger's move comes in eight steps, which take no time.
+fn slide(tab: BrowserTab, degrees: Int) {
+  radians = F64(degrees).to_radians()
+  tab.finger_move(record, 180.0 * radians.sin(), -180.0 * radians.cos())
+}
+
+test "on a phone, another finger cues by a sound's name, and the fader works throughout" {
+  set_time_limit(120s)
+  tab = open_blank_tab()
+  tab.add_touch_screen()
+  tab.resize(390, 800)
+  tab.visit("/")
+  for button in ["Motor", "Motor", "Hold to play"] { tab.tap(button) }
+  tab.finger_down(record, 0.0, -180.0)
+  tab.finger_down("Cue Wak-wak", 40.0, 10.0, finger: 2)
+  tab.finger_up(finger: 2)
+  wait(300ms)
+  expect turned(tab) == 270 and tab.texts(css(".knob")) == ["Cut"]
+
+  wait(200ms)
+  for step, degrees in [15, 30, 45, 60, 45, 30, 15, 0] {
+    slide(tab, degrees)
+    wait(25ms)
+    if step == 1 { tab.finger_down("Fader", 20.0, 20.0, finger: 2) }
+    if step == 2 { tab.finger_up(finger: 2) }
+    wait(25ms)
+  }
+
+  wait(600ms)
+  expect tab.texts(css(".tries li")) == ["Stab Push 60°, 1 cut Pull 60°, 0 cuts"]
+}
+
+test "a name that's pressed while the record is held cues once, however long it stays down" {
+  set_time_limit(120s)
+  (is_finger_on_record, is_finger_on_name) = each((true, true), (true, false), (false, true))
+  tab = open_still()
+  if is_finger_on_record { tab.finger_down(record, 0.0, -180.0) } else { grab(tab, 0) }
+  if is_finger_on_name {
+    tab.finger_down("Cue Splash", 40.0, 10.0, finger: 2)
+  } else {
+    tab.hover("Cue Splash")
+    tab.pointer_down()
+  }
+
+  wait(300ms)
+  expect turned(tab) == 180
+  if is_finger_on_record { slide(tab, 30) } else { point(tab, 30) }
+  if is_finger_on_name { tab.finger_up(finger: 2) } else { tab.pointer_up() }
+  wait(300ms)
+  expect turned(tab) == 210
+
+  // Enter has no press before its click.
+  tab.press_in("Cue Splash", "enter")
+  wait(300ms)
+  expect turned(tab) == 180 and tab.count(css(".platter.held")) == 1
+}
+
+test "a second finger that slips on a name doesn't take the first off the record" {
+  tab = open_still()
+  tab.finger_down(record, 0.0, -180.0)
+  tab.finger_down("Cue Splash", 40.0, 10.0, finger: 2)
+  tab.finger_move("Cue Splash", 90.0, -60.0, finger: 2)
+  wait(300ms)
+  slide(tab, 30)
+  expect turned(tab) == 210 and tab.count(css(".platter.held")) == 1
+}
+
+test "with no hand on the record, a name cues only when it's released" {
+  tab = open_still()
+  tab.finger_down(record, 0.0, -180.0)
+  tab.finger_down("Cue Splash", 40.0, 10.0, finger: 2)
+  tab.finger_up(finger: 2)
+  tab.finger_up()
+  tab.click("Cue Aah")
+  wait(300ms)
+  tab.finger_down("Cue Splash", 40.0, 10.0)
+  wait(300ms)
+  expect turned(tab) == 60
+  tab.finger_up()
+  wait(300ms)
+  expect turned(tab) == 180
 }
