@@ -95,6 +95,37 @@ pub fn Deck.take_input(edit self, time: Int, input: Input) -> Outcome {
       == if input is :drag(hand) { groove.shortest_way(grip.hand, hand) } else { 0 }
   }
 
+  // The strokes are given just what the hand does, whether or not the record is being cued.
+  claim if old @platter.hand() is some(from) {
+    @platter.travel - old @platter.travel
+      == if input is :drag(hand) { groove.shortest_way(from, hand) } else { 0 }
+  }
+
+  claim @platter.hand() == match input {
+    :grab(hand) => some(hand)
+    :drag(hand) if old @platter.is_held() => some(hand)
+    :let_go => none
+    else => old @platter.hand()
+  }
+
+  // A cue is always taken, and heads for its angle until it lands, unless it's grabbed or replaced.
+  claim if input is :cue(angle) {
+    @platter.target() is some(target) and groove.angle_of(target) == angle
+  } else {
+    @platter.target() is none or @platter.target() == old @platter.target()
+  }
+
+  // It lands exactly there. Only the motor or this input's drag can have moved it since.
+  claim if old @platter.target() is some(target)
+      and @platter.target() is none
+      and input is not :grab(_) {
+    if old @platter.is_held() {
+      @platter.position == target + (@platter.travel - old @platter.travel)
+    } else {
+      @platter.position == target or (old @platter.is_motor_on and @platter.position > target)
+    }
+  }
+
   // A record that's let go is the motor's, which pulls it up for as long as it's left alone.
   claim @platter.is_motor_on
     == if input is :motor(is_on) { is_on } else { old @platter.is_motor_on }

@@ -37,6 +37,8 @@ pub type Platter {
 }
   // But for a cue, the record never slips under the hand, however long it's scratched.
   claim if @drive is :held(grip) { (@position + grip.spot - grip.hand) % groove.turn == 0 }
+  // A cue leaves the record with no speed of its own to carry it past the landing.
+  claim if @drive is :cueing(_) { @speed == 0 }
 
 pub fn Platter.new() -> Platter { Platter {} }
 
@@ -88,7 +90,7 @@ pub fn Platter.drag(edit self, hand: Angle) {
 }
 
 pub fn Platter.let_go(edit self) {
-  claim not @is_held() and @position == old @position
+  claim not @is_held() and @position == old @position and @target() == old @target()
 
   match @drive {
     :held(_) => @drive = :free
@@ -101,7 +103,8 @@ pub fn Platter.switch_motor(edit self, is_on: Bool) { @is_motor_on = is_on }
 
 // Spins the record round to an angle. A hand that's holding it stays on it.
 pub fn Platter.cue(edit self, angle: Angle) {
-  claim @position == old @position
+  claim @position == old @position and @hand() == old @hand()
+  claim @target() is some(landing) and angle_of(landing) == angle
 
   target = @position + shortest_way(angle_of(@position), angle)
   if @hand() is some(hand) { @drive = :cueing_in_hand(target, hand) } else { @cue_alone(target) }
@@ -124,6 +127,17 @@ pub fn Platter.advance(edit self, ms: Size) {
   claim if old @target() is none { @travel - old @travel == @position - old @position }
   claim @drive == old @drive or (old @target() is not none and @target() is none)
   claim @hand() == old @hand()
+  claim if old @is_held() { @travel == old @travel }
+
+  // A cue gets nearer in every millisecond, and is exactly on its target after the one in which it
+  // ends. In later ones the motor can take it on, unless it's held.
+  claim if old @target() is some(target) {
+    if @target() is not none {
+      (target - @position).abs() <= (target - old @position).abs() - ms
+    } else {
+      @position == target or (not @is_held() and @is_motor_on and ms > 1 and @position > target)
+    }
+  }
 
   // Left alone, the motor has the record at full speed within 1.2 seconds, and then keeps it there.
   spec is_driven = old @drive == :free and old @is_motor_on
@@ -139,6 +153,17 @@ pub fn Platter.advance(edit self, ms: Size) {
 
     // A record that was thrown too fast is slowed down in the same way.
     invariant if is_driven { @speed <= max(full_speed, old @speed - passed * torque) }
+
+    // A cue is still on its way, or else it has landed and at most the motor has run since.
+    invariant if old @target() is some(target) {
+      if @target() is not none {
+        (target - @position).abs() <= (target - old @position).abs() - passed
+      } else if @is_held() or not @is_motor_on or passed == 1 {
+        @position == target and (@is_held() or @speed == 0)
+      } else {
+        passed > 1 and @position >= target and @speed >= 0
+      }
+    }
 
     if @is_held() { @speed = @speed * (throw_ms - 1) / throw_ms }
     match @drive {
