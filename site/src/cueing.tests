@@ -1,6 +1,8 @@
 // Cueing on the page while a pointer holds the record. Times are milliseconds.
 import test_tabs { BrowserTab, css, open_blank_tab, open_tab, role, wait }
+import ./curve
 import ./drill { at, babies, moving, usual_marks }
+import ./groove { degree }
 import ./hands { grab, open_still, point, turned }
 import ./practice { begin, marks_shown, open_for_drills, play, result_shown }
 import ./records { Band }
@@ -43,6 +45,11 @@ test "moving the hand during the spin doesn't change where it lands" {
   expect turned(tab) == 180
   point(tab, 50)
   expect turned(tab) == 210
+
+  // The stroke is the hand's, and the curve is the record's.
+  expect tab.attribute(css(".strokes li"), "title") == "Push 50°, 0 cuts"
+  expect tab.attribute(css(".chart .line.open"), "d")?.ends_with(" {curve.y_of(210 * degree)}")
+    == true
 }
 
 test "a second cue replaces the first, and finishes if the hand lets go" {
