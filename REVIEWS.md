@@ -1,0 +1,78 @@
+# Reviews
+
+## 2027-01-09, of 8ef3d79
+
+I played the built page in headless Chromium, in real time, by mouse, keys and emulated touch. I
+didn't listen to it, or try a real phone or another browser.
+
+These were right: the cut counts of 60 scratches with random taps and cues; each cue's landing under a
+moving hand; a drill with a cue after every baby and a change of record, also on a CPU slowed four
+times; a drill through a stall of 1.5 s; starting a drill twice, and each way of giving it up; the
+duck's set at 60 and 120; two tabs adding to one tally; storage that's full or refused; releasing
+outside the record; and the keys once the focused button has gone.
+
+### Bugs, worst first
+
+1. **Taking the record from the duck can make up a push, and tally a scratch that wasn't played.**
+   - Input: a touch screen of 344 × 882 or 912 × 1368. Switch the motor on and off, and tap "Let the
+     duck play". After a second or so, put a finger on the record at nine o'clock, 60% of the way out.
+     Pull back 40° without ever pushing, and hold still.
+   - Right: one pull, no try and no tally, as at 390 × 800. SPEC.md names a scratch only when its
+     strokes fit, and has the record move at the hand's speed.
+   - Seen: the deck jumps 26 or 38 pixels down the page at the touch. The try is "Baby, Push 18°, Pull
+     40°" or "Baby, Push 19°, Pull 39°", and the saved tally gains a Baby. A move of just one pixel
+     after the touch turns the record about 20°.
+   - The deck jumped at widths of 328 to 352 and at 912 on a touch screen, and 350 to 380 in a desktop
+     window. Other fonts may shift those.
+
+2. **A sound's name does nothing while a finger is on the fader alone.**
+   - Input: a touch screen of 390 × 800, with the motor off and the record at 0°. Hold the fader with
+     one finger, and tap "Wak-wak" with another, to cue in silence.
+   - Right: the record goes to 270°. README.md says that a name cues its sound and that the fader works
+     throughout, and a phone has no keys to use instead.
+   - Seen: it stays at 0°, even after the fader is let go. The same tap works by itself.
+
+3. **A cue in hand can change a scratch's name.**
+   - Input: with a mouse and the motor off, push to 60° and pull back, in moves of 10° that are 30 ms
+     apart. In the pull, leave 88 ms between the moves to 30° and to 20°. Play that with no key, and
+     then with 2 pressed 82 ms into that gap.
+   - Right: the same name both ways. The ticket and README.md say that it's named and tallied as if
+     there had been no cue.
+   - Seen: a Baby 18 times in 20 without the cue, and a Tear 19 times in 20 with it. With a gap of
+     112 ms and the key at 76, it was a Tear all 20 times without, and once a Baby with.
+   - It takes a stop this near the limit. README.md's "it takes a reading" hints at it, but doesn't
+     say that a name can change.
+
+4. **On a short laptop screen, "Drill it" leaves the fader out of view.**
+   - Input: a window of 1093 × 525, about what a 1366 × 768 laptop has at 125%. Click "Drill it".
+   - Right: the marks, the record and the fader are all in view, as README.md says.
+   - Seen: the fader is wholly below the window, from 545 to 605. At 1280 × 551 and 900 × 520, about
+     half of it is cut off. Its keys still work.
+
+### For the owner to decide
+
+README.md names the first four, and I tried each.
+
+- On a 375 × 553 phone, a drill scrolls all four names out of view. So the player can't cue in the middle
+  of a drill, which is what the ticket was for, without scrolling back.
+- A tear with a stop of 88 ms is usually called a Baby, as in bug 3.
+- A smooth but very slow baby, 30° each way at 15° a second, is called a Clover.
+- One bad number in the saved tally or bests hides all of it, with no warning. The next scratch
+  replaces the tally, and the old text is kept only under the key "tally.unread".
+- While one finger holds the record, another can't press Motor, "Hold to play" or a record's name.
+- Turning the mouse wheel while holding the record scrolls the page, which turned the record 22°.
+- The number pad's 3 doesn't cue.
+
+### What's called proved
+
+I planted these slips in a copy, and every claim was still proved. README.md now allows for each.
+
+- With the motor on and no hand, a cue overshoots by 21°. **All 230 tests passed too** (I didn't run the
+  sound script), though an exact landing is one of the ticket's two musts. The code as it stands has
+  no such slip.
+- The deck lets no time pass for a cue in hand, so it never lands.
+- The player's cues and fader moves are dropped on their way to the deck.
+- The record stands still until the motor has reached full speed.
+- A drill counts as finished at its first verdict.
+- Saving a best first wipes all the others.
+- A backspin with no hand on it counts as a scratch's pull.
