@@ -76,3 +76,70 @@ I planted these slips in a copy, and every claim was still proved. README.md now
 - A drill counts as finished at its first verdict.
 - Saving a best first wipes all the others.
 - A backspin with no hand on it counts as a scratch's pull.
+
+## 2027-01-09, a second review, of 984cc79
+
+I looked where the review above didn't, again in headless Chromium and in real time. I measured the
+samples that reach the speaker, but didn't listen, or try a real phone or another browser. The code is
+the same, so the findings above still stand.
+
+These were right: 1,637 scratches in seven minutes, all tallied, with no growth in memory; drills of the
+Drop, of Scribbles in bursts, and by the arrow keys; the deck's place through a drill at nine sizes; the
+drums, about 50 ms behind the marks; the sound after a suspension, the Back button, or Escape as the first
+key; a reload 50 ms after a scratch; grabbing the duck's foot; two fingers on the fader; two mouse
+buttons at once; Shift and Enter with the fader; and large type on a phone.
+
+### Bugs, worst first
+
+1. **On a page that's scrolled to its end, a change in the lesson's checklist turns the record, and can
+   tally a scratch that wasn't played.**
+   - Input: a window of 1920 × 950, with a mouse. Pick Transformer, stop the duck, play a baby and let
+     go. Scroll to the end, where the deck and "Your last tries" are both in view. Catch the running
+     record at about half past four, 70% of the way out, and pull it back to three o'clock. Without
+     stopping, play a baby of 50°, 400 ms each way.
+   - Right: one more Baby, of 50° each way, as when the page isn't scrolled. SPEC.md names a scratch only
+     when its strokes fit, and has the record move at the hand's speed.
+   - Seen: the deck jumps down the page as the push begins. The tries gain "Scribble, Push 2°, Pull 15°"
+     and "Baby, Push 63°, Pull 50°", and the saved tally gains a Scribble.
+   - Landing a Transformer after the miss does it too. The deck jumps 44 pixels, and the record turns 16°
+     under a mouse that's held still. It's 56 pixels at 1280 × 900, and 42 on a 1366 × 1024 touch screen.
+   - A miss also changes the page's height in the Scribble's lesson, and at 1280 in the Stab's. Other
+     fonts may shift those.
+
+2. **When the sound can't start, its warning does the same at the first touch.**
+   - Input: serve the page by plain http under a name other than localhost, at 1280 × 900. Press the
+     record at nine o'clock, 70% of the way out. Wait 200 ms, pull back 40° and hold still.
+   - Right: the warning, one pull, no try and no tally. README.md says that only the sound needs https.
+   - Seen: the deck jumps 70 pixels. The try is "Baby, Push 27°, Pull 37°", and a Baby is saved.
+   - This, bug 1 and the first review's bug 1 are three ways to the same harm.
+
+3. **After a change of record, touching the still platter makes a loud pop.**
+   - Input: with the motor off, leave the record at 90°, in "Aah", for two seconds. Choose another
+     record. Two seconds later, press the record without moving it.
+   - Right: silence, as without the change. SPEC.md plays the record at the hand's speed, which is 0.
+   - Seen: a pop at the press. Its peak was 0.36 for Duckling, then 0.43 for Old Drake, then 0.68 for
+     Mallard. A whole turn of Mallard at full speed peaks at 0.62. Its size depends on the angle.
+
+4. **Catching the record wipes the lesson's account of your last try.**
+   - Input: in the Baby's lesson, play a flare, which shows "✗ no cuts (had 1)". With the motor on, let
+     the record run, catch it and pull it back, ready to try again.
+   - Right: the ticks and the cross stay. README.md says that a lesson shows which part of your last try
+     was off, and that a try is what "Your last tries" lists. That still has the Flare first.
+   - Seen: the duck says "Nice catch.", and every tick and cross goes.
+
+### For the owner to decide
+
+- On a phone, a tile starts the duck without bringing it into view. At 390 × 800, with Crab's tile on
+  the screen, the record and the chart are both above it, so the demonstration is only heard.
+- Scribbling without a break, as the duck does, scores 1 of 8 in the Scribble's drill. A mark goes to
+  the first try within half a beat, so most are Early. Bursts that begin on each mark score 8 of 8, but
+  the lesson doesn't say so.
+- Babies of 85 ms each way are all "Wrong, Scribble" in the Baby's drill, while its checklist has six
+  ticks and no cross. Nothing says to slow down.
+- If Beat is switched on during a demonstration, the duck doesn't fall in with it. I saw it up to 290 ms
+  off, at 100.
+- With two fingers on the record, lifting the first lets the motor run it under the second.
+- A mouse that goes straight across the spindle and back along the same line can make one "Pull 360°".
+  Four pixels higher, it's a Baby of 175°.
+- In a high-contrast mode, the drill's ball has its background's color. In a light one, the curve and
+  the tiles' pictures are cream on white, and can hardly be seen.
