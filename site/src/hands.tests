@@ -1,5 +1,5 @@
 // What the tests do with their hands.
-import test_tabs { BrowserTab, css, open_tab, role, wait }
+import test_tabs { BoundingBox, BrowserTab, css, open_blank_tab, open_tab, role, wait }
 import ./groove { degree }
 
 // Puts the pointer on the record, at an angle that goes clockwise from the top.
@@ -72,4 +72,30 @@ pub fn eased_angle(degrees: Int, stroke_ms: Int, time: Int) -> Int {
   gone = x * x * x * (10.0 - 15.0 * x + 6.0 * x * x)
   share = if time / stroke_ms % 2 == 0 { gone } else { 1.0 - gone }
   (F64(3 * degrees) * share).round().to_int_clamped() * degree / 3
+}
+
+// A place in the window, in pixels. Unlike an angle on the record, it stays put if the deck moves.
+pub data Pixel { x: F64, y: F64 }
+
+// Where this angle of the record is now, at a share of the way out.
+pub fn pixel_at(disc: BoundingBox, degrees: Int, share: F64 = 0.6) -> Pixel {
+  (radians, radius) = (F64(degrees).to_radians(), share * disc.width / 2.0)
+  Pixel {
+    x: disc.x + disc.width / 2.0 + radius * radians.sin(),
+    y: disc.y + disc.height / 2.0 - radius * radians.cos(),
+  }
+}
+
+pub fn move_to(tab: BrowserTab, to: Pixel, is_finger: Bool = false) {
+  box = tab.bounding_box(css("main"))
+  (x, y) = (to.x - box.x, to.y - box.y)
+  if is_finger { tab.finger_move(css("main"), x, y) } else { tab.point_at(css("main"), x, y) }
+}
+
+pub fn open_phone(width: Int, height: Int) -> BrowserTab {
+  tab = open_blank_tab()
+  tab.add_touch_screen()
+  tab.resize(width, height)
+  tab.visit("/")
+  tab
 }

@@ -1,0 +1,71 @@
+// The deck moves under a pointer that's holding the record.
+import test_tabs { BoundingBox, BrowserTab, css, open_tab, role, wait }
+import ./hands { Pixel, grab, move_to, open_phone, open_still, pixel_at, scratch_once, turned }
+
+with test_tabs
+
+fn disc(tab: BrowserTab) -> BoundingBox { tab.bounding_box(css(".platter")) }
+
+// Presses the record 60% of the way out.
+fn press(tab: BrowserTab, degrees: Int, is_finger: Bool = false) {
+  (record, radians) = (role(:img, "The record"), F64(degrees).to_radians())
+  (x, y) = (138.0 * radians.sin(), -138.0 * radians.cos())
+  if is_finger { return tab.finger_down(record, x, y) }
+  tab.point_at(record, x, y)
+  tab.pointer_down()
+}
+
+// Goes round where the record was, through each of these angles, 40 ms apart.
+fn go_round(tab: BrowserTab, was: BoundingBox, angles: [Int], is_finger: Bool = false) {
+  for degrees in angles {
+    wait(40ms)
+    move_to(tab, pixel_at(was, degrees), is_finger: is_finger)
+  }
+}
+
+test "a lone pull is no try, though the deck jumps as it's taken from the duck" {
+  set_time_limit(120s)
+  (width, height) = each((344, 882), (912, 1368))
+  tab = open_phone(width, height)
+  for button in ["Motor", "Motor", "Let the duck play"] { tab.tap(button) }
+  wait(1s)
+  before = disc(tab)
+  press(tab, 270, is_finger: true)
+  go_round(tab, before, [268, 260, 250, 240, 230], is_finger: true)
+  wait(700ms)
+  expect tab.attribute(css(".strokes li:last-child"), "class") == "back"
+  expect tab.count(css(".tries li")) == 0 and tab.stored(:local, "tally") is none
+}
+
+test "a baby gains no scribble when the checklist changes on a scrolled page" {
+  set_time_limit(120s)
+  tab = open_tab("/")
+  tab.resize(1920, 950)
+  tab.click("Transformer")
+  grab(tab, 0)
+  scratch_once(tab)
+  wait(600ms)
+  tab.pointer_up()
+  tab.scroll_by(css(".chart"), 0.0, 2000.0)
+  wait(500ms)
+
+  before = disc(tab)
+  press(tab, 135)
+  go_round(tab, before, [120, 105, 90])
+  go_round(tab, before, List.filled_by(20, i => 140 - 5 * (9 - i).abs()))
+  wait(700ms)
+  expect tab.texts(css(".tile:has(.landed)")) == ["Baby ✓ 2"]
+  expect tab.texts(css(".tries b")) == ["Baby", "Baby"]
+}
+
+test "the wheel doesn't turn a record that's held" {
+  tab = open_still()
+  tab.resize(1280, 700)
+  before = disc(tab)
+  press(tab, 270)
+  tab.scroll_by(css(".platter"), 0.0, 60.0)
+  wait(100ms)
+  at = pixel_at(before, 270)
+  move_to(tab, Pixel { ..at, y: at.y - 1.0 })
+  expect disc(tab).y == before.y - 60.0 and turned(tab) == 0
+}
