@@ -5,6 +5,7 @@ import { setTimeout as sleep } from "node:timers/promises";
 import { call, closeBrowser, evaluate, expectSoon, openPage } from "./helpers/browser.mjs";
 
 const disc = () => evaluate("document.querySelector('.platter').getBoundingClientRect().toJSON()");
+const turned = () => evaluate("parseFloat(document.querySelector('.vinyl').style.rotate)");
 const mouse = (type, at) => call("Input.dispatchMouseEvent", { type, button: "left", buttons: 1, clickCount: 1, ...at });
 
 function pixelAt(box, degrees) {
@@ -24,6 +25,17 @@ try {
   assert.equal(await evaluate("document.querySelectorAll('.strokes .forward, .tries li').length"), 0);
   assert.equal(await evaluate("localStorage.length"), 0);
   console.log("ok: the warning makes up no push");
+
+  // The mouse keeps its place on the screen, so its place in the window changes.
+  const angle = await turned();
+  const at = pixelAt(before, 230);
+  const { windowId, bounds } = await call("Browser.getWindowForTarget");
+  await call("Browser.setWindowBounds", { windowId, bounds: { top: bounds.top + 60 } });
+  await expectSoon("the window moves", `screenY === ${bounds.top + 60}`);
+  await mouse("mouseMoved", { x: at.x, y: at.y - 61 });
+  await sleep(200);
+  assert.ok(Math.abs((await turned()) - angle) < 1, `The record went from ${angle}° to ${await turned()}°.`);
+  console.log("ok: a window that moves doesn't turn the record");
 } finally {
   await closeBrowser();
 }

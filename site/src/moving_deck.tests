@@ -69,3 +69,48 @@ test "the wheel doesn't turn a record that's held" {
   move_to(tab, Pixel { ..at, y: at.y - 1.0 })
   expect disc(tab).y == before.y - 60.0 and turned(tab) == 0
 }
+
+type Hour = Int where 0 <= it < 12
+type Nudge = Int where -30 <= it <= 30
+
+// Some of these move the deck, or change its size, only at some widths.
+type Upset = scroll_down | scroll_up | widen | narrow | shorten | drill
+type Upsets = List<(Upset, Nudge)> where it.size <= 4
+
+fn upset(tab: BrowserTab, how: Upset) {
+  match how {
+    :scroll_down => tab.scroll_by(css(".platter"), 0.0, 70.0)
+    :scroll_up => tab.scroll_by(css(".platter"), 0.0, -45.0)
+    :widen => tab.resize(1500, 700)
+    :narrow => tab.resize(1000, 700)
+    :shorten => tab.resize(700, 520)
+    :drill => tab.press_in("Drill it", "enter")
+  }
+}
+
+// Where a hand gets to by going round the spindle, or none if it's too near that to go round.
+fn round_from(at: Pixel, box: BoundingBox, degrees: Int) -> Pixel? {
+  (x, y) = (at.x - box.x - box.width / 2.0, at.y - box.y - box.height / 2.0)
+  if x.hypot(y) < 0.1 * box.width { return none }
+  (sin, cos) = (F64(degrees).to_radians().sin(), F64(degrees).to_radians().cos())
+  Pixel { x: at.x - x + x * cos - y * sin, y: at.y - y + x * sin + y * cos }
+}
+
+test "whatever the deck does, a held record turns just as far as the hand goes round it" (
+  hour: Hour,
+  upsets: Upsets,
+) {
+  set_time_limit(120s)
+  tab = open_still()
+  tab.resize(1280, 700)
+  var at = pixel_at(disc(tab), 30 * hour), gone = 0
+  press(tab, 30 * hour)
+  for (how, degrees) in upsets {
+    upset(tab, how)
+    expect turned(tab) == gone.floor_mod(360)
+    at = round_from(at, disc(tab), degrees) else continue
+    move_to(tab, at)
+    gone += degrees
+    expect turned(tab) == gone.floor_mod(360)
+  }
+}
