@@ -99,17 +99,18 @@ fn round_from(at: Pixel, box: BoundingBox, degrees: Int) -> Pixel? {
 test "whatever the deck does, a held record turns just as far as the hand goes round it" (
   hour: Hour,
   upsets: Upsets,
+  is_finger: Bool,
 ) {
   set_time_limit(120s)
   tab = open_still()
   tab.resize(1280, 700)
   var at = pixel_at(disc(tab), 30 * hour), gone = 0
-  press(tab, 30 * hour)
+  press(tab, 30 * hour, is_finger: is_finger)
   for (how, degrees) in upsets {
     upset(tab, how)
     expect turned(tab) == gone.floor_mod(360)
     at = round_from(at, disc(tab), degrees) else continue
-    move_to(tab, at)
+    move_to(tab, at, is_finger: is_finger)
     gone += degrees
     expect turned(tab) == gone.floor_mod(360)
   }
