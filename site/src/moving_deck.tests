@@ -115,3 +115,14 @@ test "whatever the deck does, a held record turns just as far as the hand goes r
     expect turned(tab) == gone.floor_mod(360)
   }
 }
+
+test "a page that's scrolled into the record doesn't creep as that turns" {
+  tab = open_still()
+  tab.resize(1280, 700)
+  press(tab, 30)
+  tab.scroll_by(css(".platter"), 0.0, 210.0)
+  before = disc(tab)
+  go_round(tab, before, [60, 120, 180, 240])
+  wait(100ms)
+  expect disc(tab) == before
+}
