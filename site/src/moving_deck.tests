@@ -1,4 +1,5 @@
 // The deck moves under a pointer that's holding the record.
+import random
 import test_tabs { BoundingBox, BrowserTab, css, open_tab, role, wait }
 import ./hands { Pixel, grab, move_to, open_phone, open_still, pixel_at, scratch_once, turned }
 
@@ -70,22 +71,20 @@ test "the wheel doesn't turn a record that's held" {
   expect disc(tab).y == before.y - 60.0 and turned(tab) == 0
 }
 
-type Hour = Int where 0 <= it < 12
-type Nudge = Int where -30 <= it <= 30
-
 // Some of these move the deck, or change its size, only at some widths.
 type Upset = scroll_down | scroll_up | widen | narrow | shorten | drill
-type Upsets = List<(Upset, Nudge)> where it.size <= 4
 
-fn upset(tab: BrowserTab, how: Upset) {
+fn upset(tab: BrowserTab, how: Upset, edit size: (Int, Int)) {
   match how {
     :scroll_down => tab.scroll_by(css(".platter"), 0.0, 70.0)
     :scroll_up => tab.scroll_by(css(".platter"), 0.0, -45.0)
-    :widen => tab.resize(1500, 700)
-    :narrow => tab.resize(1000, 700)
-    :shorten => tab.resize(700, 520)
+    :widen => size = (1500, 700)
+    :narrow => size = (1000, 700)
+    :shorten => size = (700, 520)
     :drill => tab.press_in("Drill it", "enter")
   }
+
+  if how is :widen | :narrow | :shorten { tab.resize(size.0, size.1) }
 }
 
 // Where a hand gets to by going round the spindle, or none if it's too near that to go round.
@@ -96,20 +95,23 @@ fn round_from(at: Pixel, box: BoundingBox, degrees: Int) -> Pixel? {
   Pixel { x: at.x - x + x * cos - y * sin, y: at.y - y + x * sin + y * cos }
 }
 
-test "whatever the deck does, a held record turns just as far as the hand goes round it" (
-  hour: Hour,
-  upsets: Upsets,
-  is_finger: Bool,
-) {
-  set_time_limit(120s)
+test "whatever the deck does, a held record turns just as far as the hand goes round it" {
+  set_time_limit(180s)
+  (hour, is_finger) = (each(1, 3, 6, 8), each(false, true))
+  var rng = random.new(u64(2 * hour + Int(is_finger)))
   tab = open_still()
   tab.resize(1280, 700)
-  var at = pixel_at(disc(tab), 30 * hour), gone = 0
+  var at = pixel_at(disc(tab), 30 * hour), gone = 0, size = (1280, 700)
   press(tab, 30 * hour, is_finger: is_finger)
-  for (how, degrees) in upsets {
-    upset(tab, how)
+  for _ in 0..16 {
+    degrees = rng.below(61) - 30
+    upset(tab, Upset.all[rng.below(Upset.all.size)], edit size)
     expect turned(tab) == gone.floor_mod(360)
-    at = round_from(at, disc(tab), degrees) else continue
+    to = round_from(at, disc(tab), degrees) else continue
+
+    // A test's pointer can't leave the window.
+    if not (0.0 < to.x < F64(size.0) and 0.0 < to.y < F64(size.1)) { continue }
+    at = to
     move_to(tab, at, is_finger: is_finger)
     gone += degrees
     expect turned(tab) == gone.floor_mod(360)

@@ -10,7 +10,8 @@
   border-radius: 50%;
 }
 
-.vinyl { will-change: rotate }
+/* A browser that kept its scroll position by a mark on the vinyl would scroll as the record turned. */
+.vinyl { will-change: rotate; overflow-anchor: none }
 
 /* The light on the vinyl stays where it is while the record turns. */
 .platter {
