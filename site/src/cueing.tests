@@ -95,6 +95,48 @@ test "a drill with a cue after every baby is eight hits" {
   expect ticked_tiles(tab) == ["Baby ✓ 8 8 of 8 at 100"]
 }
 
+fn wiggle(time: Int) -> List<Move> {
+  [(10, 10), (26, 20), (42, 10), (58, 0)].flat_map(((ms, degrees)) => moving(time + ms, [degrees]))
+}
+
+fn strokes_shown(tab: BrowserTab) -> List<Text> { tab.texts(css(".strokes li")) }
+
+test "a wiggle during the spin is no stroke" {
+  tab = open_held()
+  play(tab, key(0, 3) + wiggle(0), 1000)
+  expect turned(tab) == 180 and strokes_shown(tab).is_empty() and tab.count(css(".tries li")) == 0
+}
+
+test "a wiggle during a spin at each mark is eight missed" {
+  set_time_limit(180s)
+  tab = open_for_drills()
+  tab.click("Scribble")
+  begin(tab)
+  cues = List.filled_by(8, i => key(usual_marks[i], 3 - i % 2 * 2)).flat_map(it => it)
+  play(tab, cues + usual_marks.flat_map(wiggle), 12_000)
+  expect marks_shown(tab) == List.filled(8, "Missed") and ticked_tiles(tab).is_empty()
+}
+
+test "a cue between a push and its pull leaves no try, even if it has no distance to go" {
+  set_time_limit(120s)
+  (number, angle) = each((4, 210), (2, 0))
+  tab = open_held()
+  push = moving(0, [15, 30, 45, 60]) + key(160, number)
+  tap = at(200, :fader(false)) + at(230, :fader(true))
+  play(tab, push + tap + moving(450, [45, 30, 15, 0]), 1300)
+  expect turned(tab) == angle and strokes_shown(tab) == ["Push 0", "Pull 0"]
+  expect tab.count(css(".tries li")) == 0 and ticked_tiles(tab).is_empty()
+}
+
+test "a cue during a pull ends it, and the scratch is what the record had done by then" {
+  set_time_limit(120s)
+  tab = open_held()
+  scratch = moving(0, [15, 30, 45, 60, 45, 30]) + key(260, 3)
+  play(tab, scratch + moving(300, [15]) + moving(600, [0]), 1300)
+  expect tab.texts(css(".tries li")) == ["Baby Push 60°, 0 cuts Pull 30°, 0 cuts"]
+  expect turned(tab) == 165 and ticked_tiles(tab) == ["Baby ✓ 1"]
+}
+
 const record = role(:img, "The record")
 
 // A finger's move comes in eight steps, which take no time.
