@@ -40,12 +40,23 @@ pub type Deck {
   pub readonly splitter: Splitter = Splitter(),
   // The last stroke to finish, while it can still be pulled back.
   previous: Stroke? = none,
+  // The input that made each reading. Only the proofs have this.
+  inputs: ProofOnly<List<Input>> = proof_only([Input.wait]),
 }
   claim @splitter.latest.position == @platter.position
   claim @splitter.latest.travel == @platter.travel
   claim measures.is_in_time_order(@splitter.history)
   claim if @previous is some(stroke) { strokes.is_true_to(stroke, @splitter.history) }
   claim if @previous is some(stroke) { was_caught(stroke, @splitter.history) }
+  claim @inputs.size == @splitter.history.size
+  claim if @inputs.last() is some(:cue(_)) { @platter.target() is not none }
+  claim if @splitter.current is some(stroke) { has_no_cue(@inputs, stroke.first, stroke.last) }
+  claim if @previous is some(stroke) { has_no_cue(@inputs, stroke.first, @inputs.size - 1) }
+
+// Nobody asked for a cue at reading `from`, or after it and before reading `to`.
+spec fn has_no_cue(inputs: [Input], from: Int, to: Int) -> Bool {
+  every i in from..to { inputs.get(i) is not some(:cue(_)) }
+}
 
 // A hand was on the record as the stroke ended, and any cue since then has been in hand.
 spec fn was_caught(stroke: Stroke, history: [Reading]) -> Bool {
@@ -184,6 +195,15 @@ pub fn Deck.take_input(edit self, time: Int, input: Input) -> Outcome {
   // record, or one that an ordinary cue has since taken the record away from.
   claim if result.attempt is some(attempt) { was_caught(attempt.out, old @splitter.history) }
 
+  // Held or not, no cue comes between the start of a scratch and the end of its pull, and no step
+  // in which a cue was spinning the record is in any stroke.
+  claim @inputs == old @inputs + [input]
+  claim if result.attempt is some(attempt) {
+    has_no_cue(@inputs, attempt.out.first, attempt.back.last)
+  }
+
+  claim if old @platter.target() is not none { @splitter.current is none }
+
   // A try is under way from its time until it's handed over, so none ever comes unforeseen.
   claim if result.attempt?.try_time() is some(heard_at) { old @try_under_way() == heard_at }
   claim if @try_under_way() is some(heard_at) {
@@ -221,6 +241,7 @@ pub fn Deck.take_input(edit self, time: Int, input: Input) -> Outcome {
     @previous = if mover == :hand { finished } else { none }
   }
 
+  @inputs = proof_only(@inputs + [input])
   Outcome { reading, finished, attempt }
 }
 
