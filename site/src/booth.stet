@@ -95,7 +95,11 @@ pub fn grab(who: Hand, angle: Angle, stamp: F64) {
 }
 
 pub fn drag(who: Hand, angle: Angle, stamp: F64) {
-  if @hand == who { take_over(stamp, :drag(angle)) }
+  if @hand != who { return }
+
+  // If a cue has landed since the last reading, this move is a stroke's, and not part of the spin.
+  if @deck.platter.target() is not none { take_over(stamp, :wait) }
+  take_over(stamp, :drag(angle))
 }
 
 pub fn let_go(who: Hand, stamp: F64) {

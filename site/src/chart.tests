@@ -3,7 +3,7 @@ import ./hands { grab, names, open_still, set_tempo, sweep, tap_fader }
 
 with test_tabs
 
-fn stroke_titles(tab: BrowserTab) -> List<Text> {
+pub fn stroke_titles(tab: BrowserTab) -> List<Text> {
   List.filled_by(
     tab.count(css(".strokes li")),
     i => tab.attribute(css(".strokes li:nth-of-type({i + 1})"), "title") else "",

@@ -1,5 +1,6 @@
 // Cueing on the page while a pointer holds the record. Times are milliseconds.
 import test_tabs { BrowserTab, css, open_blank_tab, open_tab, role, wait }
+import ./chart { stroke_titles }
 import ./curve
 import ./drill { at, babies, moving, usual_marks }
 import ./groove { degree }
@@ -46,8 +47,8 @@ test "moving the hand during the spin doesn't change where it lands" {
   point(tab, 50)
   expect turned(tab) == 210
 
-  // The stroke is the hand's, and the curve is the record's.
-  expect tab.attribute(css(".strokes li"), "title") == "Push 50°, 0 cuts"
+  // The stroke begins where the cue landed.
+  expect tab.attribute(css(".strokes li"), "title") == "Push 30°, 0 cuts"
   expect tab.attribute(css(".chart .line.open"), "d")?.ends_with(" {curve.y_of(210 * degree)}")
     == true
 }
@@ -78,7 +79,7 @@ test "a cue between two babies costs neither" {
   play(tab, moving(1000, [45, 30, 15, 0]), 1800, from: 960)
   expect turned(tab) == 60 and ticked_tiles(tab) == ["Baby ✓ 2"]
   expect tab.texts(css(".tries li")) == List.filled(2, "Baby Push 60°, 0 cuts Pull 60°, 0 cuts")
-  expect hands.names(tab) == ["Baby ×2"]
+  expect hands.names(tab) == ["Baby", "Baby"]
 }
 
 test "a drill with a cue after every baby is eight hits" {
@@ -99,12 +100,10 @@ fn wiggle(time: Int) -> List<Move> {
   [(10, 10), (26, 20), (42, 10), (58, 0)].flat_map(((ms, degrees)) => moving(time + ms, [degrees]))
 }
 
-fn strokes_shown(tab: BrowserTab) -> List<Text> { tab.texts(css(".strokes li")) }
-
 test "a wiggle during the spin is no stroke" {
   tab = open_held()
   play(tab, key(0, 3) + wiggle(0), 1000)
-  expect turned(tab) == 180 and strokes_shown(tab).is_empty() and tab.count(css(".tries li")) == 0
+  expect turned(tab) == 180 and stroke_titles(tab).is_empty() and tab.count(css(".tries li")) == 0
 }
 
 test "a wiggle during a spin at each mark is eight missed" {
@@ -124,7 +123,7 @@ test "a cue between a push and its pull leaves no try, even if it has no distanc
   push = moving(0, [15, 30, 45, 60]) + key(160, number)
   tap = at(200, :fader(false)) + at(230, :fader(true))
   play(tab, push + tap + moving(450, [45, 30, 15, 0]), 1300)
-  expect turned(tab) == angle and strokes_shown(tab) == ["Push 0", "Pull 0"]
+  expect turned(tab) == angle and stroke_titles(tab) == ["Push 60°, 0 cuts", "Pull 60°, 0 cuts"]
   expect tab.count(css(".tries li")) == 0 and ticked_tiles(tab).is_empty()
 }
 
@@ -135,6 +134,13 @@ test "a cue during a pull ends it, and the scratch is what the record had done b
   play(tab, scratch + moving(300, [15]) + moving(600, [0]), 1300)
   expect tab.texts(css(".tries li")) == ["Baby Push 60°, 0 cuts Pull 30°, 0 cuts"]
   expect turned(tab) == 165 and ticked_tiles(tab) == ["Baby ✓ 1"]
+}
+
+test "a move that's the first thing after the landing is all in its stroke" {
+  tab = open_held()
+  tab.set_frame_rate(1)
+  play(tab, key(0, 2) + babies([300]) + at(700, :let_go) + key(700, 1), 800)
+  expect tab.texts(css(".tries li")) == ["Baby Push 60°, 0 cuts Pull 60°, 0 cuts"]
 }
 
 const record = role(:img, "The record")

@@ -44,7 +44,6 @@ pub type Deck {
   inputs: ProofOnly<List<Input>> = proof_only([Input.wait]),
 }
   claim @splitter.latest.position == @platter.position
-  claim @splitter.latest.travel == @platter.travel
   claim measures.is_in_time_order(@splitter.history)
   claim if @previous is some(stroke) { strokes.is_true_to(stroke, @splitter.history) }
   claim if @previous is some(stroke) { was_caught(stroke, @splitter.history) }
@@ -58,7 +57,7 @@ spec fn has_no_cue(inputs: [Input], from: Int, to: Int) -> Bool {
   every i in from..to { inputs.get(i) is not some(:cue(_)) }
 }
 
-// A hand was on the record as the stroke ended, and any cue since then has been in hand.
+// A hand was on the record as the stroke ended, and the record hasn't been cued since.
 spec fn was_caught(stroke: Stroke, history: [Reading]) -> Bool {
   history.get(stroke.last + 1)?.mover == Mover.hand
     and every i in stroke.last + 1..history.size { history[i].mover != :cue }
@@ -81,7 +80,7 @@ pub fn Deck.try_under_way(self) -> Int? {
   }
 }
 
-// The latest input was a grab, a release or an ordinary cue, so the next reading has a new mover.
+// The latest input was a grab, a release or a cue, so the next reading will have a new mover.
 spec fn is_changing_hands(deck: Deck) -> Bool {
   mover_for(deck.platter.drive) != deck.splitter.latest.mover
 }
@@ -94,23 +93,13 @@ pub fn Deck.take_input(edit self, time: Int, input: Input) -> Outcome {
   claim result.reading.position == @platter.position
   claim result.reading.time == max(time, old @time())
 
-  // But for a cue, the strokes are given just the motion that's heard and drawn.
-  claim result.reading.travel == @platter.travel
-  claim if old @platter.target() is none {
-    @platter.travel - old @platter.travel == @platter.position - old @platter.position
-  }
-
   // A held record goes just where the hand drags it.
-  claim if old @platter.drive is :held(grip) {
-    @platter.position - old @platter.position
-      == if input is :drag(hand) { groove.shortest_way(grip.hand, hand) } else { 0 }
+  spec dragged = match (old @platter.hand(), input) {
+    (some(from), :drag(to)) => groove.shortest_way(from, to)
+    else => 0
   }
 
-  // The strokes are given just what the hand does, whether or not the record is being cued.
-  claim if old @platter.hand() is some(from) {
-    @platter.travel - old @platter.travel
-      == if input is :drag(hand) { groove.shortest_way(from, hand) } else { 0 }
-  }
+  claim if old @platter.drive is :held(_) { @platter.position == old @platter.position + dragged }
 
   claim @platter.hand() == match input {
     :grab(hand) => some(hand)
@@ -131,7 +120,7 @@ pub fn Deck.take_input(edit self, time: Int, input: Input) -> Outcome {
       and @platter.target() is none
       and input is not :grab(_) {
     if old @platter.is_held() {
-      @platter.position == target + (@platter.travel - old @platter.travel)
+      @platter.position == target + dragged
     } else {
       @platter.position == target or (old @platter.is_motor_on and @platter.position > target)
     }
@@ -148,25 +137,29 @@ pub fn Deck.take_input(edit self, time: Int, input: Input) -> Outcome {
 
   claim if result.finished is some(stroke) { strokes.is_true_to(stroke, @splitter.history) }
 
-  // The record is in a hand from a grab until a release, and only then is its motion a hand's.
+  // The record is in a hand from a grab until a release. Its motion is then the hand's, unless it's
+  // being cued.
   spec was_held = old @platter.is_held()
-  spec is_takeover = was_held and input is :grab(_)
+  spec was_cued = old @platter.target() is not none
+  spec is_takeover = was_held and not was_cued and input is :grab(_)
   claim @platter.is_held() == (input is :grab(_) or (was_held and input != :let_go))
-  claim if not is_takeover { (result.reading.mover == :hand) == was_held }
-  claim (result.reading.mover == :cue) == (old @platter.drive is :cueing(_))
+  claim if not is_takeover {
+    (result.reading.mover == :hand) == (was_held and not was_cued)
+  }
+
+  claim (result.reading.mover == :cue) == was_cued
 
   // A grab, a release or a cue ends a stroke, which is handed over with the next input at the
-  // latest. Otherwise only a rest or a turn does. A cue in hand doesn't.
+  // latest. Otherwise only a rest or a turn does.
   claim if @splitter.current is not none {
-    is_changing_hands(self)
-      == if was_held { input is :let_go | :grab(_) } else { input is :grab(_) | :cue(_) }
+    is_changing_hands(self) == (input is :grab(_) | :cue(_) or (was_held and input == :let_go))
   }
 
   claim if old @splitter.current is some(stroke) {
     (result.finished is not none)
       == (is_changing_hands(old self)
         or is_takeover
-        or strokes.rests_or_turns(stroke, old @splitter.history, @platter.travel))
+        or strokes.rests_or_turns(stroke, old @splitter.history, @platter.position))
   }
 
   claim if result.finished is not none { result.finished == old @splitter.current }
@@ -192,7 +185,7 @@ pub fn Deck.take_input(edit self, time: Int, input: Input) -> Outcome {
   }
 
   // Nobody is credited with pulling back a stroke that was over before their hand was on the
-  // record, or one that an ordinary cue has since taken the record away from.
+  // record, or one that the record has since been cued away from.
   claim if result.attempt is some(attempt) { was_caught(attempt.out, old @splitter.history) }
 
   // Held or not, no cue comes between the start of a scratch and the end of its pull, and no step
@@ -202,7 +195,7 @@ pub fn Deck.take_input(edit self, time: Int, input: Input) -> Outcome {
     has_no_cue(@inputs, attempt.out.first, attempt.back.last)
   }
 
-  claim if old @platter.target() is not none { @splitter.current is none }
+  claim if was_cued { @splitter.current is none }
 
   // A try is under way from its time until it's handed over, so none ever comes unforeseen.
   claim if result.attempt?.try_time() is some(heard_at) { old @try_under_way() == heard_at }
@@ -214,7 +207,7 @@ pub fn Deck.take_input(edit self, time: Int, input: Input) -> Outcome {
   is_open = if input is :fader(opens) { opens } else { @is_open() }
 
   // When one hand takes the record from another, it's in neither for a step, which ends the stroke.
-  mover = if input is :grab(_) and @platter.is_held() and @splitter.latest.mover == :hand {
+  mover = if input is :grab(_) and @platter.drive is :held(_) and @splitter.latest.mover == :hand {
     Mover.deck
   } else {
     mover_for(@platter.drive)
@@ -222,19 +215,12 @@ pub fn Deck.take_input(edit self, time: Int, input: Input) -> Outcome {
 
   @platter.advance(now - @time())
 
-  // Time alone changes the mover only when an ordinary cue lands, and that has no stroke to end.
+  // Time alone changes the mover only when a cue lands, and a cue has no stroke to end.
   prove mover_for(@platter.drive) == mover_for(old @platter.drive) or mover == :cue
 
   apply(edit @platter, input)
 
-  reading = Reading {
-    time: now,
-    position: @platter.position,
-    travel: @platter.travel,
-    is_open,
-    mover,
-  }
-
+  reading = Reading { time: now, position: @platter.position, is_open, mover }
   finished = @splitter.feed(reading)
   attempt = attempt_of(@previous, finished)
   if finished is not none or mover == :cue {
@@ -246,9 +232,9 @@ pub fn Deck.take_input(edit self, time: Int, input: Input) -> Outcome {
 }
 
 table mover_for(drive: platter.Drive) -> Mover {
-  :free                             => :deck
-  :held(_) or :cueing_in_hand(_, _) => :hand
-  :cueing(_)                        => :cue
+  :free                               => :deck
+  :held(_)                            => :hand
+  :cueing(_) or :cueing_in_hand(_, _) => :cue
 }
 
 fn apply(edit record: Platter, input: Input) {

@@ -12,11 +12,11 @@ const latest_cut_ms = 100
 const shortest_rest_ms = 500
 const margin = 5 * degree
 
-// How far on a place is, for a stroke that goes this way.
-pub spec fn along(way: Direction, place: Int) -> Int {
+// How far on a position is, for a stroke that goes this way.
+pub spec fn along(way: Direction, position: Int) -> Int {
   match way {
-    :forward => place
-    :back => -place
+    :forward => position
+    :back => -position
   }
 }
 
@@ -43,7 +43,7 @@ pub spec fn first_heard(way: Direction, readings: [Reading]) -> Int? {
 // The furthest on that the record gets.
 pub spec fn furthest(way: Direction, readings: [Reading]) -> Int {
   last = readings.last() else return 0
-  newest = along(way, last.travel)
+  newest = along(way, last.position)
   if readings.size == 1 {
     newest
   } else {
@@ -59,7 +59,7 @@ pub spec fn latest_gain(way: Direction, readings: [Reading]) -> Int {
   newest = readings.size - 1
   if newest <= 1 { return newest }
   before = latest_gain(way, readings[..newest])
-  gone = along(way, readings[newest].travel) - along(way, readings[before].travel)
+  gone = along(way, readings[newest].position) - along(way, readings[before].position)
   if gone > tremble { newest } else { before }
 }
 
@@ -119,7 +119,7 @@ pub spec fn waits(way: Direction, readings: [Reading]) -> [Int] {
   is_wait = latest_gain(way, readings) == newest
     and readings[newest - 1].time - began.time >= shortest_stop_ms
   if is_wait {
-    waits(way, readings[..newest]) + [began.travel]
+    waits(way, readings[..newest]) + [began.position]
   } else {
     waits(way, readings[..newest])
   }
@@ -155,7 +155,7 @@ pub spec fn is_in_time_order(readings: [Reading]) -> Bool {
 // The record never comes back more than 1.5° from the furthest that it has got.
 spec fn never_turns(way: Direction, readings: [Reading]) -> Bool {
   last = readings.last() else return true
-  furthest(way, readings) - along(way, last.travel) <= tremble
+  furthest(way, readings) - along(way, last.position) <= tremble
     and never_turns(way, readings[..readings.size - 1])
 }
 
@@ -165,8 +165,8 @@ pub spec fn is_measured_by(stroke: Stroke, readings: [Reading]) -> Bool {
   way = stroke.direction
   readings.size >= 2
     and stroke.start == readings[0]
-    and (stroke.origin - readings[0].travel).abs() <= tremble
-    and along(way, readings[1].travel) - along(way, stroke.origin) > tremble
+    and (stroke.origin - readings[0].position).abs() <= tremble
+    and along(way, readings[1].position) - along(way, stroke.origin) > tremble
     and never_turns(way, readings)
     and along(way, stroke.reach) == furthest(way, readings)
     and stroke.headway == readings[latest_gain(way, readings)]
@@ -174,9 +174,9 @@ pub spec fn is_measured_by(stroke: Stroke, readings: [Reading]) -> Bool {
     and stroke.heard_at == first_heard(way, readings)
 }
 
-// This place is more than 1.5° back from the furthest that the readings get.
-pub spec fn is_a_turn(way: Direction, readings: [Reading], place: Int) -> Bool {
-  furthest(way, readings) - along(way, place) > tremble
+// This position is more than 1.5° back from the furthest that the readings get.
+pub spec fn is_a_turn(way: Direction, readings: [Reading], position: Int) -> Bool {
+  furthest(way, readings) - along(way, position) > tremble
 }
 
 // The readings end with half a second in which there's no gain.
@@ -193,11 +193,11 @@ pub proof fn what_a_rest_is(way: Direction, readings: [Reading], from: Int) {
   spec is_long_ago = last.time - readings[from].time >= shortest_rest_ms
 
   // A record that has stood still for half a second is at rest.
-  spec is_still = every i in from..readings.size { readings[i].travel == readings[from].travel }
+  spec is_still = every i in from..readings.size { readings[i].position == readings[from].position }
   claim if is_long_ago and is_still { is_at_rest(way, readings) }
 
   // One that has gone more than 3° on in less time than that isn't.
-  spec gone = along(way, last.travel) - along(way, readings[from].travel)
+  spec gone = along(way, last.position) - along(way, readings[from].position)
   claim if not is_long_ago and gone > 3 * degree and never_turns(way, readings) {
     not is_at_rest(way, readings)
   }
@@ -207,7 +207,7 @@ pub proof fn what_a_rest_is(way: Direction, readings: [Reading], from: Int) {
 
 spec fn is_still_while_open(readings: [Reading]) -> Bool {
   every i in 1..readings.size {
-    not readings[i - 1].is_open or readings[i].travel == readings[i - 1].travel
+    not readings[i - 1].is_open or readings[i].position == readings[i - 1].position
   }
 }
 
@@ -232,8 +232,8 @@ pub proof fn what_is_heard(stroke: Stroke, readings: [Reading]) {
 spec fn only_trembles_while_open(way: Direction, place: Int, readings: [Reading]) -> Bool {
   every i in 1..readings.size {
     if readings[i - 1].is_open {
-      place <= along(way, readings[i - 1].travel)
-        and along(way, readings[i].travel) <= place + tremble
+      place <= along(way, readings[i - 1].position)
+        and along(way, readings[i].position) <= place + tremble
     }
   }
 }
@@ -275,11 +275,11 @@ pub proof fn how_long_it_takes(stroke: Stroke, readings: [Reading]) {
   claim stroke.moving_ms() == readings[timed_to].time - readings[0].time
 
   // The clock doesn't stop until the record is within 1.5° of its far end.
-  claim along(way, stroke.reach) - along(way, readings[timed_to].travel) <= tremble
+  claim along(way, stroke.reach) - along(way, readings[timed_to].position) <= tremble
 
   // It only runs to somewhere new, so waiting at the far end doesn't make a stroke slow.
   claim every i in 1..timed_to {
-    along(way, readings[i].travel) < along(way, readings[timed_to].travel)
+    along(way, readings[i].position) < along(way, readings[timed_to].position)
   }
 
   a_gain_is_near_the_front(way, readings)
@@ -289,10 +289,10 @@ pub proof fn how_long_it_takes(stroke: Stroke, readings: [Reading]) {
 spec fn lingers_at(way: Direction, place: Int, readings: [Reading]) -> Bool {
   any from in 0..readings.size {
     any to in from..readings.size {
-      readings[from].travel == place
+      readings[from].position == place
         and readings[to].time - readings[from].time >= shortest_stop_ms
         and every i in from..=to {
-          along(way, readings[i].travel) - along(way, place) <= tremble
+          along(way, readings[i].position) - along(way, place) <= tremble
         }
     }
   }
@@ -333,10 +333,10 @@ pub proof fn no_stop_is_missed(stroke: Stroke, readings: [Reading], from: Int, t
   require is_in_time_order(readings)
   require 0 <= from < to < readings.size
   require readings[to].time - readings[from].time >= shortest_stop_ms
-  require every i in from..=to { readings[i].travel == readings[from].travel }
+  require every i in from..=to { readings[i].position == readings[from].position }
 
   spec way = stroke.direction
-  spec place = along(way, readings[from].travel)
+  spec place = along(way, readings[from].position)
   claim if place - along(way, stroke.origin) > margin + tremble
       and along(way, stroke.reach) - place > margin + tremble {
     stroke.pauses > 0

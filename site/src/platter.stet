@@ -24,13 +24,11 @@ pub type Drive =
   | free
   | held(Grip)
   | cueing(target: Int)
-  // The record spins under the hand, whose moves go into the travel and the speed as usual.
+  // The record spins under the hand, whose moves don't turn it until it has landed.
   | cueing_in_hand(target: Int, hand: Angle)
 
 pub type Platter {
   pub readonly position: Int = 0,
-  // How far hands and the deck have moved it, which leaves out the spin of every cue.
-  pub readonly travel: Int = 0,
   pub readonly speed: Speed = 0,
   pub readonly drive: Drive = :free,
   pub readonly is_motor_on: Bool = false,
@@ -79,7 +77,6 @@ pub fn Platter.drag(edit self, hand: Angle) {
 
   from = @hand() else return
   moved = shortest_way(from, hand)
-  @travel += moved
   @speed = (@speed + moved * 1000 / throw_ms).clamp(-top_speed, top_speed)
   if @drive is :held(grip) {
     @position += moved
@@ -124,10 +121,8 @@ pub spec fn is_pulled_up(before: Int, after: Int, ms: Int) -> Bool {
 // Time passes a millisecond at a time, so the motion doesn't depend on the screen's frame rate.
 pub fn Platter.advance(edit self, ms: Size) {
   claim if old @drive is :held(_) { @position == old @position and @drive == old @drive }
-  claim if old @target() is none { @travel - old @travel == @position - old @position }
   claim @drive == old @drive or (old @target() is not none and @target() is none)
   claim @hand() == old @hand()
-  claim if old @is_held() { @travel == old @travel }
 
   // A cue gets nearer in every millisecond, and is exactly on its target after the one in which it
   // ends. In later ones the motor can take it on, unless it's held.
@@ -184,7 +179,6 @@ fn Platter.spin(edit self) {
   }
 
   @position += @speed / 1000
-  @travel += @speed / 1000
 }
 
 fn Platter.seek(edit self, target: Int) {

@@ -76,17 +76,6 @@ test "a cue lands on its exact angle within 300 ms" (angle: Angle) {
   expect angle_of(platter.position) == angle and platter.drive == :free
 }
 
-test "travel is what hands and the motor have done, and no cue adds to it" {
-  var platter = spinning()
-  run = platter.position
-  platter.switch_motor(false)
-  platter.cue(10 * degree)
-  platter.advance(300)
-  platter.grab(0)
-  platter.drag(20 * degree)
-  expect angle_of(platter.position) == 30 * degree and platter.travel == run + 20 * degree
-}
-
 test "a cue doesn't take the record from a hand, where it waits even with the motor on" {
   var platter = spinning()
   platter.grab(0)

@@ -39,8 +39,8 @@ fn of_strokes(recording: Tape, shown: [Stroke]) -> Sketch {
 }
 
 fn draw(readings: [Reading], cuts: [Reading], start: Int, end: Int) -> Sketch {
-  lowest = readings.map(reading => reading.travel).min() else 0
-  highest = readings.map(reading => reading.travel).max() else 0
+  lowest = readings.map(reading => reading.position).min() else 0
+  highest = readings.map(reading => reading.position).max() else 0
   Sketch {
     drawn: curve.through(lowered(readings, lowest), lowered(cuts, lowest), start),
     width: max(1, end - start),
@@ -48,7 +48,6 @@ fn draw(readings: [Reading], cuts: [Reading], start: Int, end: Int) -> Sketch {
   }
 }
 
-// A picture shows the travel, so no cue is in it.
 fn lowered(readings: [Reading], distance: Int) -> List<Reading> {
-  readings.map(reading => Reading { ..reading, position: reading.travel - distance })
+  readings.map(reading => Reading { ..reading, position: reading.position - distance })
 }

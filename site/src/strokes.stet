@@ -19,20 +19,12 @@ const grace_ms = 100
 // A stroke is over once the record has stood still this long.
 pub const rest_ms = 500
 
-// What moves the record. With `deck`, it's the motor or the platter's own momentum. A cue in hand
-// leaves the travel to the hand, so `cue` is only for an ordinary one.
+// What moves the record. With `deck`, it's the motor or the platter's own momentum.
 pub type Mover = hand | deck | cue
 pub type Direction = forward | back
 
 // The deck at one instant. One is taken for every input, so the quickest tap has two readings.
-pub data Reading {
-  time: Int = 0,
-  // The platter's position is what's heard and drawn. Strokes and their places go by its travel.
-  position: Int = 0,
-  travel: Int = 0,
-  is_open: Bool = true,
-  mover: Mover = :deck,
-}
+pub data Reading { time: Int = 0, position: Int = 0, is_open: Bool = true, mover: Mover = :deck }
 
 pub fn is_closure(from: Reading, to: Reading) -> Bool { from.is_open and not to.is_open }
 
@@ -45,7 +37,7 @@ pub data Stroke {
   last: Int,
   start: Reading,
   end: Reading,
-  // The place that it set out from, and the furthest that it has got.
+  // The position that it set out from, and the furthest that it has got.
   origin: Int,
   reach: Int,
   // The latest reading at which it made headway.
@@ -64,7 +56,7 @@ pub data Stroke {
   heard_at: Int? = none,
 }
 
-// How far it is from one place to another, which is negative if that's against the direction.
+// How far it is from one position to another, which is negative if that's against the direction.
 fn Direction.distance(self, from: Int, to: Int) -> Int {
   if self == :forward { to - from } else { from - to }
 }
@@ -90,18 +82,18 @@ pub fn Stroke.cuts_among(self, readings: [Reading]) -> List<Reading> {
 
 fn Stroke.goes_on(self, reading: Reading) -> Bool {
   reading.mover == @mover
-    and @direction.distance(reading.travel, @reach) <= slack
+    and @direction.distance(reading.position, @reach) <= slack
     and @end.time - @headway.time < rest_ms
 }
 
 // `earlier` has the stroke's readings so far, which only the proofs need.
 fn Stroke.extend(edit self, reading: Reading, earlier: ProofOnly<List<Reading>>) {
   proved require earlier.last() == @end
-  proved require not measures.is_a_turn(@direction, earlier, reading.travel)
+  proved require not measures.is_a_turn(@direction, earlier, reading.position)
   proved require if earlier.size == 1 {
     self == stroke_toward(reading, @origin, @start, @first)
       and @start == @end
-      and (@origin - @start.travel).abs() <= slack
+      and (@origin - @start.position).abs() <= slack
   } else {
     is_measured_by(self, earlier)
       and has_the_cuts_of(self, earlier)
@@ -116,17 +108,17 @@ fn Stroke.extend(edit self, reading: Reading, earlier: ProofOnly<List<Reading>>)
     if @is_waiting_at(reading) { @pending_cuts += 1 } else { @cuts += 1 }
   }
 
-  new_ground = @direction.distance(@reach, reading.travel)
+  new_ground = @direction.distance(@reach, reading.position)
   if new_ground > 0 {
-    @reach = reading.travel
+    @reach = reading.position
     if @end.is_open { @heard += new_ground }
     if @heard_at is none and @is_heard() { @heard_at = reading.time }
   }
 
-  if @direction.distance(@headway.travel, reading.travel) > slack {
+  if @direction.distance(@headway.position, reading.position) > slack {
     if @end.time - @headway.time >= pause_ms
-        and @direction.distance(@origin, @headway.travel) > end_margin {
-      @pending_pauses.push(@headway.travel)
+        and @direction.distance(@origin, @headway.position) > end_margin {
+      @pending_pauses.push(@headway.position)
     }
 
     @cuts += @pending_cuts
@@ -146,7 +138,7 @@ fn Stroke.extend(edit self, reading: Reading, earlier: ProofOnly<List<Reading>>)
     old @reach,
     @reach,
     measures.waits(@direction, earlier),
-    old @headway.travel,
+    old @headway.position,
   )
 }
 
@@ -172,11 +164,11 @@ pub spec fn is_true_to(stroke: Stroke, history: [Reading]) -> Bool {
     and has_the_stops_of(stroke, readings_in(stroke, history))
 }
 
-// The stroke has come to rest, or else the record turns back by going to this place.
-pub spec fn rests_or_turns(stroke: Stroke, history: [Reading], place: Int) -> Bool {
+// The stroke has come to rest, or else the record turns back by going to this position.
+pub spec fn rests_or_turns(stroke: Stroke, history: [Reading], position: Int) -> Bool {
   readings = readings_in(stroke, history)
   measures.is_at_rest(stroke.direction, readings)
-    or measures.is_a_turn(stroke.direction, readings, place)
+    or measures.is_a_turn(stroke.direction, readings, position)
 }
 
 pub type Splitter {
@@ -193,10 +185,10 @@ pub type Splitter {
   claim if @current is some(stroke) { stroke.last == @latest_number and stroke.length() > slack }
   claim if @current is some(stroke) { stroke.mover == @latest.mover }
   claim if @current is none and @latest.mover != :cue {
-    (@latest.travel - @anchor).abs() <= tremble
+    (@latest.position - @anchor).abs() <= tremble
   }
   claim if @current is some(stroke) {
-    0 <= stroke.direction.distance(@latest.travel, stroke.reach) <= tremble
+    0 <= stroke.direction.distance(@latest.position, stroke.reach) <= tremble
   }
 
 pub fn Splitter.new() -> Splitter { Splitter {} }
@@ -231,26 +223,27 @@ pub fn Splitter.feed(edit self, reading: Reading) -> Stroke? {
   // A change of direction ends the stroke, and begins one the other way.
   claim if old @current is some(before)
       and reading.mover == before.mover
-      and before.direction.distance(reading.travel, before.reach) > slack {
+      and before.direction.distance(reading.position, before.reach) > slack {
     result == before and @current is some(after) and after.direction != before.direction
   }
 
   // A stroke ends at a rest, a turn or a change of mover, and at no other time.
   spec has_new_mover = reading.mover != old @latest.mover
   claim if old @current is some(before) {
-    (result is not none) == (has_new_mover or rests_or_turns(before, old @history, reading.travel))
+    (result is not none)
+      == (has_new_mover or rests_or_turns(before, old @history, reading.position))
   }
 
   // The next sets out from the far end of the last, or from where its own mover took over. It
   // begins as soon as the record is more than 1.5° from there, except in a cue.
-  spec base = if has_new_mover { old @latest.travel } else { result?.reach else old @anchor }
+  spec base = if has_new_mover { old @latest.position } else { result?.reach else old @anchor }
   claim if result is not none or old @current is none {
-    (@current is not none) == (reading.mover != :cue and (reading.travel - base).abs() > tremble)
+    (@current is not none) == (reading.mover != :cue and (reading.position - base).abs() > tremble)
       and (@current?.origin else @anchor) == base
   }
 
   // Nobody's clear move is lost, or taken for one the other way.
-  spec moved = reading.travel - old @latest.travel
+  spec moved = reading.position - old @latest.position
   claim if moved.abs() > 3 * groove.degree and reading.mover != :cue {
     @current is some(stroke) and (stroke.direction == :forward) == (moved > 0)
   }
@@ -261,7 +254,7 @@ pub fn Splitter.feed(edit self, reading: Reading) -> Stroke? {
     @current = none
   }
 
-  if reading.mover != @latest.mover { @anchor = @latest.travel }
+  if reading.mover != @latest.mover { @anchor = @latest.position }
   if @current is none {
     @current = stroke_toward(reading, @anchor, @latest, @latest_number)
   }
@@ -280,16 +273,16 @@ pub fn Splitter.feed(edit self, reading: Reading) -> Stroke? {
 
 // A stroke that has yet to take its first step, if the record has moved far enough for one.
 fn stroke_toward(reading: Reading, origin: Int, start: Reading, number: Int) -> Stroke? {
-  if reading.mover == :cue or (reading.travel - origin).abs() <= slack { return none }
+  if reading.mover == :cue or (reading.position - origin).abs() <= slack { return none }
   Stroke {
-    direction: if reading.travel > origin { :forward } else { :back },
+    direction: if reading.position > origin { :forward } else { :back },
     mover: reading.mover,
     first: number,
     last: number,
     start,
     end: start,
     origin,
-    reach: start.travel,
+    reach: start.position,
     headway: reading,
   }
 }

@@ -10,7 +10,7 @@ fn readings_of(steps: [Step]) -> List<Reading> {
   for step in steps {
     match step {
       :move(degrees) => {
-        reading.travel += Int(degrees) * degree
+        reading.position += Int(degrees) * degree
         reading.time += 20
       }
       :wait(ms) => reading.time += ms
@@ -90,7 +90,7 @@ test "strokes don't overlap, and their cuts match a recount" (steps: List<Step>)
     way = if stroke.direction == :forward { 1 } else { -1 }
     var gain = readings[stroke.first + 1]
     for reading in readings[stroke.first + 1..stroke.last + 1] {
-      if way * (reading.travel - gain.travel) > 360 { gain = reading }
+      if way * (reading.position - gain.position) > 360 { gain = reading }
     }
 
     var closed = 0
@@ -108,14 +108,14 @@ test "every clear move is in a stroke that goes its way" (steps: List<Step>) {
   readings = readings_of(steps)
   strokes = split(steps)
   for i in 1..readings.size {
-    moved = readings[i].travel - readings[i - 1].travel
+    moved = readings[i].position - readings[i - 1].position
     if moved.abs() <= 2 * slack or readings[i].mover == :cue { continue }
     way = if moved > 0 { Direction.forward } else { :back }
     expect strokes.any(stroke => stroke.first < i <= stroke.last and stroke.direction == way)
   }
 }
 
-fn hand_at(time: Int, travel: Int) -> Reading { Reading { time, travel, mover: :hand } }
+fn hand_at(time: Int, position: Int) -> Reading { Reading { time, position, mover: :hand } }
 
 // A push of 40°, which is silent but for one step of this many samples.
 fn is_heard_after(open_for: Int) -> Bool {

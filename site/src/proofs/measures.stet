@@ -4,8 +4,8 @@ part of measures
 proof fn open_travel_covers_the_reach(way: Direction, readings: [Reading]) {
   require readings.size >= 1
   claim if every reading in readings { reading.is_open } {
-    open_travel(way, readings) >= furthest(way, readings) - along(way, readings[0].travel)
-      and along(way, readings[readings.size - 1].travel) <= furthest(way, readings)
+    open_travel(way, readings) >= furthest(way, readings) - along(way, readings[0].position)
+      and along(way, readings[readings.size - 1].position) <= furthest(way, readings)
   }
 
   if readings.size > 1 {
@@ -42,7 +42,7 @@ proof fn a_wait_adds_nothing(readings: [Reading], gain: Int, from: Int) {
 }
 
 proof fn nothing_is_past_the_furthest(way: Direction, readings: [Reading]) {
-  claim every i in 0..readings.size { along(way, readings[i].travel) <= furthest(way, readings) }
+  claim every i in 0..readings.size { along(way, readings[i].position) <= furthest(way, readings) }
 
   if readings.size > 1 {
     nothing_is_past_the_furthest(way, readings[..readings.size - 1])
@@ -50,12 +50,12 @@ proof fn nothing_is_past_the_furthest(way: Direction, readings: [Reading]) {
 }
 
 proof fn a_gain_is_near_the_front(way: Direction, readings: [Reading]) {
-  require readings.size >= 2 and along(way, readings[0].travel) < along(way, readings[1].travel)
+  require readings.size >= 2 and along(way, readings[0].position) < along(way, readings[1].position)
 
   spec gain = latest_gain(way, readings)
-  spec place = along(way, readings[gain].travel)
+  spec place = along(way, readings[gain].position)
   claim place <= furthest(way, readings) <= place + tremble
-  claim every i in 0..gain { along(way, readings[i].travel) < place }
+  claim every i in 0..gain { along(way, readings[i].position) < place }
 
   if readings.size > 2 { a_gain_is_near_the_front(way, readings[..readings.size - 1]) }
 }
@@ -101,7 +101,7 @@ proof fn stays_near_the_gain(way: Direction, readings: [Reading]) {
 
   spec gain = latest_gain(way, readings)
   claim every i in gain..readings.size {
-    along(way, readings[i].travel) - along(way, readings[gain].travel) <= tremble
+    along(way, readings[i].position) - along(way, readings[gain].position) <= tremble
   }
 
   if readings.size > 2 { stays_near_the_gain(way, readings[..readings.size - 1]) }
@@ -110,7 +110,7 @@ proof fn stays_near_the_gain(way: Direction, readings: [Reading]) {
 proof fn waits_move_on(way: Direction, readings: [Reading]) {
   spec places = waits(way, readings)
   claim every place in places {
-    along(way, readings[latest_gain(way, readings)].travel) - along(way, place) > tremble
+    along(way, readings[latest_gain(way, readings)].position) - along(way, place) > tremble
   }
 
   claim every later in 0..places.size {
@@ -126,10 +126,10 @@ proof fn waits_move_on(way: Direction, readings: [Reading]) {
 proof fn standing_still_is_a_wait(way: Direction, readings: [Reading], from: Int, to: Int) {
   require is_in_time_order(readings) and 1 <= from < to < readings.size
   require readings[to].time - readings[from].time >= shortest_stop_ms
-  require every i in from..=to { readings[i].travel == readings[from].travel }
+  require every i in from..=to { readings[i].position == readings[from].position }
 
   spec gain = latest_gain(way, readings[..from + 1])
-  claim latest_gain(way, readings) == gain or waits(way, readings).has(readings[gain].travel)
+  claim latest_gain(way, readings) == gain or waits(way, readings).has(readings[gain].position)
 
   if readings.size > to + 1 {
     standing_still_is_a_wait(way, readings[..readings.size - 1], from, to)
@@ -138,7 +138,7 @@ proof fn standing_still_is_a_wait(way: Direction, readings: [Reading], from: Int
 
 proof fn never_turned(way: Direction, readings: [Reading], at: Int) {
   require never_turns(way, readings) and 0 <= at < readings.size
-  claim furthest(way, readings[..at + 1]) - along(way, readings[at].travel) <= tremble
+  claim furthest(way, readings[..at + 1]) - along(way, readings[at].position) <= tremble
 
   if readings.size > at + 1 { never_turned(way, readings[..readings.size - 1], at) }
 }

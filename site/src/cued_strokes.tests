@@ -1,0 +1,110 @@
+// What a cue in hand does to the strokes, and to their names.
+import ./deck { Attempt, Deck, Input }
+import ./drill { at, babies, drilled, moving, ragged }
+import ./groove { Angle, degree }
+import ./routines { Move }
+import ./scratches { Scratch }
+
+// The record is held from the start, and there's a frame every 10 ms. As on the page, a cue that
+// has landed gets a reading before the next move.
+fn attempts(moves: List<Move>, until: Int = 2000) -> List<Attempt> {
+  frames = List.filled_by(until / 10, i => Move { time: 10 * i, input: :wait })
+  var player = Deck(), found = List<Attempt>()
+  for move in (at(0, :grab(0)) + frames + moves).sorted_by(it => it.time) {
+    if player.take_input(move.time, move.input).attempt is some(attempt) { found.push(attempt) }
+  }
+
+  found
+}
+
+fn names(moves: List<Move>) -> List<Scratch?> { attempts(moves).map(it => it.scratch) }
+
+const cue = Input.cue(180 * degree)
+
+// The push is from 300 to 450, and the pull from 500 to 650. Half a turn takes a cue 196 ms.
+test "a baby is a baby unless a cue takes the end of its push or the start of its pull" {
+  time = each(0..100) * 10
+  expect names(babies([300]) + at(time, cue)) == if 260 <= time < 500 { [] } else { [Scratch.baby] }
+}
+
+test "a baby that's all played during spins is nothing" {
+  cues = List.filled_by(20, i => Move { time: 50 * i, input: :cue((i + 1) % 2 * 180 * degree) })
+  expect names(babies([300]) + cues).is_empty()
+}
+
+test "a closure during the spin isn't a cut of the pull that the cue ended" {
+  tap = at(670, :fader(false)) + at(690, :fader(true))
+  expect names(babies([300]) + tap) == [none]
+  expect names(babies([300]) + at(660, cue) + tap) == [Scratch.baby]
+}
+
+test "a cue between the push and the pull leaves no stab" {
+  stab = moving(50, [15, 30, 45, 60]) + at(400, :fader(false)) + moving(450, [30, 0])
+  expect names(stab) == [Scratch.stab] and names(stab + at(250, cue)).is_empty()
+}
+
+test "a cue between the catch and the pull leaves no drop" {
+  run = at(0, :let_go) + at(0, :motor(true)) + at(300, :fader(false)) + at(350, :grab(0))
+  drop = run + moving(700, [-15, -30])
+  expect names(drop) == [Scratch.drop] and names(drop + at(400, cue)).is_empty()
+}
+
+test "the spin is never a stroke of a scratch" {
+  expect names(moving(50, [30, 60]) + at(150, :cue(0))).is_empty()
+  expect names(at(50, :cue(60 * degree)) + moving(350, [-30, -60])).is_empty()
+}
+
+test "letting go during the spin doesn't lose the scratch before it" {
+  expect names(babies([50]) + at(410, cue) + at(410, :let_go)) == [Scratch.baby]
+}
+
+test "a cue after each pull of a ragged drill changes no verdict" {
+  after = each(200, 350, 600)
+  pushes = [2330, 3670, 4729, 6071, 7500, 8701, 10_800]
+  cues = List.filled_by(7, i => Move { time: pushes[i] + after, input: :cue(i % 4 * 90 * degree) })
+  expect drilled(ragged + cues).verdicts == drilled(ragged).verdicts
+}
+
+type Gesture = move(degrees: i8) | flip | rest | cue(Angle) | throw_and_catch(ms: u8) | motor
+
+// Each gesture follows a wait.
+fn moves_of(gestures: [(Gesture, u8)]) -> List<Move> {
+  var moves = List<Move>(), time = 0, hand = 0, is_open = true, is_on = false
+  for (gesture, ms) in gestures {
+    time += ms / 2
+    match gesture {
+      :move(degrees) => {
+        hand = groove.angle_of(hand + Int(degrees) * degree)
+        moves += at(time, :drag(hand))
+      }
+      :flip => {
+        is_open = not is_open
+        moves += at(time, :fader(is_open))
+      }
+      :rest => moves += at(time, :wait)
+      :cue(angle) => moves += at(time, :cue(angle))
+      :throw_and_catch(run_ms) => {
+        moves += at(time, :let_go) + at(time + run_ms, :grab(hand))
+        time += run_ms
+      }
+      :motor => {
+        is_on = not is_on
+        moves += at(time, :motor(is_on))
+      }
+    }
+  }
+
+  moves
+}
+
+test "after any playing, a cue leaves the tries that lifting the hand would, whatever it then does" (
+  gestures: List<(Gesture, u8)>,
+  angle: Angle,
+  wiggles: List<(Angle, Bool)>,
+) {
+  played = moves_of(gestures)
+  end = played.last()?.time else 0
+  during = wiggles.flat_map(((hand, is_open)) => at(end, :drag(hand)) + at(end, :fader(is_open)))
+  expect attempts(played + at(end, :cue(angle)) + during, until: end + 1000)
+    == attempts(played + at(end, :let_go), until: end + 1000)
+}
