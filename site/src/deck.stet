@@ -121,8 +121,10 @@ pub fn Deck.take_input(edit self, time: Int, input: Input) -> Outcome {
       and input is not :grab(_) {
     if old @platter.is_held() {
       @platter.position == target + dragged
+    } else if old @platter.is_motor_on {
+      any ran in 0..@time() - old @time() { platter.has_run_from(@platter, target, ran) }
     } else {
-      @platter.position == target or (old @platter.is_motor_on and @platter.position > target)
+      @platter.position == target
     }
   }
 

@@ -1,4 +1,4 @@
-import ./groove { degree }
+import ./groove { Angle, degree }
 import ./hands { eased_angle }
 
 // Gives the deck an input every 50 ms, and returns the name of each attempt.
@@ -152,4 +152,24 @@ test "a caught run is under way for as long as it could be a drop" {
   expect under_way_after(caught + hold_on + [:wait]) is none
   expect under_way_after(caught + close + pull) == 150
   expect under_way_after(caught + pull) is none
+}
+
+test "with the motor on, a cue runs on just as if it had landed and the motor were then started" (
+  angle: Angle,
+  frames: List<u8>,
+) {
+  var running = Deck(), standing = Platter()
+  for input in [Input.motor(true), :cue(angle)] { _ = running.take_input(0, input) }
+  standing.cue(angle)
+  for ms in frames + [150, 150] {
+    for _ in 0..ms {
+      standing.advance(1)
+      if standing.target() is none and not standing.is_motor_on {
+        expect groove.angle_of(standing.position) == angle
+        standing.switch_motor(true)
+      }
+    }
+
+    expect running.take_input(running.time() + ms, :wait).reading.position == standing.position
+  }
 }

@@ -118,6 +118,16 @@ pub spec fn is_pulled_up(before: Int, after: Int, ms: Int) -> Bool {
   (after - full_speed).abs() <= max(0, (before - full_speed).abs() - 280 * ms)
 }
 
+// How far the motor takes a record from rest in this time. It's at full speed after 160 ms.
+spec fn run_up(ms: Int) -> Int {
+  if ms <= 0 { 0 } else { run_up(ms - 1) + min(ms, 160) * 3 / 10 }
+}
+
+// The record is just as if it had stood at `start`, and the motor had then run it for this long.
+pub spec fn has_run_from(record: Platter, start: Int, ms: Int) -> Bool {
+  record.position == start + run_up(ms) and record.speed == min(ms, 160) * 300
+}
+
 // Time passes a millisecond at a time, so the motion doesn't depend on the screen's frame rate.
 pub fn Platter.advance(edit self, ms: Size) {
   claim if old @drive is :held(_) { @position == old @position and @drive == old @drive }
@@ -125,12 +135,14 @@ pub fn Platter.advance(edit self, ms: Size) {
   claim @hand() == old @hand()
 
   // A cue gets nearer in every millisecond, and is exactly on its target after the one in which it
-  // ends. In later ones the motor can take it on, unless it's held.
+  // ends. In later ones the motor takes it on from there, unless it's held.
   claim if old @target() is some(target) {
     if @target() is not none {
       (target - @position).abs() <= (target - old @position).abs() - ms
+    } else if @is_held() or not @is_motor_on {
+      @position == target
     } else {
-      @position == target or (not @is_held() and @is_motor_on and ms > 1 and @position > target)
+      any ran in 0..ms { has_run_from(self, target, ran) }
     }
   }
 
@@ -142,6 +154,7 @@ pub fn Platter.advance(edit self, ms: Size) {
     @speed == full_speed and @position == old @position + ms * groove.samples_per_ms
   }
 
+  spec var since_landing = 0
   for passed in 0..ms {
     // A slow record gains speed in every millisecond, until it has full speed.
     invariant if is_driven { @speed >= min(full_speed, old @speed + passed * torque) }
@@ -152,14 +165,15 @@ pub fn Platter.advance(edit self, ms: Size) {
     // A cue is still on its way, or else it has landed and at most the motor has run since.
     invariant if old @target() is some(target) {
       if @target() is not none {
-        (target - @position).abs() <= (target - old @position).abs() - passed
-      } else if @is_held() or not @is_motor_on or passed == 1 {
+        (target - @position).abs() <= (target - old @position).abs() - passed and since_landing == 0
+      } else if @is_held() or not @is_motor_on {
         @position == target and (@is_held() or @speed == 0)
       } else {
-        passed > 1 and @position >= target and @speed >= 0
+        0 <= since_landing < passed and has_run_from(self, target, since_landing)
       }
     }
 
+    spec since_landing += Int(@target() is none)
     if @is_held() { @speed = @speed * (throw_ms - 1) / throw_ms }
     match @drive {
       :held(_) => {}
