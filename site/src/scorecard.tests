@@ -171,3 +171,25 @@ test "the lesson counts a stop partway, and not a hesitation at the end" {
   expect remark(tab) == "Tear!"
   expect tab.texts(css(".missed")) == ["✗ no stops (had 1)"]
 }
+
+fn checklist(tab: BrowserTab) -> List<Text> { tab.texts(css(".checklist li")) }
+
+test "catching the record leaves the lesson's ticks and crosses, until the next try" {
+  set_time_limit(120s)
+  tab = open_tab("/")
+  grab(tab, 0)
+  scratch_once(tab, push_taps: 1)
+  wait(600ms)
+  missed = checklist(tab)
+  expect tab.count(css(".met")) == 5 and tab.texts(css(".missed")) == ["✗ no cuts (had 1)"]
+
+  tab.pointer_up()
+  wait(500ms)
+  grab(tab, 50)
+  sweep(tab, [25, 0])
+  wait(600ms)
+  expect remark(tab) == "Nice catch." and checklist(tab) == missed
+  scratch_once(tab)
+  wait(600ms)
+  expect tab.count(css(".met")) == 6
+}
