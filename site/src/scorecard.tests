@@ -1,5 +1,8 @@
 import test_tabs { BrowserTab, css, open_blank_tab, open_tab, wait }
-import ./hands { eased_angle, grab, names, open_still, point_finely, scratch_once, sweep }
+import ./hands {
+  eased_angle, grab, names, open_still, point_finely, scratch_once, sweep, tap_fader,
+}
+import ./words
 
 with test_tabs
 
@@ -192,4 +195,49 @@ test "catching the record leaves the lesson's ticks and crosses, until the next 
   scratch_once(tab)
   wait(600ms)
   expect tab.count(css(".met")) == 6
+}
+
+// Each thing that a hand can do without making a try. All end with the record held and still.
+type Idling = catch_run | catch_cut_run | catch_throw | catch_by_arrow | lone_push | cued_scratch
+
+fn idle(tab: BrowserTab, how: Idling) {
+  if how is :catch_throw | :lone_push | :cued_scratch { sweep(tab, [30, 60]) }
+  if how == :cued_scratch { tab.press("2") }
+  if how is not :lone_push | :cued_scratch { tab.pointer_up() }
+  wait(300ms)
+  if how == :catch_cut_run { tap_fader(tab) }
+  if how == :catch_by_arrow {
+    tab.key_down("left")
+    wait(200ms)
+    tab.key_up("left")
+  }
+
+  if how == :lone_push { wait(500ms) } else if how != :cued_scratch { grab(tab, 60) }
+  sweep(tab, [30, 0])
+  wait(800ms)
+}
+
+test "in every lesson but the drop's, nothing but a try changes the checklist" {
+  set_time_limit(180s)
+  lesson = each(Scratch.all.filter(scratch => scratch != :drop))
+  tab = open_tab("/")
+  tab.set_frame_rate(10)
+  tab.click(words.title(lesson))
+  grab(tab, 0)
+  scratch_once(tab, push_taps: 1)
+  wait(800ms)
+  shown = checklist(tab)
+  expect tab.count(css(".met, .missed")) == shown.size
+  for how in Idling.all {
+    idle(tab, how)
+    expect tab.count(css(".tries li")) == 1 and checklist(tab) == shown
+  }
+}
+
+test "the drop's lesson shows what kept a catch from being a drop" {
+  tab = open_tab("/")
+  tab.click("Drop")
+  grab(tab, 0)
+  idle(tab, :catch_run)
+  expect tab.texts(css(".missed")) == ["✗ starts closed (was open)", "✗ is silent (was heard)"]
 }
