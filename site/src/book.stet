@@ -38,7 +38,8 @@ fn start_drill(stamp: F64) {
 // A push by hand isn't a try at a drop, and nor is the motor's run a try at anything else. The
 // duck's set has other scratches in it, which aren't tries at this one either.
 fn attempt_at(scratch: Scratch) -> Attempt? {
-  verdict = try scorecard.latest
+  // Only the drop's lesson has anything to say of a catch.
+  verdict = try if scratch == :drop { scorecard.latest } else { scorecard.latest_try }
   attempt = verdict.attempt
   if verdict.is_ducks and attempt.scratch != scratch { return none }
   if attempt.out.mover == scratch.mover() { attempt } else { none }

@@ -29,6 +29,9 @@ live tally = storage.slot("tally", Tally {})
 
 pub var latest: Verdict? = none
 
+// The latest that was more than a catch, whoever played it.
+pub var latest_try: Verdict? = none
+
 // The player's own, newest first.
 pub var tries = List<(Attempt, Sketch)>()
 
@@ -36,7 +39,10 @@ pub live kinds_landed = Scratch.all.count(scratch => times_landed(scratch) > 0)
 
 pub fn times_landed(scratch: Scratch) -> Int { Int(@tally.value.landed.get(scratch.name) else 0) }
 
-pub fn forget_latest() { @latest = none }
+pub fn forget_latest() {
+  @latest = none
+  @latest_try = none
+}
 
 pub fn note(played: Played, recording: Tape) {
   attempt = played.outcome.attempt else return
@@ -48,7 +54,9 @@ pub fn note(played: Played, recording: Tape) {
   }
 
   @latest = Verdict { attempt, is_ducks, streak }
-  if not is_ducks and not attempt.is_only_a_catch() { credit(played, recording) }
+  if attempt.is_only_a_catch() { return }
+  @latest_try = @latest
+  if not is_ducks { credit(played, recording) }
 }
 
 // Puts an attempt among the player's tries, and in the tally if it has a name.
