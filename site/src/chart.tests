@@ -128,7 +128,7 @@ test "the curve ends at the pen, which is level with the sound under the needle"
 }
 
 // How many milliseconds ago each beat that's drawn fell.
-fn beats_ago(tab: BrowserTab) -> List<Int> {
+pub fn beats_ago(tab: BrowserTab) -> List<Int> {
   List.filled_by(tab.count(css(".tick")), i => {
     x = tab.attribute(css(".tick:nth-of-type({i + 1})"), "x1")?.to_int() else panic("no x1")
     span_ms - x

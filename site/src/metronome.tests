@@ -1,5 +1,7 @@
 import test_tabs { BrowserTab, css, open_blank_tab, open_tab, wait }
+import ./chart { beats_ago }
 import ./hands { names, set_tempo }
+import ./tape
 
 with test_tabs
 
@@ -53,4 +55,41 @@ test "over the beat, the duck begins on a beat of the chosen tempo" {
   expect names(tab).is_empty()
   wait(170ms)
   expect names(tab) == ["Baby"]
+}
+
+// How long after a beat the record first moves with the fader open, as the chart draws them.
+fn first_heard_after_beat(tab: BrowserTab) -> Int {
+  path = tab.attribute(css(".chart .line.open"), "d") else panic("there's no curve")
+  var from: (Int, Int)? = none
+  for piece in path.split('M') {
+    from = none
+    for point in piece.split('L') {
+      (across, some(down)) = point.cut(' ') else continue
+      (x, y) = (across.to_int() else panic("no x"), down.to_int() else panic("no y"))
+      start = from else (x, y)
+      from = start
+
+      // The curve is in tenths of a degree, and rises as the record goes forward.
+      if start.1 - y > 15 {
+        return beats_ago(tab).map(ago => x - tape.span_ms + ago).min_by(off => off.abs())
+          else panic("no beat is drawn")
+      }
+    }
+  }
+
+  panic("nothing was heard")
+}
+
+test "over the beat, the duck's first try is heard on a beat" {
+  set_time_limit(120s)
+  (tempo, lesson) = each((60, "Transformer"), (120, "Drop"), (60, "Baby"), (60, "Stab"))
+  tab = open_tab("/")
+  tab.set_frame_rate(10)
+  tab.click("Beat")
+  set_tempo(tab, tempo)
+  wait(200ms)
+  tab.click(lesson)
+  wait(3500ms)
+  expect first_heard_after_beat(tab).abs() <= 30
+  expect names(tab).first()?.cut_text(" ×").0 == lesson
 }
