@@ -157,9 +157,11 @@ pub fn start_duck(phrases: [Scratch], stamp: F64) {
   practice.abandon()
   free_the_record(stamp)
   take_over(stamp, :wait)
-  first_push = @deck.time() + routines.cueing_ms
-  delay = if @has_beat { @timing.time_of(@timing.next_beat(first_push)) - first_push } else { 0 }
-  @shared.give_duck(routines.perform(phrases, @deck.time() + delay, @timing.tempo))
+  @shared.give_duck(if @has_beat {
+    routines.perform_on_beat(phrases, @deck.time(), @timing)
+  } else {
+    routines.perform(phrases, @deck.time(), @timing.tempo)
+  })
   @hand = Hand.duck
   scorecard.forget_latest()
   @stirred_at = @deck.time()

@@ -4,7 +4,7 @@ import ./booth
 import ./records { Record }
 import ./scratches { Scratch }
 
-const ducks_set: List<Scratch> = [
+pub const ducks_set: List<Scratch> = [
   :baby, :stab, :chirp, :tear, :orbit, :transformer, :scribble, :double_orbit, :crab, :drop,
 ]
 

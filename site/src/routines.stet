@@ -3,7 +3,7 @@
 import math { pi }
 import ./deck { Deck, Input }
 import ./groove { degree }
-import ./pulse { Tempo }
+import ./pulse { Pulse, Tempo }
 import ./records { Band }
 import ./scratches { Scratch }
 import ./tape { Tape }
@@ -15,7 +15,7 @@ const ticks_per_beat = 24
 // as long at any tempo, and fits in a beat at the fastest.
 const phrase_ticks = pulse.beats_per_bar * ticks_per_beat
 const scratching_ticks = 3 * ticks_per_beat
-pub const cueing_ms = 450
+const cueing_ms = 450
 
 pub const step_ms = 5
 const settling_ms = 130
@@ -72,6 +72,11 @@ pub fn perform(phrases: [Scratch], start_time: Int, tempo: Tempo) -> List<Move> 
 
   moves.sort_by(move => move.time)
   moves
+}
+
+// The duck waits for the first beat that leaves it time to cue.
+pub fn perform_on_beat(phrases: [Scratch], now: Int, timing: Pulse) -> List<Move> {
+  perform(phrases, timing.time_of(timing.next_beat(now + cueing_ms)) - cueing_ms, timing.tempo)
 }
 
 fn add_phrase(edit moves: List<Move>, scratch: Scratch, time: Int, tempo: Tempo) {

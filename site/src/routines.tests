@@ -1,3 +1,5 @@
+import ./crate { ducks_set }
+import ./deck { Attempt }
 import ./pulse { Pulse, all_tempos }
 
 test "every scratch can be played, and each of the duck's tries gets the right name" {
@@ -36,4 +38,47 @@ test "each of the duck's babies turns into the next on a beat, all through a lon
   for beat in 0..40 {
     expect beat % 4 == 0 or times_at_home.any(time => (time - timing.time_of(beat)).abs() <= 2)
   }
+}
+
+fn attempts_in(moves: [Move]) -> List<Attempt> {
+  var player = Deck(), found = List<Attempt>()
+  for move in moves {
+    if player.take_input(move.time, move.input).attempt is some(attempt) { found.push(attempt) }
+  }
+
+  found
+}
+
+// Each bar has the tries that its scratch has alone, and a drill would time the first on a beat.
+fn keeps_time(phrases: [Scratch], now: Int, timing: Pulse) {
+  moves = perform_on_beat(phrases, now, timing)
+  expect moves[0].time >= now
+  var tries = attempts_in(moves), beats = List<Int>()
+  for scratch in phrases {
+    count = attempts_in(perform([scratch], 0, timing.tempo)).size
+    expect tries[..count].all(attempt => attempt.scratch == scratch)
+    time = tries[0].try_time() else panic("the first try wasn't heard")
+    beats.push(timing.next_beat(time - 30))
+    expect (time - timing.time_of(beats[beats.size - 1])).abs() <= 30
+    tries.remove_range(0, count)
+  }
+
+  expect tries.is_empty() and beats == List.filled_by(phrases.size, bar => beats[0] + 4 * bar)
+}
+
+test "over the beat, every scratch is first heard on a beat, at every tempo" {
+  keeps_time([each(Scratch.all)], each(0, 777), Pulse { tempo: each(all_tempos()) })
+}
+
+test "over the beat, so is every bar of the set" {
+  keeps_time(ducks_set, 777, Pulse { tempo: each(all_tempos()), start: 123 })
+}
+
+test "over the beat, so is any scratch after any other, whenever the duck is asked" (
+  phrases: (Scratch, Scratch, Scratch),
+  tempo: Tempo,
+  now: u16,
+  start: u16,
+) {
+  keeps_time([phrases.0, phrases.1, phrases.2], now, Pulse { tempo, start })
 }
