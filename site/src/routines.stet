@@ -65,38 +65,62 @@ fn scribble_ticks(tempo: Tempo) -> Int {
 fn run_length(ms: Int) -> Int { (ms - 80) * groove.samples_per_ms }
 
 pub fn perform(phrases: [Scratch], start_time: Int, tempo: Tempo) -> List<Move> {
+  moves_of(phrases, start_time, tempo, _ => 0)
+}
+
+// The duck waits for the first beat that leaves it time to cue. A drill goes by when a try is first
+// heard, so that's what falls on the beat, and the duck sets off a little before.
+pub fn perform_on_beat(phrases: [Scratch], now: Int, timing: Pulse) -> List<Move> {
+  start_time = timing.time_of(timing.next_beat(now + cueing_ms)) - cueing_ms
+  moves_of(phrases, start_time, timing.tempo, scratch => run_up_ms(scratch, timing.tempo))
+}
+
+// How long the duck takes from setting off to being heard, which it finds on a deck of its own.
+fn run_up_ms(scratch: Scratch, tempo: Tempo) -> Int {
+  var player = Deck()
+  for move in perform([scratch], 0, tempo) {
+    _ = player.take_input(move.time, move.input)
+    if player.try_under_way() is some(heard_at) { return heard_at - cueing_ms }
+  }
+
+  panic("the duck's {scratch.name} is never heard")
+}
+
+fn moves_of(
+  phrases: [Scratch],
+  start_time: Int,
+  tempo: Tempo,
+  early_ms: fn(Scratch) -> Int,
+) -> List<Move> {
   var moves = List<Move>()
   for index, scratch in phrases {
-    add_phrase(edit moves, scratch, start_time + ms_of(index * phrase_ticks, tempo), tempo)
+    time = start_time + ms_of(index * phrase_ticks, tempo)
+    add_phrase(edit moves, scratch, time, tempo, cueing_ms - early_ms(scratch))
   }
 
   moves.sort_by(move => move.time)
   moves
 }
 
-// The duck waits for the first beat that leaves it time to cue.
-pub fn perform_on_beat(phrases: [Scratch], now: Int, timing: Pulse) -> List<Move> {
-  perform(phrases, timing.time_of(timing.next_beat(now + cueing_ms)) - cueing_ms, timing.tempo)
-}
-
-fn add_phrase(edit moves: List<Move>, scratch: Scratch, time: Int, tempo: Tempo) {
+// The scratching sets off `start_ms` into the phrase.
+fn add_phrase(edit moves: List<Move>, scratch: Scratch, time: Int, tempo: Tempo, start_ms: Int) {
   figure = figure_of(scratch, tempo)
   (phrase_ms, scratching_ms) = (ms_of(phrase_ticks, tempo), ms_of(scratching_ticks, tempo))
   add(edit moves, time, [:fader(false), :motor(false), :cue(figure.band.start() + 3 * degree)])
-  add(edit moves, time + cueing_ms - 100, [
+  add(edit moves, time + min(cueing_ms - 100, start_ms), [
     :grab(home),
     :fader(figure.starts_open),
     :motor(scratch == :drop),
   ])
   for elapsed in 0..phrase_ms by step_ms {
-    if not (cueing_ms < elapsed <= cueing_ms + scratching_ms) {
+    if not (start_ms < elapsed <= start_ms + scratching_ms) {
       add(edit moves, time + elapsed, [:wait])
     }
   }
 
   for tick in 0..scratching_ticks by 2 * figure.stroke_ticks {
     (start, end) = (ms_of(tick, tempo), ms_of(tick + 2 * figure.stroke_ticks, tempo))
-    add_figure(edit moves, scratch, figure, time + cueing_ms + start, (end - start) / 2)
+    add_figure(edit moves, scratch, figure, time + start_ms + start, (end - start) / 2)
   }
 
   add(edit moves, time + phrase_ms - step_ms, [:motor(false), :let_go, :wait])

@@ -57,6 +57,8 @@ fn keeps_time(phrases: [Scratch], now: Int, timing: Pulse) {
   for scratch in phrases {
     count = attempts_in(perform([scratch], 0, timing.tempo)).size
     expect tries[..count].all(attempt => attempt.scratch == scratch)
+    cued_to = figure_of(scratch, timing.tempo).band.start() + 3 * degree
+    expect groove.angle_of(tries[0].out.origin) == cued_to
     time = tries[0].try_time() else panic("the first try wasn't heard")
     beats.push(timing.next_beat(time - 30))
     expect (time - timing.time_of(beats[beats.size - 1])).abs() <= 30
