@@ -51,6 +51,16 @@ async function expectToHear(what, title, speed) {
   console.log(`ok: ${what}`);
 }
 
+async function expectSilence(what, action) {
+  await action();
+  for (let look = 0; look < 10; look++) {
+    const peak = await evaluate("window.peak()");
+    if (peak > 0.01) throw new Error(`It isn't so that ${what}. The peak was ${peak}.`);
+    await sleep(100);
+  }
+  console.log(`ok: ${what}`);
+}
+
 const loud = "window.peak?.() > 0.2 && window.peak() <= 1";
 const silent = "window.peak?.() < 0.001";
 
@@ -118,6 +128,25 @@ try {
   await click("Old Drake");
   await key("keyDown", "ArrowLeft");
   await expectToHear("a record that's changed while the deck dozes plays backward in a pull", "Old Drake", -64);
+  await key("keyUp", "ArrowLeft");
+  await sleep(1000);
+
+  // This leaves the record at 90°, which is a loud place on every record.
+  await key("keyDown", "Digit2");
+  await key("keyUp", "Digit2");
+  await expectSoon("a cue lands", "window.scrap().degrees === 60");
+  await mouse("mousePressed");
+  angle += Math.PI / 6;
+  await mouse("mouseMoved");
+  await sleep(1000);
+  await expectSoon("the record is still", silent);
+  await expectSilence("a record that's changed in a still hand makes no pop", () => click("Mallard"));
+  await mouse("mouseReleased");
+  await sleep(2000);
+  await expectSilence("nor does one that's changed while the deck dozes, and then touched", async () => {
+    await click("Duckling");
+    await mouse("mousePressed");
+  });
 } finally {
   await closeBrowser();
 }

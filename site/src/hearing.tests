@@ -228,3 +228,26 @@ test "a needle that has fallen behind catches up" {
   rig.go_steadily(48, ms: 8000)
   expect rig.likeness(noises[0], 48) > 0.95 and 40.0 < rig.delay_ms() < 60.0
 }
+
+// The loudest sample in so many frames, in which no hand moves.
+fn Rig.peak_over(edit self, frames: Int) -> F32 {
+  var peak = F32(0.0)
+  for _ in 0..frames {
+    @frame()
+    for sample in @heard { peak = max(peak, sample.abs()) }
+  }
+
+  peak
+}
+
+test "changing a still record makes no pop, then or when it's touched" {
+  is_held = each(false, true)
+  var rig = Rig(Record.mallard.press())
+  rig.give(:cue(90 * degree))
+  _ = rig.peak_over(125)
+  if is_held { rig.give(:grab(0)) }
+  rig.mix.pickup.change_record(Record.duckling.press())
+  expect rig.peak_over(125) <= 0.01
+  rig.give(:grab(0))
+  expect rig.peak_over(20) <= 0.01
+}
