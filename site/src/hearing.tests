@@ -251,3 +251,29 @@ test "changing a still record makes no pop, then or when it's touched" {
   rig.give(:grab(0))
   expect rig.peak_over(20) <= 0.01
 }
+
+type Speed = Int where -96 <= it <= 96
+
+// A speed of 0 is a still record, and that's silent.
+test "from the first sample, a changed record sounds as if it had been on all along" (
+  angle: Angle,
+  drawn_speed: Speed,
+  is_still: Bool,
+) {
+  speed = if is_still { 0 } else { drawn_speed }
+  var changed = Rig(noises[0]), unchanged = Rig(noises[1])
+  for input in [Input.grab(0), :drag(angle), :grab(0)] {
+    changed.give(input)
+    unchanged.give(input)
+  }
+
+  changed.go_steadily(speed)
+  unchanged.go_steadily(speed)
+  changed.mix.pickup.change_record(noises[1])
+  changed.go_steadily(speed, ms: frame_ms)
+  unchanged.go_steadily(speed, ms: frame_ms)
+  for i, sample in changed.heard {
+    expect (sample - unchanged.heard[i]).abs() <= 0.01
+    expect speed != 0 or sample.abs() <= 0.001
+  }
+}
