@@ -22,6 +22,11 @@ const give = sample_ms / 5.0
 // The fader takes a millisecond and a half, which is sharp but doesn't pop.
 const fader_step = sample_ms / 1.5
 
+// The rumble is the groove's recent level. It moves by this share at each sample, so it has all but
+// forgotten what was played this many samples ago.
+const rumble_share = 0.004
+const rumble_memory = 2000
+
 data Waypoint { time: F64, position: F64 }
 data Flip { time: F64, is_open: Bool }
 
@@ -47,9 +52,17 @@ pub fn Needle.new(take pressing: Groove) -> Needle { Needle { pressing } }
 
 pub fn Needle.change_record(edit self, take pressing: Groove) {
   // The needle keeps its place, its time and the readings that it has yet to play.
-  claim identical(self, Needle { ..old self, pressing: old pressing })
+  claim identical(self, Needle { ..old self, pressing: old pressing, rumble: @rumble })
 
   @pressing = pressing
+
+  // The old record's rumble would come out as a pop, even from a still one. So this works out what
+  // it would be by now, had the new record been playing at the present speed.
+  speed = give * (@slipmat - @position)
+  for ago in reverse 0..rumble_memory {
+    level = level_at(@pressing, @position - speed * F64(ago))
+    @rumble += rumble_share * (level - @rumble)
+  }
 }
 
 // Takes the readings since the last frame, and the time of this one.
@@ -115,7 +128,7 @@ pub fn Needle.next_sample(edit self) -> F64 {
   level = trace_groove(@pressing, from, @position)
 
   // A record that's standing still makes no sound, whatever sample it has stopped on.
-  @rumble += 0.004 * (level - @rumble)
+  @rumble += rumble_share * (level - @rumble)
   @gain += ((if @is_open { 1.0 } else { 0.0 }) - @gain).clamp(-fader_step, fader_step)
   (level - @rumble) * @gain
 }
