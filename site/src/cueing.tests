@@ -227,3 +227,18 @@ test "with no hand on the record, a name cues only when it's released" {
   wait(300ms)
   expect turned(tab) == 180
 }
+
+fn open_still_phone() -> BrowserTab {
+  tab = hands.open_phone(390, 800)
+  for _ in 0..2 { tab.tap("Motor") }
+  tab
+}
+
+test "a name cues in silence while a finger is on the fader alone" {
+  tab = open_still_phone()
+  tab.finger_down("Fader", 20.0, 20.0)
+  tab.finger_down("Cue Wak-wak", 40.0, 10.0, finger: 2)
+  tab.finger_up(finger: 2)
+  wait(300ms)
+  expect turned(tab) == 270 and tab.texts(css(".knob")) == ["Cut"]
+}
