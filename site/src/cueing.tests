@@ -242,3 +242,39 @@ test "a name cues in silence while a finger is on the fader alone" {
   wait(300ms)
   expect turned(tab) == 270 and tab.texts(css(".knob")) == ["Cut"]
 }
+
+// When the other finger comes down and lifts, against the tap on the name.
+type Overlap = never_down | throughout | lifts_during | lands_during | taps_during
+
+test "a tap on a name cues it exactly once, wherever and whenever another finger is down" {
+  set_time_limit(180s)
+  (place, x, y) = each((record, 0.0, -180.0), ("Fader", 20.0, 20.0), (css("h1"), 20.0, 10.0))
+  for overlap in Overlap.all {
+    tab = open_still_phone()
+    tab.set_frame_rate(20)
+    if overlap is :throughout | :lifts_during { tab.finger_down(place, x, y, finger: 2) }
+    tab.finger_down("Cue Wak-wak", 40.0, 10.0)
+    if overlap is :lands_during | :taps_during { tab.finger_down(place, x, y, finger: 2) }
+    if overlap is :lifts_during | :taps_during { tab.finger_up(finger: 2) }
+
+    // A cue that the press has made is replaced, so a second one at the release would show.
+    wait(300ms)
+    has_press_cued = turned(tab) == 270
+    tab.press("2")
+    wait(300ms)
+    tab.finger_up()
+    wait(300ms)
+    expect turned(tab) == if has_press_cued { 60 } else { 270 }
+    tab.close()
+  }
+}
+
+test "a swipe from a name, with no other finger down, cues nothing" {
+  (x, y) = each((40.0, -50.0), (40.0, 90.0), (-60.0, 10.0))
+  tab = open_still_phone()
+  tab.finger_down("Cue Wak-wak", 40.0, 10.0)
+  tab.finger_move("Cue Wak-wak", x, y)
+  tab.finger_up()
+  wait(300ms)
+  expect turned(tab) == 0
+}
