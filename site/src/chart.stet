@@ -135,18 +135,29 @@ fn outline(band: Band, pressing: groove.Groove) -> Text {
 // A band's sound, drawn on its side at the height where the curve plays it. A click cues it.
 view Sound(band: Band) {
   live degrees = band.size() / groove.degree
-  var has_press_cued = false
+  var has_cued = false
 
-  // A browser makes no click of a second finger, so it's the press that cues a held record.
+  // A press, its release and its click make one cue between them.
+  fn cue_once(event: PointerEvent) {
+    if not @has_cued { booth.cue(band, event.time_stamp) }
+    @has_cued = true
+  }
+
   fn press(event: PointerEvent) {
-    @has_press_cued = event.button == 0 and booth.is_held_by_pointer
-    if @has_press_cued { booth.cue(band, event.time_stamp) }
+    @has_cued = false
+    if event.button == 0 and booth.is_held_by_pointer { cue_once(event) }
+  }
+
+  // A browser makes no click if any other finger has been down, so a finger cues as it lifts. One
+  // that swipes to scroll is canceled, and never lifts.
+  fn release(event: PointerEvent) {
+    if event.touch { cue_once(event) }
   }
 
   // A click by the keyboard has a count of 0, and doesn't belong to the last press.
   fn click(event: PointerEvent) {
-    if event.click_count == 0 or not @has_press_cued { booth.cue(band, event.time_stamp) }
-    @has_press_cued = false
+    if event.click_count == 0 or not @has_cued { booth.cue(band, event.time_stamp) }
+    @has_cued = false
   }
 
   <button
@@ -154,6 +165,7 @@ view Sound(band: Band) {
     aria-label="Cue {booth.record.sound_name(band)}"
     style.flex-grow={@degrees}
     on.pointerdown={press(event)}
+    on.pointerup={release(event)}
     on.click={click(event)}
   >
     <svg viewBox="0 {-@degrees} 1 {@degrees}" preserveAspectRatio="none" aria-hidden="true">
