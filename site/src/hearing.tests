@@ -277,3 +277,13 @@ test "from the first sample, a changed record sounds as if it had been on all al
     expect speed != 0 or sample.abs() <= 0.001
   }
 }
+
+// On a phone the sound can't start until a finger lifts, which may be after a drag.
+test "a still record is silent as the sound starts, wherever it has been moved to" (angle: Angle) {
+  var rig = Rig(Record.mallard.press())
+  for input in [Input.grab(0), :drag(angle), :grab(0)] { rig.give(input) }
+  rig.now = 1000
+  rig.play(frame_ms)
+  rig.give(:wait)
+  expect rig.peak_over(10) <= 0.01
+}
