@@ -55,9 +55,12 @@ pub fn Needle.change_record(edit self, take pressing: Groove) {
   claim identical(self, Needle { ..old self, pressing: old pressing, rumble: @rumble })
 
   @pressing = pressing
+  @settle_rumble()
+}
 
-  // The old record's rumble would come out as a pop, even from a still one. So this works out what
-  // it would be by now, had the new record been playing at the present speed.
+// The rumble of another record or another place would come out as a pop, even from a still record.
+// So this works out what it would be, had this groove been playing at the present speed.
+fn Needle.settle_rumble(edit self) {
   speed = give * (@slipmat - @position)
   for ago in reverse 0..rumble_memory {
     level = level_at(@pressing, @position - speed * F64(ago))
@@ -81,8 +84,16 @@ pub fn Needle.follow(edit self, readings: [Reading], now: Int) {
     @latest = reading
   }
 
+  is_first = @known_time == 0.0
   @keep_time(F64(now))
   @catch_up()
+
+  // The record may have been moved before the sound could start.
+  if is_first {
+    @position = @platter_position()
+    @slipmat = @position
+    @settle_rumble()
+  }
 }
 
 pub fn Needle.is_running(self) -> Bool { @time < @known_time + overrun_ms }
