@@ -1,5 +1,10 @@
 # Reviews
 
+These have been fixed since: the first review's bugs 1 and 2, the wheel that turned the record, and the
+unnoticed overshoot; and all four of the second review's bugs. The first review's bug 3 was against a
+rule that has gone, since a cue now ends a stroke. The owner has chosen to leave the rest as limits,
+including that review's bug 4.
+
 ## 2027-01-09, of 8ef3d79
 
 I played the built page in headless Chromium, in real time, by mouse, keys and emulated touch. I
