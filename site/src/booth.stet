@@ -157,11 +157,13 @@ pub fn start_duck(phrases: [Scratch], stamp: F64) {
   practice.abandon()
   free_the_record(stamp)
   take_over(stamp, :wait)
-  @shared.give_duck(if @has_beat {
-    routines.perform_on_beat(phrases, @deck.time(), @timing)
-  } else {
-    routines.perform(phrases, @deck.time(), @timing.tempo)
-  })
+  @shared.give_duck(
+    if @has_beat {
+      routines.perform_on_beat(phrases, @deck.time(), @timing)
+    } else {
+      routines.perform(phrases, @deck.time(), @timing.tempo)
+    }
+  )
   @hand = Hand.duck
   scorecard.forget_latest()
   @stirred_at = @deck.time()
