@@ -1,6 +1,7 @@
 import test_tabs { css, open_blank_tab, wait }
-import ./drill { babies, drilled, ragged, usual_marks }
 import ./hands { set_tempo }
+import ./helpers/drills { drilled, ragged, usual_marks }
+import ./helpers/moves { babies }
 import ./practice { begin, best_shown, marks_shown, open_for_drills, play, result_shown }
 
 test "each scratch has a best at each tempo, which a worse drill leaves alone" {

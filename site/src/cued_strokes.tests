@@ -1,30 +1,24 @@
 // What a cue in hand does to the strokes, and to their names.
-import ./deck { Attempt, Deck, Input }
-import ./drill { at, babies, drilled, moving, ragged }
+import ./deck { Input }
 import ./groove { Angle, degree }
+import ./helpers/drills { drilled, ragged }
+import ./helpers/moves { at, attempts_in, babies, end_of, frames, moving, names_in }
 import ./routines { Move }
-import ./scratches { Scratch }
 
-// The record is held from the start, and there's a frame every 10 ms. As on the page, a cue that
-// has landed gets a reading before the next move.
-fn attempts(moves: List<Move>, until: Int = 2000) -> List<Attempt> {
-  frames = List.filled_by(until / 10, i => Move { time: 10 * i, input: :wait })
-  var player = Deck(), found = List<Attempt>()
-  for move in (at(0, :grab(0)) + frames + moves).sorted_by(it => it.time) {
-    if player.take_input(move.time, move.input).attempt is some(attempt) { found.push(attempt) }
-  }
-
-  found
+// The record is held from the start. As on the page, there are frames, so a cue that has landed
+// gets a reading before the next move.
+fn in_hand(made: List<Move>, until: Int = 2000) -> List<Move> {
+  at(0, :grab(0)) + frames(until) + made
 }
 
-fn names(moves: List<Move>) -> List<Scratch?> { attempts(moves).map(it => it.scratch) }
+fn names(made: List<Move>) -> List<Text> { names_in(in_hand(made)) }
 
 const cue = Input.cue(180 * degree)
 
 // The push is from 300 to 450, and the pull from 500 to 650. Half a turn takes a cue 196 ms.
 test "a baby is a baby unless a cue takes the end of its push or the start of its pull" {
   time = each(0..100) * 10
-  expect names(babies([300]) + at(time, cue)) == if 260 <= time < 500 { [] } else { [Scratch.baby] }
+  expect names(babies([300]) + at(time, cue)) == if 260 <= time < 500 { [] } else { ["baby"] }
 }
 
 test "a baby that's all played during spins is nothing" {
@@ -34,19 +28,19 @@ test "a baby that's all played during spins is nothing" {
 
 test "a closure during the spin isn't a cut of the pull that the cue ended" {
   tap = at(670, :fader(false)) + at(690, :fader(true))
-  expect names(babies([300]) + tap) == [none]
-  expect names(babies([300]) + at(660, cue) + tap) == [Scratch.baby]
+  expect names(babies([300]) + tap) == ["no name"]
+  expect names(babies([300]) + at(660, cue) + tap) == ["baby"]
 }
 
 test "a cue between the push and the pull leaves no stab" {
   stab = moving(50, [15, 30, 45, 60]) + at(400, :fader(false)) + moving(450, [30, 0])
-  expect names(stab) == [Scratch.stab] and names(stab + at(250, cue)).is_empty()
+  expect names(stab) == ["stab"] and names(stab + at(250, cue)).is_empty()
 }
 
 test "a cue between the catch and the pull leaves no drop" {
   run = at(0, :let_go) + at(0, :motor(true)) + at(300, :fader(false)) + at(350, :grab(0))
   drop = run + moving(700, [-15, -30])
-  expect names(drop) == [Scratch.drop] and names(drop + at(400, cue)).is_empty()
+  expect names(drop) == ["drop"] and names(drop + at(400, cue)).is_empty()
 }
 
 test "the spin is never a stroke of a scratch" {
@@ -55,7 +49,7 @@ test "the spin is never a stroke of a scratch" {
 }
 
 test "letting go during the spin doesn't lose the scratch before it" {
-  expect names(babies([50]) + at(410, cue) + at(410, :let_go)) == [Scratch.baby]
+  expect names(babies([50]) + at(410, cue) + at(410, :let_go)) == ["baby"]
 }
 
 test "a cue after each pull of a ragged drill changes no verdict" {
@@ -69,32 +63,32 @@ type Gesture = move(degrees: i8) | flip | rest | cue(Angle) | throw_and_catch(ms
 
 // Each gesture follows a wait.
 fn moves_of(gestures: [(Gesture, u8)]) -> List<Move> {
-  var moves = List<Move>(), time = 0, hand = 0, is_open = true, is_on = false
+  var made = List<Move>(), time = 0, hand = 0, is_open = true, is_on = false
   for (gesture, ms) in gestures {
     time += ms / 2
     match gesture {
       :move(degrees) => {
         hand = groove.angle_of(hand + Int(degrees) * degree)
-        moves += at(time, :drag(hand))
+        made += at(time, :drag(hand))
       }
       :flip => {
         is_open = not is_open
-        moves += at(time, :fader(is_open))
+        made += at(time, :fader(is_open))
       }
-      :rest => moves += at(time, :wait)
-      :cue(angle) => moves += at(time, :cue(angle))
+      :rest => made += at(time, :wait)
+      :cue(angle) => made += at(time, :cue(angle))
       :throw_and_catch(run_ms) => {
-        moves += at(time, :let_go) + at(time + run_ms, :grab(hand))
+        made += at(time, :let_go) + at(time + run_ms, :grab(hand))
         time += run_ms
       }
       :motor => {
         is_on = not is_on
-        moves += at(time, :motor(is_on))
+        made += at(time, :motor(is_on))
       }
     }
   }
 
-  moves
+  made
 }
 
 test "after any playing, a cue leaves the tries that lifting the hand would, whatever it then does" (
@@ -103,8 +97,8 @@ test "after any playing, a cue leaves the tries that lifting the hand would, wha
   wiggles: List<(Angle, Bool)>,
 ) {
   played = moves_of(gestures)
-  end = played.last()?.time else 0
+  end = end_of(played)
   during = wiggles.flat_map(((hand, is_open)) => at(end, :drag(hand)) + at(end, :fader(is_open)))
-  expect attempts(played + at(end, :cue(angle)) + during, until: end + 1000)
-    == attempts(played + at(end, :let_go), until: end + 1000)
+  expect attempts_in(in_hand(played + at(end, :cue(angle)) + during, until: end + 1000))
+    == attempts_in(in_hand(played + at(end, :let_go), until: end + 1000))
 }

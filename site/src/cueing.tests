@@ -2,9 +2,10 @@
 import test_tabs { BrowserTab, css, open_blank_tab, open_tab, role, wait }
 import ./chart { stroke_titles }
 import ./curve
-import ./drill { at, babies, moving, usual_marks }
 import ./groove { degree }
 import ./hands { grab, open_still, point, turned }
+import ./helpers/drills { usual_marks }
+import ./helpers/moves { at, babies, moving }
 import ./practice { begin, marks_shown, open_for_drills, play, result_shown }
 import ./records { Band }
 import ./routines { Move }

@@ -1,19 +1,9 @@
 import ./groove { Angle, degree }
 import ./hands { eased_angle }
+import ./helpers/moves { at, names_in, outcomes_of, spaced, to }
 
-// Gives the deck an input every 50 ms, and returns the name of each attempt.
-fn names_from(inputs: [Input]) -> List<Text> {
-  var deck = Deck(), names = List<Text>()
-  for input in inputs {
-    if deck.take_input(deck.time() + 50, input).attempt is some(attempt) {
-      names.push(attempt.scratch?.name else "no name")
-    }
-  }
-
-  names
-}
-
-fn to(degrees: Int) -> Input { :drag(groove.angle_of(degrees * degree)) }
+// The inputs in this file are 50 ms apart, and the first is at 50.
+fn names_from(inputs: [Input]) -> List<Text> { names_in(spaced(50, inputs)) }
 
 const push: List<Input> = [to(20), to(40), to(60)]
 const pull: List<Input> = [to(40), to(20), to(0)]
@@ -100,14 +90,12 @@ test "a stop partway counts, and partway goes by where the stroke finally reache
 
 test "a slow baby that eases in and out is a baby" {
   (degrees, stroke_ms) = each((30, 800), (60, 1000))
-  var deck = Deck(), names = List<Scratch?>()
-  _ = deck.take_input(0, :grab(0))
+  var slow = at(0, :grab(0))
   for time in 16..4 * stroke_ms + 600 by 16 {
-    angle = eased_angle(degrees, stroke_ms, min(time, 4 * stroke_ms))
-    if deck.take_input(time, :drag(angle)).attempt is some(attempt) { names.push(attempt.scratch) }
+    slow += at(time, :drag(eased_angle(degrees, stroke_ms, min(time, 4 * stroke_ms))))
   }
 
-  expect names == [Scratch.baby, Scratch.baby]
+  expect names_in(slow) == ["baby", "baby"]
 }
 
 test "a second hand that grabs the record ends the first one's stroke" {
@@ -117,18 +105,13 @@ test "a second hand that grabs the record ends the first one's stroke" {
 }
 
 test "a run ends at the input after a grab, even if that's another grab" {
-  var deck = Deck()
-  for input in [Input.motor(true), :wait, :wait, :grab(0)] {
-    _ = deck.take_input(deck.time() + 50, input)
-  }
-
-  expect deck.take_input(deck.time(), :grab(0)).finished?.mover == Mover.deck
+  caught = spaced(50, [:motor(true), :wait, :wait, :grab(0)])
+  expect outcomes_of(caught + at(200, :grab(0))).last()?.finished?.mover == Mover.deck
 }
 
-// With an input every 50 ms, the first of them at 50.
 fn under_way_after(inputs: [Input]) -> Int? {
   var deck = Deck()
-  for input in inputs { _ = deck.take_input(deck.time() + 50, input) }
+  for move in spaced(50, inputs) { _ = deck.take_input(move.time, move.input) }
   deck.try_under_way()
 }
 

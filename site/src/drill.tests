@@ -1,53 +1,12 @@
 // Times are milliseconds from the start of the drill.
-import ./deck { Input }
 import ./groove { degree }
+import ./helpers/drills { drilled, ragged, usual_marks }
+import ./helpers/moves { at, babies, moving }
 import ./pulse { Tempo }
 import ./routines { Move }
-import ./stage { Performer, Stage }
-
-// The deck has been going for a while before a drill begins.
-const start = 1234
-
-pub const usual_marks: List<Int> = [2400, 3600, 4800, 6000, 7200, 8400, 9600, 10_800]
-
-pub fn at(time: Int, input: Input) -> List<Move> { [Move { time, input }] }
-
-// Moves to each of these angles, 50 ms apart.
-pub fn moving(from: Int, angles: [Int]) -> List<Move> {
-  List.filled_by(angles.size, i => Move {
-    time: from + 50 * i,
-    input: :drag(groove.angle_of(angles[i] * degree)),
-  })
-}
-
-pub fn babies(times: [Int]) -> List<Move> {
-  times.flat_map(time => moving(time, [15, 30, 45, 60, 45, 30, 15, 0]))
-}
+import ./stage { Stage }
 
 fn scribbles(from: Int, count: Int) -> List<Move> { moving(from, [15, 0].repeat(count)) }
-
-pub const ragged = babies([2330, 3670, 4729, 6071, 7500, 8701, 10_800])
-  + at(10_810, :fader(false))
-  + at(10_840, :fader(true))
-
-// One hand holds the record and makes these moves, and there's a frame every 10 ms.
-pub fn drilled(
-  moves: List<Move>,
-  scratch: Scratch = :baby,
-  tempo: Tempo = 100,
-  until: Int = 26_000,
-  performer: Performer = :player,
-) -> Drill {
-  var shared = Stage(), drill = Drill(scratch, Pulse { tempo, start })
-  frames = List.filled_by(until / 10, i => Move { time: 10 * i, input: :wait })
-  for move in (at(0, :grab(0)) + moves + frames + at(until, :wait)).sorted_by(it => it.time) {
-    if move.time > until { break }
-    played = shared.take_input(performer, start + move.time, move.input)
-    drill.note(played, shared.deck.try_under_way())
-  }
-
-  drill
-}
 
 fn all_are(drill: Drill, verdict: Verdict) -> Bool {
   drill.verdicts == List.filled(8, some(verdict))

@@ -1,6 +1,6 @@
 // Where things are during a drill.
 import test_tabs { BoundingBox, BrowserTab, css, open_blank_tab, role, wait }
-import ./drill { at, babies }
+import ./helpers/moves { at, babies, moving }
 import ./practice { begin, marks_shown, open_for_drills, play, result_shown }
 
 with test_tabs
@@ -39,10 +39,8 @@ test "nothing moves the deck or the chart, not even a missed transformer's long 
     [2410, 2460, 2610, 2660].flat_map(time => at(time, :fader(false)) + at(time + 20, :fader(true)))
   play(tab, babies([2400]) + taps, 3500)
   expect marks_shown(tab)[0] == "Wrong Double orbit" and places(tab) == before
-  chirp = drill.moving(3600, [30])
-    + at(3750, :fader(false))
-    + drill.moving(3800, [15, 0])
-    + at(3825, :fader(true))
+  chirp =
+    moving(3600, [30]) + at(3750, :fader(false)) + moving(3800, [15, 0]) + at(3825, :fader(true))
   play(tab, chirp, 4800, from: 3500)
   expect tab.has_text(css(".missed"), "had 0 and a late close") and places(tab) == before
   expect not tab.overflows_horizontally(css(".marks li:first-child"))

@@ -1,7 +1,8 @@
 // Drills on the page. Times are milliseconds from pressing "Drill it".
 import test_tabs { BrowserTab, css, wait }
-import ./drill { at, babies, moving, ragged, usual_marks }
 import ./hands { grab, is_on, open_still, point_finely }
+import ./helpers/drills { ragged, usual_marks }
+import ./helpers/moves { at, babies, in_time_order, moving }
 import ./records
 import ./routines { Move }
 
@@ -22,9 +23,9 @@ pub fn begin(tab: BrowserTab) {
   if tab.count(css(".platter.held")) == 0 { grab(tab, 0) }
 }
 
-pub fn play(tab: BrowserTab, moves: [Move], until: Int, from: Int = 0) {
+pub fn play(tab: BrowserTab, made: [Move], until: Int, from: Int = 0) {
   var now = from
-  for move in moves.sorted_by(it => it.time) + at(until, :wait) {
+  for move in in_time_order(made) + at(until, :wait) {
     wait(Duration.from_ms(move.time - now))
     now = move.time
     match move.input {

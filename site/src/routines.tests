@@ -1,5 +1,5 @@
 import ./crate { ducks_set }
-import ./deck { Attempt }
+import ./helpers/moves { attempts_in, in_time_order }
 import ./pulse { Pulse, all_tempos }
 
 test "every scratch can be played, and each of the duck's tries gets the right name" {
@@ -40,19 +40,10 @@ test "each of the duck's babies turns into the next on a beat, all through a lon
   }
 }
 
-fn attempts_in(moves: [Move]) -> List<Attempt> {
-  var player = Deck(), found = List<Attempt>()
-  for move in moves {
-    if player.take_input(move.time, move.input).attempt is some(attempt) { found.push(attempt) }
-  }
-
-  found
-}
-
 // Each bar has the tries that its scratch has alone, and a drill would time the first on a beat.
 fn keeps_time(phrases: [Scratch], now: Int, timing: Pulse) {
   moves = perform_on_beat(phrases, now, timing)
-  expect moves[0].time >= now
+  expect moves[0].time >= now and moves == in_time_order(moves)
   var tries = attempts_in(moves), beats = List<Int>()
   for scratch in phrases {
     count = attempts_in(perform([scratch], 0, timing.tempo)).size

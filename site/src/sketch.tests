@@ -1,5 +1,7 @@
-import ./deck { Deck, Input }
+import ./deck { Input }
 import ./groove { degree }
+import ./helpers/moves { at, in_turn, outcomes_of, spaced, to }
+import ./routines { Move }
 
 fn dots(sketch: Sketch) -> Int { sketch.drawn.cuts.bytes.count(byte => byte == 'M') }
 
@@ -9,16 +11,13 @@ test "a sketch has a dot for each of its scratch's cuts" {
   expect dots(of_scratch(scratch)) == cuts
 }
 
-// Plays each input some milliseconds after the last, and sketches each attempt as it comes out.
-fn tries_from(inputs: [(Int, Input)]) -> List<(Attempt, Sketch)> {
-  var player = Deck(), recording = Tape(), tries = List<(Attempt, Sketch)>()
-  for (ms, input) in inputs {
-    outcome = player.take_input(player.time() + ms, input)
+// The hand lets go after these parts. Each attempt is sketched as it comes out.
+fn sketched(parts: List<List<Move>>) -> List<(Attempt, Sketch)> {
+  var recording = Tape()
+  outcomes_of(in_turn(parts + [at(0, :let_go), at(0, :wait)])).filter_map(outcome => {
     recording.add(outcome)
-    if outcome.attempt is some(attempt) { tries.push((attempt, of_attempt(recording, attempt))) }
-  }
-
-  tries
+    outcome.attempt.map(attempt => (attempt, of_attempt(recording, attempt)))
+  })
 }
 
 type Step = go_on(u8) | turn_back(u8) | flip(u8)
@@ -26,24 +25,23 @@ type Step = go_on(u8) | turn_back(u8) | flip(u8)
 test "a hand's try that fits on the chart is drawn from its start, with a dot for each cut" (
   steps: List<Step>,
 ) {
-  var inputs: List<(Int, Input)> = [(0, :grab(0))]
-  var hand = 0, stride = 10 * degree, is_open = true
+  var parts: List<List<Move>> = [at(0, :grab(0))]
+  var hand = 0, stride = 10, is_open = true
   for step in steps {
     if step is :turn_back(_) { stride = -stride }
     match step {
       :go_on(ms) | :turn_back(ms) => {
         hand += stride
-        inputs.push((ms, :drag(groove.angle_of(hand))))
+        parts.push(at(ms, to(hand)))
       }
       :flip(ms) => {
         is_open = not is_open
-        inputs.push((ms, :fader(is_open)))
+        parts.push(at(ms, :fader(is_open)))
       }
     }
   }
 
-  inputs.extend([(0, :let_go), (0, :wait)])
-  for (attempt, sketch) in tries_from(inputs) {
+  for (attempt, sketch) in sketched(parts) {
     // The chart has moved on by one more step when the attempt comes out.
     if attempt.back.end.time + 255 - attempt.out.start.time > tape.span_ms { continue }
     expect dots(sketch) == attempt.out.cuts + attempt.back.cuts
@@ -52,23 +50,20 @@ test "a hand's try that fits on the chart is drawn from its start, with a dot fo
 }
 
 test "only the last second of the motor's run is drawn" {
-  running: List<(Int, Input)> = [(0, :motor(true))]
-  pull: List<(Int, Input)> = [(0, :grab(90 * degree)), (100, :drag(0)), (0, :let_go), (0, :wait)]
-  tries = tries_from(running + List.filled(100, (100, Input.wait)) + pull)
+  running = at(0, :motor(true)) + spaced(100, List.filled(100, Input.wait), apart: 100)
+  tries = sketched([running, at(0, :grab(90 * degree)), at(100, to(0))])
   expect tries.map(((_, sketch)) => sketch.width) == [1100]
 }
 
 test "a pull that outlasts the chart is drawn as far back as the chart goes" {
-  push: List<(Int, Input)> = [(0, :grab(0)), (100, :drag(150 * degree))]
-  pull = List.filled_by(60, i => (100, Input.drag((148 - 2 * i) * degree)))
-  tries = tries_from(push + pull + [(0, :let_go), (0, :wait)])
+  pull = spaced(100, List.filled_by(60, i => to(148 - 2 * i)), apart: 100)
+  tries = sketched([at(0, :grab(0)), at(100, to(150)), pull])
   expect tries.map(((_, sketch)) => sketch.width) == [tape.span_ms]
 }
 
 test "closing the fader on a run that has been caught is no stroke's cut, and has no dot" {
-  running: List<(Int, Input)> = [(0, :motor(true)), (200, :wait), (0, :grab(90 * degree))]
-  pull: List<(Int, Input)> = [(50, :fader(false)), (100, :drag(0)), (0, :let_go), (0, :wait)]
-  tries = tries_from(running + pull)
+  caught = at(0, :motor(true)) + at(200, :wait) + at(200, :grab(90 * degree))
+  tries = sketched([caught, at(50, :fader(false)), at(100, to(0))])
   expect tries.map(((attempt, sketch)) => (attempt.scratch, dots(sketch)))
     == [(some(Scratch.drop), 0)]
 }

@@ -1,7 +1,5 @@
-import ./groove { degree }
+import ./helpers/moves { to }
 import ./pulse
-
-fn to(degrees: Int) -> Input { :drag(groove.angle_of(degrees * degree)) }
 
 // The push is inputs 1 and 2, and the pull is 3 to 5. Input 6 finds that it's over.
 const baby: List<Input> = [:grab(0), to(30), to(60), to(30), to(0), :let_go, :wait]
