@@ -2,6 +2,7 @@
 import ./deck { Input }
 import ./groove { Angle, degree }
 import ./helpers/drills { drilled, ragged }
+import ./helpers/gestures { Gesture, moves_of }
 import ./helpers/moves { at, attempts_in, babies, end_of, frames, moving, names_in }
 import ./routines { Move }
 
@@ -59,44 +60,13 @@ test "a cue after each pull of a ragged drill changes no verdict" {
   expect drilled(ragged + cues).verdicts == drilled(ragged).verdicts
 }
 
-type Gesture = move(degrees: i8) | flip | rest | cue(Angle) | throw_and_catch(ms: u8) | motor
-
-// Each gesture follows a wait.
-fn moves_of(gestures: [(Gesture, u8)]) -> List<Move> {
-  var made = List<Move>(), time = 0, hand = 0, is_open = true, is_on = false
-  for (gesture, ms) in gestures {
-    time += ms / 2
-    match gesture {
-      :move(degrees) => {
-        hand = groove.angle_of(hand + Int(degrees) * degree)
-        made += at(time, :drag(hand))
-      }
-      :flip => {
-        is_open = not is_open
-        made += at(time, :fader(is_open))
-      }
-      :rest => made += at(time, :wait)
-      :cue(angle) => made += at(time, :cue(angle))
-      :throw_and_catch(run_ms) => {
-        made += at(time, :let_go) + at(time + run_ms, :grab(hand))
-        time += run_ms
-      }
-      :motor => {
-        is_on = not is_on
-        made += at(time, :motor(is_on))
-      }
-    }
-  }
-
-  made
-}
-
 test "after any playing, a cue leaves the tries that lifting the hand would, whatever it then does" (
   gestures: List<(Gesture, u8)>,
   angle: Angle,
   wiggles: List<(Angle, Bool)>,
 ) {
-  played = moves_of(gestures)
+  // The hand has to be on the record at the end, or there would be nothing to lift.
+  played = moves_of(gestures.filter(((gesture, _)) => gesture != :let_go))
   end = end_of(played)
   during = wiggles.flat_map(((hand, is_open)) => at(end, :drag(hand)) + at(end, :fader(is_open)))
   expect attempts_in(in_hand(played + at(end, :cue(angle)) + during, until: end + 1000))

@@ -1,7 +1,7 @@
 // Times are milliseconds from the start of the drill.
-import ./groove { degree }
 import ./helpers/drills { drilled, ragged, usual_marks }
-import ./helpers/moves { at, babies, moving }
+import ./helpers/gestures { Gesture, moves_of }
+import ./helpers/moves { at, babies, end_of, moving }
 import ./pulse { Tempo }
 import ./routines { Move }
 import ./stage { Stage }
@@ -112,32 +112,13 @@ test average_of {
   [-200, 200] => 0
 }
 
-type Gesture = push | pull | flip | let_go | grab | motor | cue
-
-// Each gesture follows a wait, and they're repeated until the longest drill is over.
-fn moves_of(gestures: [(Gesture, u8)]) -> List<Move> {
-  var moves = List<Move>(), time = 0, angle = 0, is_open = true, is_on = false
-  while time < 26_000 {
-    for (gesture, ms) in gestures + [(Gesture.push, u8(60)), (Gesture.pull, u8(120))] {
-      time += ms
-      angle += 20 * degree * (Int(gesture == :push) - Int(gesture == :pull))
-      is_open = is_open != (gesture == :flip)
-      is_on = is_on != (gesture == :motor)
-      moves += at(time, match gesture {
-        :push | :pull => :drag(groove.angle_of(angle))
-        :flip => :fader(is_open)
-        :let_go => :let_go
-        :grab => :grab(groove.angle_of(angle))
-        :motor => :motor(is_on)
-        :cue => :cue(0)
-      })
-    }
-  }
-
-  moves
+// These gestures and a small scratch, over and over until the longest drill has ended.
+fn all_through_a_drill(gestures: List<(Gesture, u8)>) -> List<Move> {
+  round = gestures + [(Gesture.move(20), u8(60)), (Gesture.move(-20), u8(120))]
+  moves_of(round.repeat(Int(26_000).ceil_div(end_of(moves_of(round)))))
 }
 
-// The ticket's rules, applied afterward to the times and names of all the tries.
+// README.md's rules for a drill, applied afterward to the times and names of all the tries.
 fn in_hindsight(tries: [(Int, Scratch?)], scratch: Scratch, tempo: Int) -> List<Verdict?> {
   beat = 60_000.0 / F64(tempo)
   List.filled_by(8, i => {
@@ -158,7 +139,7 @@ test "verdicts that are given as it goes agree with hindsight" (
 ) {
   scratch = if is_drop { Scratch.drop } else { :baby }
   var shared = Stage(), drill = Drill(scratch, Pulse { tempo }), tries = List<(Int, Scratch?)>()
-  for move in at(0, :grab(0)) + moves_of(gestures) {
+  for move in at(0, :grab(0)) + all_through_a_drill(gestures) {
     played = shared.take_input(:player, move.time, move.input)
     drill.note(played, shared.deck.try_under_way())
     attempt = played.outcome.attempt else continue
