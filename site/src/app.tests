@@ -1,5 +1,6 @@
-import test_tabs { css, open_blank_tab, open_tab, role, wait }
-import ./hands { grab, names, open_still, sweep }
+import test_tabs { css, open_tab, wait }
+import ./helpers/hands { grab, point, sweep }
+import ./helpers/screen { names, open_phone, open_still }
 
 with test_tabs
 
@@ -13,20 +14,16 @@ test "nothing spills off the side, whatever the width" {
 }
 
 test "on a phone, two thumbs can play a flare without scrolling" {
-  tab = open_blank_tab()
-  tab.add_touch_screen()
-  tab.resize(390, 800)
-  tab.visit("/")
+  tab = open_phone(390, 800)
   fader_box = tab.bounding_box("Fader")
   expect fader_box.y + fader_box.height < 800.0
 
-  record = role(:img, "The record")
-  tab.finger_down(record, 0.0, -180.0)
-  tab.finger_move(record, 90.0, -156.0)
+  grab(tab, 0, is_finger: true)
+  point(tab, 30, is_finger: true)
   tab.finger_down("Fader", 20.0, 20.0, finger: 2)
   tab.finger_up(finger: 2)
-  tab.finger_move(record, 156.0, -90.0)
-  tab.finger_move(record, 0.0, -180.0)
+  point(tab, 60, is_finger: true)
+  point(tab, 0, is_finger: true)
   wait(600ms)
   expect names(tab) == ["Flare"]
 }

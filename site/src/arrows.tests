@@ -1,5 +1,6 @@
 import test_tabs { BrowserTab, css, open_tab, wait }
-import ./hands { grab, names, open_still, sweep, turned }
+import ./helpers/hands { grab, sweep }
+import ./helpers/screen { names, open_still, turned }
 
 with test_tabs
 

@@ -1,4 +1,4 @@
-import ./pulse { all_tempos }
+import ./helpers/drills { all_tempos }
 
 // The sharpest step between two samples, in the millisecond from this time. Only a hat or a snare
 // has a sharp one, and there's a hat on every beat.

@@ -1,8 +1,8 @@
-import test_tabs { css, open_blank_tab, wait }
-import ./hands { set_tempo }
+import test_tabs { open_blank_tab, wait }
 import ./helpers/drills { drilled, ragged, usual_marks }
+import ./helpers/hands { begin_drill, play, set_tempo }
 import ./helpers/moves { babies }
-import ./practice { begin, best_shown, marks_shown, open_for_drills, play, result_shown }
+import ./helpers/screen { best_shown, marks_shown, open_for_drills, result_shown, ticked_tiles }
 
 test "each scratch has a best at each tempo, which a worse drill leaves alone" {
   var kept = Bests()
@@ -22,7 +22,7 @@ test "eight hits are kept over a reload, a worse drill and a slower one" with te
   set_time_limit(400s)
   tab = open_for_drills()
   expect best_shown(tab) == "No best yet at 100"
-  begin(tab)
+  begin_drill(tab)
   play(tab, babies(usual_marks), 12_000)
   expect marks_shown(tab) == List.filled(8, "Hit 0 ms off")
   expect result_shown(tab) == "8 of 8 0 ms off on average"
@@ -30,18 +30,18 @@ test "eight hits are kept over a reload, a worse drill and a slower one" with te
   tab.reload()
   tab.set_frame_rate(10)
   expect best_shown(tab) == "Best at 100: 8 of 8"
-  expect tab.texts(css(".tile:has(.landed, .fastest)")) == ["Baby ✓ 8 8 of 8 at 100"]
+  expect ticked_tiles(tab) == ["Baby ✓ 8 8 of 8 at 100"]
 
   tab.click("Drill it")
   wait(11_300ms)
   expect result_shown(tab) == "0 of 8" and best_shown(tab) == "Best at 100: 8 of 8"
 
   set_tempo(tab, 60)
-  begin(tab)
+  begin_drill(tab)
   play(tab, babies(List.filled_by(15, i => 4000 + 1000 * i)), 19_200)
   expect result_shown(tab) == "8 of 8 0 ms off on average"
     and best_shown(tab) == "Best at 60: 8 of 8"
-  expect tab.texts(css(".tile:has(.landed, .fastest)")) == ["Baby ✓ 23 8 of 8 at 100"]
+  expect ticked_tiles(tab) == ["Baby ✓ 23 8 of 8 at 100"]
   tab.pointer_up()
   set_tempo(tab, 70)
   expect best_shown(tab) == "No best yet at 70"
@@ -59,7 +59,7 @@ test "a drill keeps an old tally, and a best that another tab has set unheard" w
   expect result_shown(tab) == "0 of 8"
   tab.reload()
   expect best_shown(tab) == "Best at 100: 5 of 8"
-  expect tab.texts(css(".tile:has(.landed)")) == ["Baby ✓ 41 8 of 8 at 85"]
+  expect ticked_tiles(tab) == ["Baby ✓ 41 8 of 8 at 85"]
   tab.click("Crab")
   expect best_shown(tab) == "No best yet at 100"
 }

@@ -1,5 +1,6 @@
 import test_tabs { css, open_tab, wait }
-import ./hands { grab, is_on, names, open_still, sweep, turned }
+import ./helpers/hands { grab, sweep }
+import ./helpers/screen { is_on, names, open_still, turned }
 
 with test_tabs
 

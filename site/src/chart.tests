@@ -1,14 +1,8 @@
 import test_tabs { BrowserTab, css, open_tab, wait }
-import ./hands { grab, names, open_still, set_tempo, sweep, tap_fader }
+import ./helpers/hands { grab, set_tempo, sweep, tap_fader }
+import ./helpers/screen { beats_ago, names, open_still, stroke_titles }
 
 with test_tabs
-
-pub fn stroke_titles(tab: BrowserTab) -> List<Text> {
-  List.filled_by(
-    tab.count(css(".strokes li")),
-    i => tab.attribute(css(".strokes li:nth-of-type({i + 1})"), "title") else "",
-  )
-}
 
 // The height of each point on one of the chart's lines, in whole degrees, without repeats.
 fn heights(tab: BrowserTab, line: Str) -> List<Int> {
@@ -125,14 +119,6 @@ test "the curve ends at the pen, which is level with the sound under the needle"
   for splash in [tab.bounding_box(css(".lane.splash")), tab.bounding_box("Cue Splash")] {
     expect (pen.y + pen.height / 2.0).is_near(splash.y + splash.height * 2.0 / 9.0, 1.5)
   }
-}
-
-// How many milliseconds ago each beat that's drawn fell.
-pub fn beats_ago(tab: BrowserTab) -> List<Int> {
-  List.filled_by(tab.count(css(".tick")), i => {
-    x = tab.attribute(css(".tick:nth-of-type({i + 1})"), "x1")?.to_int() else panic("no x1")
-    span_ms - x
-  })
 }
 
 test "the chart shows the beats while they play, at the chosen tempo" {

@@ -1,12 +1,14 @@
 // Cueing on the page while a pointer holds the record. Times are milliseconds.
-import test_tabs { BrowserTab, css, open_blank_tab, open_tab, role, wait }
-import ./chart { stroke_titles }
+import test_tabs { BrowserTab, css, open_tab, wait }
 import ./curve
 import ./groove { degree }
-import ./hands { grab, open_still, point, turned }
 import ./helpers/drills { usual_marks }
+import ./helpers/hands { begin_drill, grab, play, point, vinyl }
 import ./helpers/moves { at, babies, moving }
-import ./practice { begin, marks_shown, open_for_drills, play, result_shown }
+import ./helpers/screen {
+  is_on, marks_shown, names, open_for_drills, open_phone, open_still, result_shown, stroke_titles,
+  ticked_tiles, turned,
+}
 import ./records { Band }
 import ./routines { Move }
 
@@ -20,12 +22,10 @@ fn open_held() -> BrowserTab {
   tab
 }
 
-fn ticked_tiles(tab: BrowserTab) -> List<Text> { tab.texts(css(".tile:has(.landed)")) }
-
 test "a cued record waits in the hand with the motor on, and then follows it" {
   tab = open_tab("/")
   grab(tab, 0)
-  expect hands.is_on(tab, "Motor")
+  expect is_on(tab, "Motor")
   play(tab, key(0, 3), 300)
   expect turned(tab) == 180
   wait(1700ms)
@@ -80,13 +80,13 @@ test "a cue between two babies costs neither" {
   play(tab, moving(1000, [45, 30, 15, 0]), 1800, from: 960)
   expect turned(tab) == 60 and ticked_tiles(tab) == ["Baby ✓ 2"]
   expect tab.texts(css(".tries li")) == List.filled(2, "Baby Push 60°, 0 cuts Pull 60°, 0 cuts")
-  expect hands.names(tab) == ["Baby", "Baby"]
+  expect names(tab) == ["Baby", "Baby"]
 }
 
 test "a drill with a cue after every baby is eight hits" {
   set_time_limit(180s)
   tab = open_for_drills()
-  begin(tab)
+  begin_drill(tab)
   cues = List.filled_by(8, i => key(usual_marks[i] + 450, 2 - i % 2)).flat_map(it => it)
   moves = babies(usual_marks) + cues
   play(tab, moves.filter(move => move.time < 3500), 3500)
@@ -111,7 +111,7 @@ test "a wiggle during a spin at each mark is eight missed" {
   set_time_limit(180s)
   tab = open_for_drills()
   tab.click("Scribble")
-  begin(tab)
+  begin_drill(tab)
   cues = List.filled_by(8, i => key(usual_marks[i], 3 - i % 2 * 2)).flat_map(it => it)
   play(tab, cues + usual_marks.flat_map(wiggle), 12_000)
   expect marks_shown(tab) == List.filled(8, "Missed") and ticked_tiles(tab).is_empty()
@@ -144,22 +144,11 @@ test "a move that's the first thing after the landing is all in its stroke" {
   expect tab.texts(css(".tries li")) == ["Baby Push 60°, 0 cuts Pull 60°, 0 cuts"]
 }
 
-const record = role(:img, "The record")
-
-// A finger's move comes in eight steps, which take no time.
-fn slide(tab: BrowserTab, degrees: Int) {
-  radians = F64(degrees).to_radians()
-  tab.finger_move(record, 180.0 * radians.sin(), -180.0 * radians.cos())
-}
-
 test "on a phone, another finger cues by a sound's name, and the fader works throughout" {
   set_time_limit(120s)
-  tab = open_blank_tab()
-  tab.add_touch_screen()
-  tab.resize(390, 800)
-  tab.visit("/")
+  tab = open_phone(390, 800)
   for button in ["Motor", "Motor", "Hold to play"] { tab.tap(button) }
-  tab.finger_down(record, 0.0, -180.0)
+  grab(tab, 0, is_finger: true)
   tab.finger_down("Cue Wak-wak", 40.0, 10.0, finger: 2)
   tab.finger_up(finger: 2)
   wait(300ms)
@@ -167,7 +156,7 @@ test "on a phone, another finger cues by a sound's name, and the fader works thr
 
   wait(200ms)
   for step, degrees in [15, 30, 45, 60, 45, 30, 15, 0] {
-    slide(tab, degrees)
+    point(tab, degrees, is_finger: true)
     wait(25ms)
     if step == 1 { tab.finger_down("Fader", 20.0, 20.0, finger: 2) }
     if step == 2 { tab.finger_up(finger: 2) }
@@ -182,7 +171,7 @@ test "a name that's pressed while the record is held cues once, however long it 
   set_time_limit(120s)
   (is_finger_on_record, is_finger_on_name) = each((true, true), (true, false), (false, true))
   tab = open_still()
-  if is_finger_on_record { tab.finger_down(record, 0.0, -180.0) } else { grab(tab, 0) }
+  grab(tab, 0, is_finger: is_finger_on_record)
   if is_finger_on_name {
     tab.finger_down("Cue Splash", 40.0, 10.0, finger: 2)
   } else {
@@ -192,7 +181,7 @@ test "a name that's pressed while the record is held cues once, however long it 
 
   wait(300ms)
   expect turned(tab) == 180
-  if is_finger_on_record { slide(tab, 30) } else { point(tab, 30) }
+  point(tab, 30, is_finger: is_finger_on_record)
   if is_finger_on_name { tab.finger_up(finger: 2) } else { tab.pointer_up() }
   wait(300ms)
   expect turned(tab) == 210
@@ -205,17 +194,17 @@ test "a name that's pressed while the record is held cues once, however long it 
 
 test "a second finger that slips on a name doesn't take the first off the record" {
   tab = open_still()
-  tab.finger_down(record, 0.0, -180.0)
+  grab(tab, 0, is_finger: true)
   tab.finger_down("Cue Splash", 40.0, 10.0, finger: 2)
   tab.finger_move("Cue Splash", 90.0, -60.0, finger: 2)
   wait(300ms)
-  slide(tab, 30)
+  point(tab, 30, is_finger: true)
   expect turned(tab) == 210 and tab.count(css(".platter.held")) == 1
 }
 
 test "with no hand on the record, a name cues only when it's released" {
   tab = open_still()
-  tab.finger_down(record, 0.0, -180.0)
+  grab(tab, 0, is_finger: true)
   tab.finger_down("Cue Splash", 40.0, 10.0, finger: 2)
   tab.finger_up(finger: 2)
   tab.finger_up()
@@ -230,7 +219,7 @@ test "with no hand on the record, a name cues only when it's released" {
 }
 
 fn open_still_phone() -> BrowserTab {
-  tab = hands.open_phone(390, 800)
+  tab = open_phone(390, 800)
   for _ in 0..2 { tab.tap("Motor") }
   tab
 }
@@ -249,7 +238,7 @@ type Overlap = never_down | throughout | lifts_during | lands_during | taps_duri
 
 test "a tap on a name cues it exactly once, wherever and whenever another finger is down" {
   set_time_limit(180s)
-  (place, x, y) = each((record, 0.0, -180.0), ("Fader", 20.0, 20.0), (css("h1"), 20.0, 10.0))
+  (place, x, y) = each((vinyl, 0.0, -180.0), ("Fader", 20.0, 20.0), (css("h1"), 20.0, 10.0))
   for overlap in Overlap.all {
     tab = open_still_phone()
     tab.set_frame_rate(20)

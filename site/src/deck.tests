@@ -1,6 +1,5 @@
 import ./groove { Angle, degree }
-import ./hands { eased_angle }
-import ./helpers/moves { at, names_in, outcomes_of, spaced, to }
+import ./helpers/moves { at, eased_angle, names_in, outcomes_of, spaced, to }
 
 // The inputs in this file are 50 ms apart, and the first is at 50.
 fn names_from(inputs: [Input]) -> List<Text> { names_in(spaced(50, inputs)) }

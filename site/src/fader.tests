@@ -1,5 +1,5 @@
 import test_tabs { BrowserTab, css, open_tab }
-import ./hands { is_on }
+import ./helpers/screen { is_on }
 
 with test_tabs
 

@@ -1,8 +1,9 @@
 // What the fader does in the wait at a stroke's far end, and what the scratch is then called.
 import test_tabs { css, wait }
 import ./deck { Input }
-import ./hands { grab, names, open_still, sweep, tap_fader }
+import ./helpers/hands { grab, sweep, tap_fader }
 import ./helpers/moves { at, attempts_in, in_turn, moving, name_of, spaced }
+import ./helpers/screen { names, open_still, ticked_tiles }
 import ./routines { Move }
 
 // These parts are played in turn, so each one's times count from the move before it.
@@ -168,7 +169,7 @@ test "with “Hold to play”, letting go of the key after a flare leaves it a f
   wait(200ms)
   tab.key_up("space")
   wait(600ms)
-  expect names(tab) == ["Flare"] and tab.texts(css(".tile:has(.landed)")) == ["Flare ✓ 1"]
+  expect names(tab) == ["Flare"] and ticked_tiles(tab) == ["Flare ✓ 1"]
   expect tab.texts(css(".strokes b")) == ["1", "0"]
   expect tab.texts(css(".tries li")) == ["Flare Push 60°, 1 cut Pull 60°, 0 cuts"]
 }

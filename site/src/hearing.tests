@@ -2,6 +2,7 @@
 import random
 import ./deck { Deck, Input }
 import ./groove { Angle, Groove, degree, samples_per_ms, turn }
+import ./helpers/moves { band_at }
 import ./mix { Mix }
 import ./needle { Needle }
 import ./records { Band, Record }
@@ -136,7 +137,7 @@ test "a cue plays its own band, and another record goes on from the same place" 
     rig.give(:cue(band.start()))
     while rig.deck.platter.speed < 48_000 { rig.frame() }
     rig.go_steadily(0, ms: 144)
-    expect records.band_at(rig.deck.platter.position) == band and rig.likeness(mallard, 48) > 0.9
+    expect band_at(rig.deck.platter.position) == band and rig.likeness(mallard, 48) > 0.9
 
     rig.mix.pickup.change_record(drake)
     rig.frame()
@@ -152,7 +153,7 @@ test "after a cue in hand, a push plays the sound that was cued" {
     rig.give(:cue(band.start()))
     while rig.deck.platter.target() is not none { rig.frame(moved: -degree) }
     rig.go_steadily(48, ms: 240)
-    expect records.band_at(rig.deck.platter.position) == band and rig.likeness(mallard, 48) > 0.9
+    expect band_at(rig.deck.platter.position) == band and rig.likeness(mallard, 48) > 0.9
   }
 }
 

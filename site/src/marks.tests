@@ -1,7 +1,8 @@
 // Where things are during a drill.
-import test_tabs { BoundingBox, BrowserTab, css, open_blank_tab, role, wait }
+import test_tabs { BoundingBox, BrowserTab, css, wait }
+import ./helpers/hands { begin_drill, play, vinyl }
 import ./helpers/moves { at, babies, moving }
-import ./practice { begin, marks_shown, open_for_drills, play, result_shown }
+import ./helpers/screen { marks_shown, open_for_drills, open_phone, result_shown }
 
 with test_tabs
 
@@ -12,13 +13,10 @@ fn places(tab: BrowserTab) -> List<BoundingBox> {
 test "on a phone, the marks, the record and the fader are all in view from the count-in" {
   set_time_limit(120s)
   (width, height) = each((320, 568), (375, 553), (390, 800), (667, 331), (932, 390))
-  tab = open_blank_tab()
-  tab.add_touch_screen()
-  tab.resize(width, height)
-  tab.visit("/")
+  tab = open_phone(width, height)
   tab.tap("Drill it")
   expect tab.is_visible(css(".count-in")) and not tab.overflows_horizontally(css("html"))
-  for target in [css(".drill"), role(:img, "The record"), css(".fader")] {
+  for target in [css(".drill"), vinyl, css(".fader")] {
     box = tab.bounding_box(target)
     expect box.y > -1.0 and box.y + box.height < F64(height + 1)
   }
@@ -31,7 +29,7 @@ test "nothing moves the deck or the chart, not even a missed transformer's long 
   tab.set_frame_rate(6)
   tab.resize(width, height)
   tab.click("Transformer")
-  begin(tab)
+  begin_drill(tab)
   before = places(tab)
 
   // This is a double orbit, whose name is as long as any, and then a chirp with a late close.
@@ -51,7 +49,7 @@ test "nothing moves the deck or the chart, not even a missed transformer's long 
 test "stopping a drill doesn't move the record from under the hand" {
   tab = open_for_drills()
   tab.resize(390, 800)
-  begin(tab)
+  begin_drill(tab)
   before = places(tab)
   tab.press("escape")
   expect places(tab) == before
@@ -69,13 +67,13 @@ test "a lesson that gets shorter doesn't move a page that's scrolled to its end"
   tab = open_for_drills()
   tab.resize(1120, 800)
   tab.click("Transformer")
-  begin(tab)
+  begin_drill(tab)
   play(tab, babies([100]), 1200)
   tab.pointer_up()
   lesson = tab.bounding_box(css(".coach"))
   tab.resize(1120, tab.bounding_box(css("main")).height.to_int_clamped() - 50)
   tab.scroll_by(css("footer"), 0.0, 50.0)
-  begin(tab)
+  begin_drill(tab)
   before = places(tab)
   bursts =
     [110, 160, 310, 360].flat_map(time => at(time, :fader(true)) + at(time + 20, :fader(false)))

@@ -1,6 +1,6 @@
 import test_tabs { BrowserTab, css, open_blank_tab, open_tab, wait }
-import ./chart { beats_ago }
-import ./hands { names, set_tempo }
+import ./helpers/hands { set_tempo }
+import ./helpers/screen { beats_ago, names }
 import ./tape
 
 with test_tabs

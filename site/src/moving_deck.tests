@@ -1,19 +1,24 @@
 // The deck moves under a pointer that's holding the record.
 import random
-import test_tabs { BoundingBox, BrowserTab, css, open_tab, role, wait }
-import ./hands { Pixel, grab, move_to, open_phone, open_still, pixel_at, scratch_once, turned }
+import test_tabs { BoundingBox, BrowserTab, css, open_tab, wait }
+import ./helpers/hands { Pixel, from_spindle, grab, move_to, press, scratch_once }
+import ./helpers/screen { open_phone, open_still, ticked_tiles, turned }
 
 with test_tabs
 
 fn disc(tab: BrowserTab) -> BoundingBox { tab.bounding_box(css(".platter")) }
 
-// Presses the record 60% of the way out.
-fn press(tab: BrowserTab, degrees: Int, is_finger: Bool = false) {
-  (record, radians) = (role(:img, "The record"), F64(degrees).to_radians())
-  (x, y) = (138.0 * radians.sin(), -138.0 * radians.cos())
-  if is_finger { return tab.finger_down(record, x, y) }
-  tab.point_at(record, x, y)
-  tab.pointer_down()
+// The hand in these tests is 60% of the way out.
+const share = 0.6
+
+fn take_hold(tab: BrowserTab, degrees: Int, is_finger: Bool = false) {
+  grab(tab, degrees, is_finger: is_finger, radius: share * 230.0)
+}
+
+// Where an angle is in the window, while the record is in this box.
+fn pixel_at(box: BoundingBox, degrees: Int) -> Pixel {
+  place = from_spindle(F64(degrees), share * box.width / 2.0)
+  Pixel { x: box.x + box.width / 2.0 + place.x, y: box.y + box.height / 2.0 + place.y }
 }
 
 // Goes round where the record was, through each of these angles, 40 ms apart.
@@ -31,7 +36,7 @@ test "a lone pull is no try, though the deck jumps as it's taken from the duck" 
   for button in ["Motor", "Motor", "Let the duck play"] { tab.tap(button) }
   wait(1s)
   before = disc(tab)
-  press(tab, 270, is_finger: true)
+  take_hold(tab, 270, is_finger: true)
   go_round(tab, before, [268, 260, 250, 240, 230], is_finger: true)
   wait(700ms)
   expect tab.attribute(css(".strokes li:last-child"), "class") == "back"
@@ -51,11 +56,11 @@ test "a baby gains no scribble when the checklist changes on a scrolled page" {
   wait(500ms)
 
   before = disc(tab)
-  press(tab, 135)
+  take_hold(tab, 135)
   go_round(tab, before, [120, 105, 90])
   go_round(tab, before, List.filled_by(20, i => 140 - 5 * (9 - i).abs()))
   wait(700ms)
-  expect tab.texts(css(".tile:has(.landed)")) == ["Baby ✓ 2"]
+  expect ticked_tiles(tab) == ["Baby ✓ 2"]
   expect tab.texts(css(".tries b")) == ["Baby", "Baby"]
 }
 
@@ -63,7 +68,7 @@ test "the wheel doesn't turn a record that's held" {
   tab = open_still()
   tab.resize(1280, 700)
   before = disc(tab)
-  press(tab, 270)
+  take_hold(tab, 270)
   tab.scroll_by(css(".platter"), 0.0, 60.0)
   wait(100ms)
   at = pixel_at(before, 270)
@@ -81,7 +86,7 @@ fn upset(tab: BrowserTab, how: Upset, edit size: (Int, Int)) {
     :widen => size = (1500, 700)
     :narrow => size = (1000, 700)
     :shorten => size = (700, 520)
-    :drill => tab.press_in("Drill it", "enter")
+    :drill => press(tab, "Drill it")
   }
 
   if how is :widen | :narrow | :shorten { tab.resize(size.0, size.1) }
@@ -102,7 +107,7 @@ test "whatever the deck does, a held record turns just as far as the hand goes r
   tab = open_still()
   tab.resize(1280, 700)
   var at = pixel_at(disc(tab), 30 * hour), gone = 0, size = (1280, 700)
-  press(tab, 30 * hour, is_finger: is_finger)
+  take_hold(tab, 30 * hour, is_finger: is_finger)
   for _ in 0..16 {
     degrees = rng.below(61) - 30
     upset(tab, Upset.all[rng.below(Upset.all.size)], edit size)
@@ -121,7 +126,7 @@ test "whatever the deck does, a held record turns just as far as the hand goes r
 test "a page that's scrolled into the record doesn't creep as that turns" {
   tab = open_still()
   tab.resize(1280, 700)
-  press(tab, 30)
+  take_hold(tab, 30)
   tab.scroll_by(css(".platter"), 0.0, 210.0)
   before = disc(tab)
   go_round(tab, before, [60, 120, 180, 240])

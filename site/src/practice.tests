@@ -1,61 +1,27 @@
 // Drills on the page. Times are milliseconds from pressing "Drill it".
 import test_tabs { BrowserTab, css, wait }
-import ./hands { grab, is_on, open_still, point_finely }
 import ./helpers/drills { ragged, usual_marks }
-import ./helpers/moves { at, babies, in_time_order, moving }
-import ./records
-import ./routines { Move }
+import ./helpers/hands { begin_drill, grab, play, press, set_tempo }
+import ./helpers/moves { at, babies, moving }
+import ./helpers/screen {
+  best_shown, is_on, marks_shown, open_for_drills, result_shown, ticked_tiles,
+}
 
 with test_tabs
-
-// With few frames, a whole drill is quick enough to test.
-pub fn open_for_drills() -> BrowserTab {
-  tab = open_still()
-  tab.set_frame_rate(10)
-  tab
-}
-
-// The pointer may be holding the record, so this uses the keyboard.
-fn press(tab: BrowserTab, button: Str) { tab.press_in(button, "enter") }
-
-pub fn begin(tab: BrowserTab) {
-  press(tab, "Drill it")
-  if tab.count(css(".platter.held")) == 0 { grab(tab, 0) }
-}
-
-pub fn play(tab: BrowserTab, made: [Move], until: Int, from: Int = 0) {
-  var now = from
-  for move in in_time_order(made) + at(until, :wait) {
-    wait(Duration.from_ms(move.time - now))
-    now = move.time
-    match move.input {
-      :drag(angle) => point_finely(tab, angle)
-      :fader(is_open) => if is_open { tab.key_up("x") } else { tab.key_down("x") }
-      :cue(angle) => tab.press("{Int(records.band_at(angle)) + 1}")
-      :let_go => tab.pointer_up()
-      :wait => {}
-      else => panic("the tests' hands can't do that")
-    }
-  }
-}
-
-pub fn marks_shown(tab: BrowserTab) -> List<Text> { tab.texts(css(".marks li")) }
-pub fn result_shown(tab: BrowserTab) -> Text? { tab.texts(css(".result")).first() }
-pub fn best_shown(tab: BrowserTab) -> Text { tab.texts(css(".best")).join("") }
 
 const no_verdicts: List<Text> = ["1", "2", "3", "4", "5", "6", "7", "8"]
 
 test "each verdict is given in words, and they stay until a lesson is picked" {
   set_time_limit(180s)
   tab = open_for_drills()
-  begin(tab)
+  begin_drill(tab)
   play(tab, ragged, 12_000)
   verdicts: List<Text> = [
     "Hit 70 ms early", "Hit 70 ms late", "Early 71 ms", "Late 71 ms", "Late 300 ms", "Missed",
     "Missed", "Wrong Flare",
   ]
   expect marks_shown(tab) == verdicts and result_shown(tab) == "2 of 8 60 ms late on average"
-  expect tab.texts(css(".tile:has(.landed)")) == ["Baby ✓ 6", "Flare ✓ 1"]
+  expect ticked_tiles(tab) == ["Baby ✓ 6", "Flare ✓ 1"]
   expect tab.texts(css(".checklist .missed")) == ["✗ no cuts (had 1)"]
   expect is_on(tab, "Beat") and not tab.is_visible(css(".drill button"))
 
@@ -73,7 +39,7 @@ test "a drill is of the lesson that's open, and a stab's silent run-up doesn't m
   tab = open_for_drills()
   tab.click("Stab")
   tab.key_down("x")
-  begin(tab)
+  begin_drill(tab)
   play(tab, babies([2300, 3600]) + at(2375, :fader(true)) + at(2425, :fader(false)), 4700)
   expect marks_shown(tab)[..3] == ["Hit 0 ms off", "Missed", "3"]
   expect tab.texts(css(".tries b")) == ["No name", "Stab"]
@@ -121,7 +87,7 @@ test "the ball is in the ring on the mark" {
 test "the last mark waits for a push that's never pulled, until two bars have gone by" {
   set_time_limit(180s)
   tab = open_for_drills()
-  begin(tab)
+  begin_drill(tab)
   push = moving(10_800, List.filled_by(96, i => 15 * (i + 1)))
   play(tab, babies(usual_marks[..7]) + push, 15_599)
   expect marks_shown(tab)[7] == "8" and result_shown(tab) is none
@@ -149,13 +115,13 @@ test "an abandoned drill has no result and no best, though its scratches are tal
   way = each(ways_to_give_up)
   tab = open_for_drills()
   tab.set_frame_rate(6)
-  begin(tab)
+  begin_drill(tab)
   play(tab, babies(usual_marks[..7]) + moving(10_500, [0, 0]), 10_600)
   expect marks_shown(tab)[..7] == List.filled(7, "Hit 0 ms off")
   give_up(tab, way)
   wait(1s)
   expect marks_shown(tab) == no_verdicts and result_shown(tab) is none
-  expect tab.texts(css(".tile:has(.landed)")) == ["Baby ✓ 7"]
+  expect ticked_tiles(tab) == ["Baby ✓ 7"]
   expect is_on(tab, "Beat") == (way != "Beat")
   expect tab.stored(:local, "bests") is none
 }
@@ -165,18 +131,18 @@ test "giving up in the last pull sets no best, even if that lets go of the recor
   way = each("Baby", "Let the duck play", "leave")
   tab = open_for_drills()
   tab.set_frame_rate(6)
-  begin(tab)
+  begin_drill(tab)
   play(tab, babies([10_800]), 11_200)
   give_up(tab, way)
   wait(500ms)
   expect result_shown(tab) is none and best_shown(tab) == "No best yet at 100"
-  expect tab.texts(css(".tile:has(.landed)")) == ["Baby ✓ 1"]
+  expect ticked_tiles(tab) == ["Baby ✓ 1"]
 }
 
 test "cueing, the motor, another record and a tempo that can't go higher don't abandon it" {
   set_time_limit(120s)
   tab = open_for_drills()
-  hands.set_tempo(tab, 120)
+  set_tempo(tab, 120)
   tab.click("Drill it")
   for button in ["Cue Aah", "Motor", "Motor", "Old Drake", "Faster"] { tab.click(button) }
   wait(500ms)

@@ -1,4 +1,4 @@
-pub fn all_tempos() -> List<Tempo> { List.filled_by(200, n => n).filter_map(n => Tempo.of(n)) }
+import ./helpers/drills { all_tempos }
 
 expect all_tempos() == [60, 65, 70, 75, 80, 85, 90, 95, 100, 105, 110, 115, 120]
 

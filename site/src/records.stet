@@ -22,11 +22,9 @@ const lead_in_ms = 30
 pub fn Band.start(self) -> Angle { @start_ms * samples_per_ms }
 pub fn Band.size(self) -> Size { @length_ms * samples_per_ms }
 
-pub fn band_at(position: Int) -> Band {
-  claim result.start() <= groove.angle_of(position) < result.start() + result.size()
-
-  angle = groove.angle_of(position)
-  Band.all.last_where(band => band.start() <= angle) else panic("the first band starts at 0")
+// The bands leave no gap, and don't overlap.
+claim every angle: Angle {
+  Band.all.count(band => band.start() <= angle < band.start() + band.size()) == 1
 }
 
 pub table Record.sound_name(self, band: Band) -> Str {

@@ -1,3 +1,5 @@
+import ./helpers/moves { band_at }
+
 test "each band has a sound that's loud, in range and silent at both ends" {
   record = each(Record.all)
   pressed = record.press()

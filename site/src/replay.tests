@@ -1,5 +1,6 @@
-import test_tabs { css, role, wait }
-import ./hands { grab, open_still, scratch_once, sweep, tap_fader }
+import test_tabs { css, wait }
+import ./helpers/hands { grab, point, scratch_once, sweep, tap_fader }
+import ./helpers/screen { open_still }
 
 with test_tabs
 
@@ -31,12 +32,10 @@ test "only the last six are kept" {
 test "a finger that waits at the far end and creeps on has played a baby, creep and all" {
   set_time_limit(120s)
   tab = open_still()
-  record = role(:img, "The record")
-  tab.finger_down(record, 0.0, -180.0)
-  for degrees in [20.0, 40.0, 60.0, 62.0, 40.0, 20.0, 0.0] {
-    wait(if degrees == 62.0 { 200ms } else { 50ms })
-    radians = degrees.to_radians()
-    tab.finger_move(record, 180.0 * radians.sin(), -180.0 * radians.cos())
+  grab(tab, 0, is_finger: true)
+  for degrees in [20, 40, 60, 62, 40, 20, 0] {
+    wait(if degrees == 62 { 200ms } else { 50ms })
+    point(tab, degrees, is_finger: true)
   }
 
   wait(600ms)

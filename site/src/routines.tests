@@ -1,6 +1,7 @@
 import ./crate { ducks_set }
+import ./helpers/drills { all_tempos }
 import ./helpers/moves { attempts_in, in_time_order }
-import ./pulse { Pulse, all_tempos }
+import ./pulse { Pulse }
 
 test "every scratch can be played, and each of the duck's tries gets the right name" {
   (scratch, tempo) = (each(Scratch.all), each(all_tempos()))

@@ -1,14 +1,13 @@
 import test_tabs { BrowserTab, css, open_blank_tab, open_tab, wait }
-import ./hands {
-  eased_angle, grab, names, open_still, point_finely, scratch_once, sweep, tap_fader,
-}
+import ./deck { Input }
+import ./helpers/hands { grab, play, scratch_once, sweep, tap_fader }
+import ./helpers/moves { eased_angle, spaced }
+import ./helpers/screen { names, open_still, ticked_tiles }
 import ./words
 
 with test_tabs
 
 fn remark(tab: BrowserTab) -> Text { tab.texts(css(".remark")).join("") }
-
-fn ticked_tiles(tab: BrowserTab) -> List<Text> { tab.texts(css(".tile:has(.landed)")) }
 
 test "the duck calls out each scratch, and the book keeps count after a reload" {
   set_time_limit(120s)
@@ -150,12 +149,8 @@ test "a beginner's slow baby is ticked off and tallied as a baby" {
   set_time_limit(120s)
   tab = open_still()
   grab(tab, 0)
-  for time in 32..=1600 by 32 {
-    wait(32ms)
-    point_finely(tab, eased_angle(30, 800, time))
-  }
-
-  wait(600ms)
+  slow = List.filled_by(50, i => Input.drag(eased_angle(30, 800, 32 * (i + 1))))
+  play(tab, spaced(32, slow, apart: 32), 2200)
   expect remark(tab) == "Baby!" and ticked_tiles(tab) == ["Baby ✓ 1"]
   expect tab.texts(css(".checklist"))
     == ["Push ✓ starts open ✓ no cuts ✓ no stops", "Pull ✓ starts open ✓ no cuts ✓ no stops"]

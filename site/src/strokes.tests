@@ -1,5 +1,5 @@
 import ./groove { degree }
-import ./hands { eased_angle }
+import ./helpers/moves { eased_angle }
 
 // `move` turns the record by some degrees in 20 ms, and `wait` lets up to 255 ms go by.
 type Step = move(i8) | wait(u8) | flip | use(Mover)

@@ -1,7 +1,7 @@
 // Saving a tempo or a best never touches the tally.
 import test_tabs { BrowserTab, css, open_blank_tab, wait }
-import ./hands { set_tempo }
-import ./practice { best_shown }
+import ./helpers/hands { set_tempo }
+import ./helpers/screen { best_shown, ticked_tiles }
 
 with test_tabs
 
@@ -31,7 +31,7 @@ test "a new tempo and a new best leave the tally as it was, after a reload too" 
   save_both(tab, spaced)
   tab.reload()
   expect tab.texts(css(".metronome b")) == ["95"] and best_shown(tab) == "Best at 95: 0 of 8"
-  expect tab.texts(css(".tile:has(.landed)")) == ["Baby ✓ 41", "Flare ✓ 3"]
+  expect ticked_tiles(tab) == ["Baby ✓ 41", "Flare ✓ 3"]
   expect tab.stored(:local, "tally") == spaced
 }
 

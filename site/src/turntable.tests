@@ -1,5 +1,6 @@
-import test_tabs { css, open_tab, role, wait }
-import ./hands { grab, is_on, point, sweep, turned }
+import test_tabs { css, open_tab, wait }
+import ./helpers/hands { grab, point, sweep, vinyl }
+import ./helpers/screen { is_on, turned }
 
 with test_tabs
 
@@ -40,12 +41,11 @@ test "a motor that was switched off stays off" {
 
 test "a second finger doesn't take the record, and an interrupted touch lets it go" {
   tab = open_tab("/")
-  record = role(:img, "The record")
-  tab.finger_down(record, 0.0, -180.0)
-  tab.finger_down(record, 0.0, 180.0, finger: 2)
-  tab.finger_move(record, -180.0, 0.0, finger: 2)
+  grab(tab, 0, is_finger: true)
+  tab.finger_down(vinyl, 0.0, 180.0, finger: 2)
+  tab.finger_move(vinyl, -180.0, 0.0, finger: 2)
   tab.finger_up(finger: 2)
-  tab.finger_move(record, 180.0, 0.0)
+  point(tab, 90, is_finger: true)
   wait(300ms)
   expect turned(tab) == 90
   tab.cancel_touch()

@@ -9,6 +9,8 @@ import ./moves { at, babies, frames, in_time_order }
 // The deck has been going for a while before a drill begins.
 const start = 1234
 
+pub fn all_tempos() -> List<Tempo> { List.filled_by(200, n => n).filter_map(n => Tempo.of(n)) }
+
 pub const usual_marks: List<Int> = [2400, 3600, 4800, 6000, 7200, 8400, 9600, 10_800]
 
 // This earns every kind of verdict, at the usual tempo.

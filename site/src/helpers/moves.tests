@@ -2,6 +2,7 @@
 // milliseconds. The same list can be given to a bare deck, to a drill or to the page.
 import ../deck { Attempt, Deck, Input, Outcome }
 import ../groove { degree }
+import ../records { Band }
 import ../routines { Move }
 
 pub fn at(time: Int, input: Input) -> List<Move> { [Move { time, input }] }
@@ -17,6 +18,14 @@ pub fn moving(from: Int, angles: [Int]) -> List<Move> { spaced(from, angles.map(
 
 pub fn babies(times: [Int]) -> List<Move> {
   times.flat_map(time => moving(time, [15, 30, 45, 60, 45, 30, 15, 0]))
+}
+
+// Where a hand is, to a third of a degree, as it pushes and pulls over and over, easing in and out.
+pub fn eased_angle(degrees: Int, stroke_ms: Int, time: Int) -> Int {
+  x = F64(time % stroke_ms) / F64(stroke_ms)
+  gone = x * x * x * (10.0 - 15.0 * x + 6.0 * x * x)
+  share = if time / stroke_ms % 2 == 0 { gone } else { 1.0 - gone }
+  (F64(3 * degrees) * share).round().to_int_clamped() * degree / 3
 }
 
 // A frame every 10 ms, from 0 until just before this time.
@@ -53,3 +62,9 @@ pub fn attempts_in(moves: [Move]) -> List<Attempt> {
 pub fn name_of(attempt: Attempt) -> Text { attempt.scratch?.name else "no name" }
 
 pub fn names_in(moves: [Move]) -> List<Text> { attempts_in(moves).map(name_of) }
+
+// The sound that's under the needle at this position.
+pub fn band_at(position: Int) -> Band {
+  angle = groove.angle_of(position)
+  Band.all.last_where(band => band.start() <= angle) else panic("the first band starts at 0")
+}
