@@ -1,5 +1,4 @@
 import test_tabs { css, open_tab, wait }
-import ./helpers/hands { grab, sweep }
 import ./helpers/screen { is_on, names, open_still, turned }
 
 with test_tabs
@@ -13,17 +12,6 @@ test "another record has other sounds, and goes on at the same angle" {
   tab.click("Old Drake")
   expect tab.texts(css(".sound span")) == ["Quonk", "Wow", "Sploosh", "Oi-oi"]
   expect tab.attribute(css(".quack .spokes"), "d") != printed and turned(tab) == 180
-}
-
-test "a number key cues its sound, and that isn't a stroke" {
-  tab = open_tab("/")
-  for (key, degrees) in [("2", 60), ("4", 270), ("3", 180), ("1", 0)] {
-    tab.press(key)
-    wait(400ms)
-    expect turned(tab) == degrees
-  }
-
-  expect tab.count(css(".strokes li")) == 0
 }
 
 test "the duck plays its set over the beat, and leaves the beat on for the player" {
@@ -57,50 +45,4 @@ test "over the beat, the duck waits for it, whenever it's asked to play" {
   expect names(tab).is_empty()
   wait(150ms)
   expect names(tab) == ["Baby"]
-}
-
-type Mover = pointer | arrow | duck | motor
-
-test "whatever last moved the record, a cue lands once the player has let go" {
-  set_time_limit(120s)
-  (mover, is_by_key) = (each(Mover.all), each(true, false))
-  tab = open_still()
-  match mover {
-    :pointer => {
-      grab(tab, 0)
-      sweep(tab, [30])
-      tab.pointer_up()
-    }
-    :arrow => {
-      tab.key_down("right")
-      wait(100ms)
-      tab.key_up("right")
-    }
-    :duck => {
-      tab.click("Baby")
-      wait(600ms)
-    }
-    :motor => {
-      tab.click("Motor")
-      wait(200ms)
-      tab.click("Motor")
-    }
-  }
-
-  if is_by_key { tab.press("3") } else { tab.click("Cue Splash") }
-  wait(400ms)
-  expect turned(tab) == 180
-}
-
-test "nothing is cued while an arrow is pushing the record, and the push goes on" {
-  is_by_key = each(true, false)
-  tab = open_still()
-  tab.key_down("right")
-  wait(100ms)
-  if is_by_key { tab.press("3") } else { tab.click("Cue Splash") }
-  wait(200ms)
-  tab.key_up("right")
-  wait(300ms)
-  expect turned(tab) == 80 and tab.count(css(".platter.held")) == 1
-  expect tab.texts(css(".strokes li")) == ["Push 0"]
 }

@@ -1,9 +1,9 @@
-// Cueing on the page while a pointer holds the record. Times are milliseconds.
+// Cueing on the page. Times are milliseconds.
 import test_tabs { BrowserTab, css, open_tab, wait }
 import ./curve
 import ./groove { degree }
 import ./helpers/drills { usual_marks }
-import ./helpers/hands { begin_drill, grab, play, point, vinyl }
+import ./helpers/hands { begin_drill, grab, play, point, sweep, vinyl }
 import ./helpers/moves { at, babies, moving }
 import ./helpers/screen {
   is_on, marks_shown, names, open_for_drills, open_phone, open_still, result_shown, stroke_titles,
@@ -20,6 +20,63 @@ fn open_held() -> BrowserTab {
   tab = open_still()
   grab(tab, 0)
   tab
+}
+
+test "a number key cues its sound, and that isn't a stroke" {
+  tab = open_tab("/")
+  for (key, degrees) in [("2", 60), ("4", 270), ("3", 180), ("1", 0)] {
+    tab.press(key)
+    wait(400ms)
+    expect turned(tab) == degrees
+  }
+
+  expect tab.count(css(".strokes li")) == 0
+}
+
+type LastMover = pointer | arrow | duck | motor
+
+test "whatever last moved the record, a cue lands once the player has let go" {
+  set_time_limit(120s)
+  (mover, is_by_key) = (each(LastMover.all), each(true, false))
+  tab = open_still()
+  match mover {
+    :pointer => {
+      grab(tab, 0)
+      sweep(tab, [30])
+      tab.pointer_up()
+    }
+    :arrow => {
+      tab.key_down("right")
+      wait(100ms)
+      tab.key_up("right")
+    }
+    :duck => {
+      tab.click("Baby")
+      wait(600ms)
+    }
+    :motor => {
+      tab.click("Motor")
+      wait(200ms)
+      tab.click("Motor")
+    }
+  }
+
+  if is_by_key { tab.press("3") } else { tab.click("Cue Splash") }
+  wait(400ms)
+  expect turned(tab) == 180
+}
+
+test "nothing is cued while an arrow is pushing the record, and the push goes on" {
+  is_by_key = each(true, false)
+  tab = open_still()
+  tab.key_down("right")
+  wait(100ms)
+  if is_by_key { tab.press("3") } else { tab.click("Cue Splash") }
+  wait(200ms)
+  tab.key_up("right")
+  wait(300ms)
+  expect turned(tab) == 80 and tab.count(css(".platter.held")) == 1
+  expect tab.texts(css(".strokes li")) == ["Push 0"]
 }
 
 test "a cued record waits in the hand with the motor on, and then follows it" {
