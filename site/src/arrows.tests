@@ -1,6 +1,6 @@
 import test_tabs { BrowserTab, css, open_tab, wait }
 import ./helpers/hands { grab, sweep }
-import ./helpers/screen { names, open_still, turned }
+import ./helpers/screen { names, open_still, tries_shown, turned }
 
 with test_tabs
 
@@ -59,4 +59,22 @@ test "a sound can be cued just after an arrow has been let go" {
   tab.press("3")
   wait(400ms)
   expect turned(tab) == 180
+}
+
+test "both arrows hold the record still, and nothing is cued while they're down" {
+  set_time_limit(120s)
+  tab = open_still()
+  tab.key_down("right")
+  wait(300ms)
+  tab.key_down("left")
+  wait(200ms)
+  tab.press("3")
+  expect turned(tab) == 80
+  wait(150ms)
+  tab.key_up("right")
+  expect turned(tab) == 80
+  wait(300ms)
+  tab.key_up("left")
+  wait(1050ms)
+  expect turned(tab) == 0 and tries_shown(tab) == ["Baby Push 80°, 0 cuts Pull 80°, 0 cuts"]
 }

@@ -1,6 +1,7 @@
 import test_tabs { BrowserTab, css, open_tab, wait }
-import ./helpers/hands { grab, set_tempo, sweep, tap_fader }
-import ./helpers/screen { beats_ago, names, open_still, stroke_titles }
+import ./helpers/hands { grab, play, set_tempo, sweep, tap_fader }
+import ./helpers/moves { at, spaced, to }
+import ./helpers/screen { beats_ago, names, open_held, open_still, stroke_titles, tries_shown }
 
 with test_tabs
 
@@ -88,6 +89,14 @@ test "cuts are counted while the motor runs the record" {
   }
 
   expect tab.texts(css(".strokes li")) == ["Run 3"]
+}
+
+test "a record that's thrown back has a pull and then a backspin, which are no try" {
+  tab = open_held()
+  play(tab, spaced(0, [to(-15), to(-30), to(-45), to(-60)], apart: 16) + at(48, :let_go), 2000)
+  [pull, spin] = stroke_titles(tab) else panic("there should be two strokes")
+  expect pull == "Pull 60°, 0 cuts" and tries_shown(tab).is_empty()
+  expect spin.starts_with("Backspin ") and spin.ends_with("°, 0 cuts")
 }
 
 test "the chart stops with the record, so that it can be read" {

@@ -6,8 +6,8 @@ import ./helpers/drills { usual_marks }
 import ./helpers/hands { begin_drill, grab, play, point, sweep, vinyl }
 import ./helpers/moves { at, babies, moving }
 import ./helpers/screen {
-  is_on, marks_shown, names, open_for_drills, open_phone, open_still, result_shown, stroke_titles,
-  ticked_tiles, turned,
+  is_on, marks_shown, names, open_for_drills, open_held, open_phone, open_still, remark,
+  result_shown, stroke_titles, ticked_tiles, tries_shown, turned,
 }
 import ./records { Band }
 import ./routines { Move }
@@ -15,12 +15,6 @@ import ./routines { Move }
 with test_tabs
 
 fn key(time: Int, number: Int) -> List<Move> { at(time, :cue(Band.all[number - 1].start())) }
-
-fn open_held() -> BrowserTab {
-  tab = open_still()
-  grab(tab, 0)
-  tab
-}
 
 test "a number key cues its sound, and that isn't a stroke" {
   tab = open_tab("/")
@@ -129,15 +123,28 @@ test "an arrow that's down doesn't stop a pointer's cue" {
 
 test "a cue between two babies costs neither" {
   set_time_limit(120s)
-  tab = open_held()
+  tab = open_still()
+  expect remark(tab) == "Drag the record!"
+  grab(tab, 0)
   play(tab, babies([0]) + key(400, 2), 790)
   expect turned(tab) == 60
   play(tab, moving(800, [15, 30, 45, 60]), 960, from: 790)
   expect turned(tab) == 120
   play(tab, moving(1000, [45, 30, 15, 0]), 1800, from: 960)
   expect turned(tab) == 60 and ticked_tiles(tab) == ["Baby ✓ 2"]
-  expect tab.texts(css(".tries li")) == List.filled(2, "Baby Push 60°, 0 cuts Pull 60°, 0 cuts")
-  expect names(tab) == ["Baby", "Baby"]
+  expect tries_shown(tab) == List.filled(2, "Baby Push 60°, 0 cuts Pull 60°, 0 cuts")
+  expect names(tab) == ["Baby", "Baby"] and remark(tab) == "Baby ×2!"
+}
+
+test "a baby that's cued to the last sound can pass the groove's end" {
+  set_time_limit(120s)
+  tab = open_still()
+  play(tab, key(0, 4), 400)
+  grab(tab, 0)
+  play(tab, moving(500, [30, 60, 90, 120]), 660, from: 400)
+  expect turned(tab) == 30
+  play(tab, moving(700, [90, 60, 30, 0]), 1500, from: 660)
+  expect turned(tab) == 270 and tries_shown(tab) == ["Baby Push 120°, 0 cuts Pull 120°, 0 cuts"]
 }
 
 test "a drill with a cue after every baby is eight hits" {
@@ -190,7 +197,7 @@ test "a cue during a pull ends it, and the scratch is what the record had done b
   tab = open_held()
   scratch = moving(0, [15, 30, 45, 60, 45, 30]) + key(260, 3)
   play(tab, scratch + moving(300, [15]) + moving(600, [0]), 1300)
-  expect tab.texts(css(".tries li")) == ["Baby Push 60°, 0 cuts Pull 30°, 0 cuts"]
+  expect tries_shown(tab) == ["Baby Push 60°, 0 cuts Pull 30°, 0 cuts"]
   expect turned(tab) == 165 and ticked_tiles(tab) == ["Baby ✓ 1"]
 }
 
@@ -198,7 +205,7 @@ test "a move that's the first thing after the landing is all in its stroke" {
   tab = open_held()
   tab.set_frame_rate(1)
   play(tab, key(0, 2) + babies([300]) + at(700, :let_go) + key(700, 1), 800)
-  expect tab.texts(css(".tries li")) == ["Baby Push 60°, 0 cuts Pull 60°, 0 cuts"]
+  expect tries_shown(tab) == ["Baby Push 60°, 0 cuts Pull 60°, 0 cuts"]
 }
 
 test "on a phone, another finger cues by a sound's name, and the fader works throughout" {
@@ -221,7 +228,7 @@ test "on a phone, another finger cues by a sound's name, and the fader works thr
   }
 
   wait(600ms)
-  expect tab.texts(css(".tries li")) == ["Stab Push 60°, 1 cut Pull 60°, 0 cuts"]
+  expect tries_shown(tab) == ["Stab Push 60°, 1 cut Pull 60°, 0 cuts"]
 }
 
 test "a name that's pressed while the record is held cues once, however long it stays down" {

@@ -15,6 +15,15 @@ test "holding Space cuts the sound, and doesn't click the button that has the fo
   expect knob(tab) == "Open" and is_on(tab, "Motor")
 }
 
+test "Enter holds the fader while that has the focus" {
+  tab = open_tab("/")
+  tab.focus("Fader")
+  tab.key_down("enter")
+  expect knob(tab) == "Cut"
+  tab.key_up("enter")
+  expect knob(tab) == "Open"
+}
+
 test "reversed, the fader is closed until it's held" {
   tab = open_tab("/")
   tab.click("Hold to play")

@@ -3,7 +3,7 @@ import test_tabs { css, wait }
 import ./deck { Input }
 import ./helpers/hands { grab, sweep, tap_fader }
 import ./helpers/moves { at, attempts_in, in_turn, moving, name_of, spaced }
-import ./helpers/screen { names, open_still, ticked_tiles }
+import ./helpers/screen { names, open_still, ticked_tiles, tries_shown }
 import ./routines { Move }
 
 // These parts are played in turn, so each one's times count from the move before it.
@@ -137,7 +137,7 @@ test "a stab's lesson takes a late close, which isn't shown as a cut" with test_
   tab.key_down("space")
   sweep(tab, [40, 20, 0])
   wait(600ms)
-  expect tab.texts(css(".tries li")) == ["Stab Push 60°, 0 cuts Pull 60°, 0 cuts"]
+  expect tries_shown(tab) == ["Stab Push 60°, 0 cuts Pull 60°, 0 cuts"]
   expect tab.attribute(css(".tries .cuts"), "d") == ""
   expect tab.texts(css(".checklist")) == [
     "Push ✓ is heard ✓ 1 cut, counting a late close",
@@ -171,5 +171,5 @@ test "with “Hold to play”, letting go of the key after a flare leaves it a f
   wait(600ms)
   expect names(tab) == ["Flare"] and ticked_tiles(tab) == ["Flare ✓ 1"]
   expect tab.texts(css(".strokes b")) == ["1", "0"]
-  expect tab.texts(css(".tries li")) == ["Flare Push 60°, 1 cut Pull 60°, 0 cuts"]
+  expect tries_shown(tab) == ["Flare Push 60°, 1 cut Pull 60°, 0 cuts"]
 }

@@ -1,6 +1,6 @@
 import test_tabs { css, wait }
 import ./helpers/hands { grab, point, scratch_once, sweep, tap_fader }
-import ./helpers/screen { open_still }
+import ./helpers/screen { open_still, tries_shown }
 
 with test_tabs
 
@@ -14,7 +14,7 @@ test "the player's tries are listed newest first, and the duck's aren't" {
   scratch_once(tab, push_taps: 3)
   scratch_once(tab, pull_taps: 1)
   wait(600ms)
-  expect tab.texts(css(".tries li"))
+  expect tries_shown(tab)
     == ["No name Push 60°, 0 cuts Pull 60°, 1 cut", "Crab Push 60°, 3 cuts Pull 60°, 0 cuts"]
   dots = tab.attribute(css(".tries li:last-of-type .cuts"), "d") else ""
   expect dots.bytes.count(byte => byte == 'M') == 3
@@ -25,7 +25,7 @@ test "only the last six are kept" {
   grab(tab, 0)
   for size in 1..=7 { sweep(tab, [10 * size, 0]) }
   wait(600ms)
-  tries = tab.texts(css(".tries li"))
+  tries = tries_shown(tab)
   expect tries.size == 6 and tries[0].contains("Push 70°") and tries[5].contains("Push 20°")
 }
 
@@ -39,7 +39,7 @@ test "a finger that waits at the far end and creeps on has played a baby, creep 
   }
 
   wait(600ms)
-  expect tab.texts(css(".tries li")) == ["Baby Push 62°, 0 cuts Pull 62°, 0 cuts"]
+  expect tries_shown(tab) == ["Baby Push 62°, 0 cuts Pull 62°, 0 cuts"]
 }
 
 test "a slow try's picture has all of its cuts, even one made after the pull has stopped" {
@@ -55,7 +55,7 @@ test "a slow try's picture has all of its cuts, even one made after the pull has
   wait(100ms)
   tap_fader(tab)
   wait(600ms)
-  expect tab.texts(css(".tries li")) == ["No name Push 80°, 2 cuts Pull 80°, 1 cut"]
+  expect tries_shown(tab) == ["No name Push 80°, 2 cuts Pull 80°, 1 cut"]
   dots = tab.attribute(css(".tries .cuts"), "d") else ""
   expect dots.bytes.count(byte => byte == 'M') == 3
 }

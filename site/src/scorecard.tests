@@ -1,13 +1,11 @@
 import test_tabs { BrowserTab, css, open_blank_tab, open_tab, wait }
 import ./deck { Input }
 import ./helpers/hands { grab, play, scratch_once, sweep, tap_fader }
-import ./helpers/moves { eased_angle, spaced }
-import ./helpers/screen { names, open_still, ticked_tiles }
+import ./helpers/moves { at, babies, eased_angle, spaced }
+import ./helpers/screen { names, open_held, open_still, remark, ticked_tiles, tries_shown }
 import ./words
 
 with test_tabs
-
-fn remark(tab: BrowserTab) -> Text { tab.texts(css(".remark")).join("") }
 
 test "the duck calls out each scratch, and the book keeps count after a reload" {
   set_time_limit(120s)
@@ -101,6 +99,17 @@ test "a scratch that the duck's arrival finishes is still the player's" {
   tab.click("Chirp")
   wait(3s)
   expect ticked_tiles(tab) == ["Baby ✓ 1"]
+}
+
+test "a count of a thousand has a comma, and outlasts a reload, which the tries don't" {
+  set_time_limit(120s)
+  tab = open_still()
+  tab.store(:local, "tally", `{"landed":{"baby":999}}`)
+  grab(tab, 0)
+  play(tab, babies([0]) + at(1000, :let_go), 1100)
+  expect ticked_tiles(tab) == ["Baby ✓ 1,000"] and tries_shown(tab).size == 1
+  tab.reload()
+  expect ticked_tiles(tab) == ["Baby ✓ 1,000"] and tries_shown(tab).is_empty()
 }
 
 test "a tally that can't be read starts again from nothing" {
@@ -235,4 +244,18 @@ test "the drop's lesson shows what kept a catch from being a drop" {
   grab(tab, 0)
   idle(tab, :catch_run)
   expect tab.texts(css(".missed")) == ["✗ starts closed (was open)", "✗ is silent (was heard)"]
+}
+
+test "the duck's demonstration clears the checklist and then fills it, and isn't a try" {
+  set_time_limit(120s)
+  tab = open_held()
+  play(tab, babies([0]) + at(60, :fader(false)) + at(90, :fader(true)) + at(1000, :let_go), 1100)
+  expect remark(tab) == "Flare!" and tab.count(css(".met")) == 5
+  expect tab.texts(css(".missed")) == ["✗ no cuts (had 1)"]
+  tab.click("Show me")
+  wait(200ms)
+  expect remark(tab) == "Watch my foot." and tab.count(css(".met, .missed")) == 0
+  wait(2800ms)
+  expect remark(tab) == "Your turn." and tab.count(css(".met")) == 6
+  expect tab.texts(css(".tries b")) == ["Flare"] and ticked_tiles(tab) == ["Flare ✓ 1"]
 }

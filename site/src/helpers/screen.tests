@@ -1,6 +1,7 @@
 // How the tests open the page, and read back what it shows.
 import test_tabs { BrowserTab, css, open_blank_tab, open_tab }
 import ../tape
+import ./hands { grab }
 
 // Opens the page with the motor off, so that only the test moves the record.
 pub fn open_still() -> BrowserTab {
@@ -14,6 +15,12 @@ pub fn open_still() -> BrowserTab {
 pub fn open_for_drills() -> BrowserTab {
   tab = open_still()
   tab.set_frame_rate(10)
+  tab
+}
+
+pub fn open_held() -> BrowserTab {
+  tab = open_still()
+  grab(tab, 0)
   tab
 }
 
@@ -54,6 +61,11 @@ pub fn beats_ago(tab: BrowserTab) -> List<Int> {
     tape.span_ms - x
   })
 }
+
+// What the duck says.
+pub fn remark(tab: BrowserTab) -> Text { tab.texts(css(".remark")).join("") }
+
+pub fn tries_shown(tab: BrowserTab) -> List<Text> { tab.texts(css(".tries li")) }
 
 // The tiles that show a count, or a fastest 8 of 8.
 pub fn ticked_tiles(tab: BrowserTab) -> List<Text> {
