@@ -39,9 +39,9 @@ fn start_drill(stamp: F64) {
 // duck's set has other scratches in it, which aren't tries at this one either.
 fn attempt_at(scratch: Scratch) -> Attempt? {
   // Only the drop's lesson has anything to say of a catch.
-  verdict = try if scratch == :drop { scorecard.latest } else { scorecard.latest_try }
-  attempt = verdict.attempt
-  if verdict.is_ducks and attempt.scratch != scratch { return none }
+  call = try if scratch == :drop { scorecard.latest } else { scorecard.latest_try }
+  attempt = call.attempt
+  if call.is_ducks and attempt.scratch != scratch { return none }
   if attempt.out.mover == scratch.mover() { attempt } else { none }
 }
 

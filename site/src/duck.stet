@@ -1,15 +1,15 @@
 // The duck, who mouths along with the record and calls out each scratch.
 import ./booth
-import ./scorecard { Verdict }
+import ./scorecard { Call }
 import ./waveform
 import ./words
 
-fn remark(latest: Verdict?, is_playing: Bool) -> Text {
-  verdict = latest else return if is_playing { "Watch my foot." } else { "Drag the record!" }
-  if verdict.is_ducks and not is_playing { return "Your turn." }
-  if verdict.attempt.is_only_a_catch() { return "Nice catch." }
-  scratch = verdict.attempt.scratch else return "No name for that one."
-  "{words.repeated(scratch, verdict.streak)}!"
+fn remark(latest: Call?, is_playing: Bool) -> Text {
+  call = latest else return if is_playing { "Watch my foot." } else { "Drag the record!" }
+  if call.is_ducks and not is_playing { return "Your turn." }
+  if call.attempt.is_only_a_catch() { return "Nice catch." }
+  scratch = call.attempt.scratch else return "No name for that one."
+  "{words.repeated(scratch, call.streak)}!"
 }
 
 // How far the bill is open, from 0 to 1.

@@ -51,14 +51,14 @@ pub spec fn furthest(way: Direction, readings: [Reading]) -> Int {
   }
 }
 
-// Which reading is the latest gain. A stroke's first step is a gain, and so is each that gets more
+// Which reading is the last gain. A stroke's first step is a gain, and so is each that gets more
 // than 1.5° past the gain before it.
-pub spec fn latest_gain(way: Direction, readings: [Reading]) -> Int {
+pub spec fn last_gain(way: Direction, readings: [Reading]) -> Int {
   claim if readings.size >= 2 { 1 <= result < readings.size }
 
   newest = readings.size - 1
   if newest <= 1 { return newest }
-  before = latest_gain(way, readings[..newest])
+  before = last_gain(way, readings[..newest])
   gone = along(way, readings[newest].position) - along(way, readings[before].position)
   if gone > tremble { newest } else { before }
 }
@@ -103,25 +103,25 @@ spec fn is_open_before_wait(readings: [Reading], gain: Int) -> Bool {
 // The stroke has one cut for each closure, but for those in the wait at its far end. It has a late
 // close if the fader is open as that wait begins, and closed as the stroke ends.
 pub spec fn has_the_cuts_of(stroke: Stroke, readings: [Reading]) -> Bool {
-  gain = latest_gain(stroke.direction, readings)
+  gain = last_gain(stroke.direction, readings)
   stroke.cuts == closures_outside_wait(readings, gain)
     and stroke.cuts + stroke.pending_cuts == closures(readings)
     and stroke.was_open_before_wait == is_open_before_wait(readings, gain)
     and stroke.end == readings.last()
 }
 
-// Each place where the record gained, then went 80 ms with no gain, and then gained again. A wait
-// is listed at the gain that ends it, so it's listed once.
-pub spec fn waits(way: Direction, readings: [Reading]) -> [Int] {
+// Each place where the record gained, then went 80 ms with no gain, and then gained again. A stop
+// is listed at the gain that ends it, so it's listed once, whether or not it's partway.
+pub spec fn stops_in(way: Direction, readings: [Reading]) -> [Int] {
   newest = readings.size - 1
   if newest <= 1 { return [] }
-  began = readings[latest_gain(way, readings[..newest])]
-  is_wait = latest_gain(way, readings) == newest
+  began = readings[last_gain(way, readings[..newest])]
+  is_stop = last_gain(way, readings) == newest
     and readings[newest - 1].time - began.time >= shortest_stop_ms
-  if is_wait {
-    waits(way, readings[..newest]) + [began.position]
+  if is_stop {
+    stops_in(way, readings[..newest]) + [began.position]
   } else {
-    waits(way, readings[..newest])
+    stops_in(way, readings[..newest])
   }
 }
 
@@ -139,11 +139,11 @@ pub spec fn not_yet_partway(way: Direction, origin: Int, reach: Int, places: [In
   places.filter(place => is_clear(way, origin, place) and not is_clear(way, place, reach))
 }
 
-// The stroke has one stop for each of its waits that's partway, and no others.
+// The stroke counts each of its stops that's partway, and no others.
 pub spec fn has_the_stops_of(stroke: Stroke, readings: [Reading]) -> Bool {
   (way, origin, reach) = (stroke.direction, stroke.origin, stroke.reach)
-  stroke.pauses == partway(way, origin, reach, waits(way, readings))
-    and stroke.pending_pauses == not_yet_partway(way, origin, reach, waits(way, readings))
+  stroke.stops == partway(way, origin, reach, stops_in(way, readings))
+    and stroke.pending_stops == not_yet_partway(way, origin, reach, stops_in(way, readings))
 }
 
 pub spec fn is_in_time_order(readings: [Reading]) -> Bool {
@@ -169,7 +169,7 @@ pub spec fn is_measured_by(stroke: Stroke, readings: [Reading]) -> Bool {
     and along(way, readings[1].position) - along(way, stroke.origin) > tremble
     and never_turns(way, readings)
     and along(way, stroke.reach) == furthest(way, readings)
-    and stroke.headway == readings[latest_gain(way, readings)]
+    and stroke.last_gain == readings[last_gain(way, readings)]
     and stroke.heard == open_travel(way, readings)
     and stroke.heard_at == first_heard(way, readings)
 }
@@ -182,7 +182,7 @@ pub spec fn is_a_turn(way: Direction, readings: [Reading], position: Int) -> Boo
 // The readings end with half a second in which there's no gain.
 pub spec fn is_at_rest(way: Direction, readings: [Reading]) -> Bool {
   last = readings.last() else return false
-  last.time - readings[latest_gain(way, readings)].time >= shortest_rest_ms
+  last.time - readings[last_gain(way, readings)].time >= shortest_rest_ms
 }
 
 // Here `from` is any reading of the stroke after its first.
@@ -249,7 +249,7 @@ pub proof fn a_tremble_is_not_heard(stroke: Stroke, readings: [Reading], place: 
 
 // The wait at the far end is all the readings from `from` on.
 spec fn wait_begins_at(way: Direction, readings: [Reading], from: Int) -> Bool {
-  gain = latest_gain(way, readings)
+  gain = last_gain(way, readings)
   2 <= from <= readings.size
     and every at in 0..readings.size { is_in_wait(readings, gain, at) == (at >= from) }
 }
@@ -263,7 +263,7 @@ pub proof fn taps_in_the_wait_count_for_nothing(stroke: Stroke, readings: [Readi
     == (readings[from - 1].is_open and not readings[readings.size - 1].is_open)
 
   // This takes the readings of the wait off the end, one at a time.
-  a_wait_adds_nothing(readings, latest_gain(stroke.direction, readings), from)
+  a_wait_adds_nothing(readings, last_gain(stroke.direction, readings), from)
 }
 
 // A stroke is timed from its first reading to its last gain.
@@ -271,7 +271,7 @@ pub proof fn how_long_it_takes(stroke: Stroke, readings: [Reading]) {
   require is_measured_by(stroke, readings)
 
   spec way = stroke.direction
-  spec timed_to = latest_gain(way, readings)
+  spec timed_to = last_gain(way, readings)
   claim stroke.moving_ms() == readings[timed_to].time - readings[0].time
 
   // The clock doesn't stop until the record is within 1.5° of its far end.
@@ -300,10 +300,10 @@ spec fn lingers_at(way: Direction, place: Int, readings: [Reading]) -> Bool {
 
 // Nobody is marked with a stop unless they made one partway. A short stroke has no room for one.
 pub proof fn no_stop_is_made_up(stroke: Stroke, readings: [Reading]) {
-  require has_the_stops_of(stroke, readings) and stroke.pauses > 0
+  require has_the_stops_of(stroke, readings) and stroke.stops > 0
 
   spec way = stroke.direction
-  claim any place in waits(way, readings) {
+  claim any place in stops_in(way, readings) {
     lingers_at(way, place, readings)
       and is_clear(way, stroke.origin, place)
       and is_clear(way, place, stroke.reach)
@@ -311,19 +311,19 @@ pub proof fn no_stop_is_made_up(stroke: Stroke, readings: [Reading]) {
 
   claim stroke.length() > 10 * degree
 
-  each_wait_lingered(way, readings)
+  each_stop_lingered(way, readings)
 }
 
 // However long the hand stays in one place, that isn't counted as two stops.
 pub proof fn no_stop_is_counted_twice(way: Direction, readings: [Reading]) {
-  spec places = waits(way, readings)
+  spec places = stops_in(way, readings)
   claim every later in 0..places.size {
     every earlier in 0..later {
       along(way, places[later]) - along(way, places[earlier]) > tremble
     }
   }
 
-  waits_move_on(way, readings)
+  stops_move_on(way, readings)
 }
 
 // If the record stands still for 80 ms, the stroke has a stop. A stop can begin up to 1.5° from
@@ -339,13 +339,13 @@ pub proof fn no_stop_is_missed(stroke: Stroke, readings: [Reading], from: Int, t
   spec place = along(way, readings[from].position)
   claim if place - along(way, stroke.origin) > margin + tremble
       and along(way, stroke.reach) - place > margin + tremble {
-    stroke.pauses > 0
+    stroke.stops > 0
   }
 
   if place - along(way, stroke.origin) > margin + tremble
       and along(way, stroke.reach) - place > margin + tremble {
     a_gain_is_near_the_front(way, readings[..from + 1])
     never_turned(way, readings, from)
-    standing_still_is_a_wait(way, readings, from, to)
+    standing_still_is_a_stop(way, readings, from, to)
   }
 }

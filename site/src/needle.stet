@@ -44,7 +44,7 @@ pub type Needle {
   slipmat: F64 = 0.0,
   position: F64 = 0.0,
   is_open: Bool = true,
-  gain: F64 = 1.0,
+  volume: F64 = 1.0,
   rumble: F64 = 0.0,
 }
 
@@ -140,8 +140,8 @@ pub fn Needle.next_sample(edit self) -> F64 {
 
   // A record that's standing still makes no sound, whatever sample it has stopped on.
   @rumble += rumble_share * (level - @rumble)
-  @gain += ((if @is_open { 1.0 } else { 0.0 }) - @gain).clamp(-fader_step, fader_step)
-  (level - @rumble) * @gain
+  @volume += ((if @is_open { 1.0 } else { 0.0 }) - @volume).clamp(-fader_step, fader_step)
+  (level - @rumble) * @volume
 }
 
 // The groove's mean level between two positions. Reading only one would make a fast stroke harsh.

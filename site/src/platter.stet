@@ -119,13 +119,13 @@ pub spec fn is_pulled_up(before: Int, after: Int, ms: Int) -> Bool {
 }
 
 // How far the motor takes a record from rest in this time. It's at full speed after 160 ms.
-spec fn run_up(ms: Int) -> Int {
-  if ms <= 0 { 0 } else { run_up(ms - 1) + min(ms, 160) * 3 / 10 }
+spec fn distance_from_rest(ms: Int) -> Int {
+  if ms <= 0 { 0 } else { distance_from_rest(ms - 1) + min(ms, 160) * 3 / 10 }
 }
 
 // The record is just as if it had stood at `start`, and the motor had then run it for this long.
 pub spec fn has_run_from(record: Platter, start: Int, ms: Int) -> Bool {
-  record.position == start + run_up(ms) and record.speed == min(ms, 160) * 300
+  record.position == start + distance_from_rest(ms) and record.speed == min(ms, 160) * 300
 }
 
 // Time passes a millisecond at a time, so the motion doesn't depend on the screen's frame rate.

@@ -72,11 +72,11 @@ pub fn perform(phrases: [Scratch], start_time: Int, tempo: Tempo) -> List<Move> 
 // heard, so that's what falls on the beat, and the duck sets off a little before.
 pub fn perform_on_beat(phrases: [Scratch], now: Int, timing: Pulse) -> List<Move> {
   start_time = timing.time_of(timing.next_beat(now + cueing_ms)) - cueing_ms
-  moves_of(phrases, start_time, timing.tempo, scratch => run_up_ms(scratch, timing.tempo))
+  moves_of(phrases, start_time, timing.tempo, scratch => ms_until_heard(scratch, timing.tempo))
 }
 
 // How long the duck takes from setting off to being heard, which it finds on a deck of its own.
-fn run_up_ms(scratch: Scratch, tempo: Tempo) -> Int {
+fn ms_until_heard(scratch: Scratch, tempo: Tempo) -> Int {
   var player = Deck()
   for move in perform([scratch], 0, tempo) {
     _ = player.take_input(move.time, move.input)

@@ -22,15 +22,16 @@ fn Tally.add(edit self, name: Str) {
   @landed.get_or_insert(name, 0) += 1
 }
 
-// `streak` counts the attempts in a row that have had this name and this player.
-pub data Verdict { attempt: Attempt, is_ducks: Bool, streak: Int }
+// What the duck calls out. `streak` counts the attempts in a row that have had this name and this
+// player.
+pub data Call { attempt: Attempt, is_ducks: Bool, streak: Int }
 
 live tally = storage.slot("tally", Tally {})
 
-pub var latest: Verdict? = none
+pub var latest: Call? = none
 
 // The latest that was more than a catch, whoever played it.
-pub var latest_try: Verdict? = none
+pub var latest_try: Call? = none
 
 // The player's own, newest first.
 pub var tries = List<(Attempt, Sketch)>()
@@ -53,7 +54,7 @@ pub fn note(played: Played, recording: Tape) {
     else => 1
   }
 
-  @latest = Verdict { attempt, is_ducks, streak }
+  @latest = Call { attempt, is_ducks, streak }
   if attempt.is_only_a_catch() { return }
   @latest_try = @latest
   if not is_ducks { credit(played, recording) }

@@ -29,8 +29,8 @@ pub type Condition =
   // In these two, a late close stands for one of the cuts.
   | closes(Int)
   | closes_at_least(Int)
-  | smooth
-  | paused
+  | no_stops
+  | stops_partway
   | heard
   | silent
   | quick
@@ -44,8 +44,8 @@ pub table Condition.holds(self, stroke: Stroke) -> Bool {
   :cuts_at_least(count)   | _ => stroke.cuts >= count
   :closes(count)          | _ => closes_of(stroke) == count
   :closes_at_least(count) | _ => closes_of(stroke) >= count
-  :smooth                 | _ => stroke.pauses == 0
-  :paused                 | _ => stroke.pauses > 0
+  :no_stops               | _ => stroke.stops == 0
+  :stops_partway          | _ => stroke.stops > 0
   :heard                  | _ => stroke.is_heard()
   :silent                 | _ => not stroke.is_heard()
   :quick                  | _ => stroke.moving_ms() <= quick_ms
@@ -57,10 +57,10 @@ pub fn Scratch.mover(self) -> Mover {
 }
 
 pub table Scratch.going_out(self) -> List<Condition> {
-  :scribble     => [:starts_open, :cuts(0), :smooth, :quick]
-  :baby         => [:starts_open, :cuts(0), :smooth]
-  :tear         => [:starts_open, :cuts(0), :smooth]
-  :clover       => [:starts_open, :cuts(0), :paused]
+  :scribble     => [:starts_open, :cuts(0), :no_stops, :quick]
+  :baby         => [:starts_open, :cuts(0), :no_stops]
+  :tear         => [:starts_open, :cuts(0), :no_stops]
+  :clover       => [:starts_open, :cuts(0), :stops_partway]
   :stab         => [:heard, :closes(1)]
   :chirp        => [:starts_open, :closes(1)]
   :drop         => [:heard]
@@ -72,10 +72,10 @@ pub table Scratch.going_out(self) -> List<Condition> {
 }
 
 pub table Scratch.coming_back(self) -> List<Condition> {
-  :scribble     => [:starts_open, :cuts(0), :smooth, :quick]
-  :baby         => [:starts_open, :cuts(0), :smooth]
-  :tear         => [:starts_open, :cuts(0), :paused]
-  :clover       => [:starts_open, :cuts(0), :paused]
+  :scribble     => [:starts_open, :cuts(0), :no_stops, :quick]
+  :baby         => [:starts_open, :cuts(0), :no_stops]
+  :tear         => [:starts_open, :cuts(0), :stops_partway]
+  :clover       => [:starts_open, :cuts(0), :stops_partway]
   :stab         => [:starts_closed, :cuts(0), :silent]
   :chirp        => [:starts_closed, :cuts(0), :heard]
   :drop         => [:starts_closed, :cuts(0), :silent]
@@ -148,10 +148,10 @@ pub fn name_of(out: Stroke, back: Stroke) -> Scratch? {
   // Nor with a speed, a stop or a silence that wasn't there. These don't go through the tables.
   spec is_quick = out.moving_ms() <= 100 and back.moving_ms() <= 100
   claim match result {
-    some(:scribble) => out.pauses == 0 and back.pauses == 0 and is_quick
-    some(:baby) => out.pauses == 0 and back.pauses == 0 and not is_quick
-    some(:tear) => out.pauses == 0 and back.pauses > 0
-    some(:clover) => out.pauses > 0 and back.pauses > 0
+    some(:scribble) => out.stops == 0 and back.stops == 0 and is_quick
+    some(:baby) => out.stops == 0 and back.stops == 0 and not is_quick
+    some(:tear) => out.stops == 0 and back.stops > 0
+    some(:clover) => out.stops > 0 and back.stops > 0
     some(:stab | :drop) => out.is_heard() and not back.is_heard()
     some(:chirp) => back.is_heard()
     else => true

@@ -14,7 +14,7 @@ fn stroke(direction: Direction, is_open: Bool, cuts: Int) -> Stroke {
     end,
     origin: 0,
     reach: 0,
-    headway: end,
+    last_gain: end,
     cuts,
     heard: 9000,
   }
@@ -53,15 +53,15 @@ test with_fader {
   "open", 3, "open", 3     => "no name"
 }
 
-test "pauses make a tear or a clover" {
-  (torn_push, torn_pull) = (Stroke { ..push, pauses: 1 }, Stroke { ..pull, pauses: 2 })
+test "stops make a tear or a clover" {
+  (torn_push, torn_pull) = (Stroke { ..push, stops: 1 }, Stroke { ..pull, stops: 2 })
   expect name_of(push, torn_pull) == Scratch.tear
   expect name_of(torn_push, torn_pull) == Scratch.clover
   expect name_of(torn_push, pull) is none
 }
 
 fn lasting(slow: Stroke, ms: Int) -> Stroke {
-  Stroke { ..slow, headway: Reading { time: slow.start.time + ms } }
+  Stroke { ..slow, last_gain: Reading { time: slow.start.time + ms } }
 }
 
 test "a baby is a scribble if both strokes take at most 100 ms" {
@@ -110,7 +110,7 @@ fn shaped(direction: Direction, shape: Shape) -> Stroke {
     lasting(stroke(direction, shape.is_open, shape.cuts), if shape.is_quick { 100 } else { 101 })
   Stroke {
     ..plain,
-    pauses: shape.stops,
+    stops: shape.stops,
     heard: if shape.is_heard { 361 } else { 360 },
     was_open_before_wait: shape.is_late,
     end: Reading { ..plain.end, is_open: false },

@@ -29,7 +29,7 @@ fn of_strokes(recording: Tape, shown: [Stroke]) -> Sketch {
   if out.mover == :deck { start = max(start, out.end.time - longest_lead_ms) }
 
   // This leaves out any long wait at the end of the pull, once the fader has last closed.
-  var end = min(back.end.time, back.headway.time + 40)
+  var end = min(back.end.time, back.last_gain.time + 40)
   for i in 1..readings.size {
     if strokes.is_closure(readings[i - 1], readings[i]) { end = max(end, readings[i].time) }
   }

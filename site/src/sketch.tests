@@ -45,7 +45,7 @@ test "a hand's try that fits on the chart is drawn from its start, with a dot fo
     // The chart has moved on by one more step when the attempt comes out.
     if attempt.back.end.time + 255 - attempt.out.start.time > tape.span_ms { continue }
     expect dots(sketch) == attempt.out.cuts + attempt.back.cuts
-    expect sketch.width >= attempt.back.headway.time - attempt.out.start.time
+    expect sketch.width >= attempt.back.last_gain.time - attempt.out.start.time
   }
 }
 

@@ -24,12 +24,12 @@ test is_ducks_if_it_makes {
 }
 
 test "the duck makes each move when it's due, and its scratches are its own" {
-  var stage = Stage(), verdicts = List<Bool>()
+  var stage = Stage(), are_ducks = List<Bool>()
   stage.give_duck(routines.perform([:baby], 100, pulse.usual_tempo))
   expect stage.play_ducks_move(99) is none and stage.play_ducks_move(100) is not none
   while stage.play_ducks_move(2500) is some(played) {
-    if played.outcome.attempt is not none { verdicts.push(played.is_ducks) }
+    if played.outcome.attempt is not none { are_ducks.push(played.is_ducks) }
   }
 
-  expect verdicts == [true, true, true] and stage.is_duck_done()
+  expect are_ducks == [true, true, true] and stage.is_duck_done()
 }

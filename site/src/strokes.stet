@@ -1,20 +1,18 @@
 // Splits the record's motion into strokes, and counts the cuts in each.
 import ./groove
-import ./measures {
-  has_the_cuts_of, has_the_stops_of, is_clear, is_measured_by, readings_in, tremble,
-}
+import ./measures { has_the_cuts_of, has_the_stops_of, is_clear, is_measured_by, readings_in }
 
-// Motion of up to a degree and a half is a hand's tremble, and doesn't start or turn a stroke.
-pub const slack = groove.degree * 3 / 2
+// Motion of up to a degree and a half doesn't start or turn a stroke, and isn't a gain.
+const tremble = groove.degree * 3 / 2
 
-// A record that stands still this long has paused, if it then goes on the same way.
-pub const pause_ms = 80
+// A stroke that goes this long with no gain has made a stop, if it then goes on.
+const stop_ms = 80
 
-// A hand eases in and out, so a pause counts only if it begins more than this far from both ends.
+// A hand eases in and out, so a stop counts only if it begins more than this far from both ends.
 const end_margin = 5 * groove.degree
 
 // The wait at a stroke's far end begins more than this long after its last gain, and has no cuts.
-const grace_ms = 100
+const before_wait_ms = 100
 
 // A stroke is over once the record has stood still this long.
 pub const rest_ms = 500
@@ -40,16 +38,16 @@ pub data Stroke {
   // The position that it set out from, and the furthest that it has got.
   origin: Int,
   reach: Int,
-  // The latest reading at which it made headway.
-  headway: Reading,
+  // It gains at its first step, and whenever it gets more than a tremble past its last gain.
+  last_gain: Reading,
   cuts: Int = 0,
   // The closures in its wait. If it gains again, that wasn't the far end, and they become cuts.
   pending_cuts: Int = 0,
   // How the fader stood as its wait began, or how it stands now if the stroke isn't waiting.
   was_open_before_wait: Bool = false,
-  pauses: Int = 0,
-  // Where it has paused within the margin of `reach`. These count only if it goes far enough on.
-  pending_pauses: List<Int> = [],
+  stops: Int = 0,
+  // Where it has stopped within the margin of `reach`. These count only if it goes far enough on.
+  pending_stops: List<Int> = [],
   // How much new ground it has covered with the fader open. A tremble covers the same ground again.
   heard: Int = 0,
   // The time of the reading at which it first counted as heard.
@@ -62,11 +60,13 @@ fn Direction.distance(self, from: Int, to: Int) -> Int {
 }
 
 pub fn Stroke.length(self) -> Int { @direction.distance(@origin, @reach) }
-pub fn Stroke.moving_ms(self) -> Int { @headway.time - @start.time }
-pub fn Stroke.is_heard(self) -> Bool { @heard > slack }
+pub fn Stroke.moving_ms(self) -> Int { @last_gain.time - @start.time }
+pub fn Stroke.is_heard(self) -> Bool { @heard > tremble }
 pub fn Stroke.has_late_close(self) -> Bool { @was_open_before_wait and not @end.is_open }
 
-fn Stroke.is_waiting_at(self, reading: Reading) -> Bool { reading.time - @headway.time > grace_ms }
+fn Stroke.is_waiting_at(self, reading: Reading) -> Bool {
+  reading.time - @last_gain.time > before_wait_ms
+}
 
 // Which of these readings are its cuts. They have to be a stretch of its own.
 pub fn Stroke.cuts_among(self, readings: [Reading]) -> List<Reading> {
@@ -82,8 +82,8 @@ pub fn Stroke.cuts_among(self, readings: [Reading]) -> List<Reading> {
 
 fn Stroke.goes_on(self, reading: Reading) -> Bool {
   reading.mover == @mover
-    and @direction.distance(reading.position, @reach) <= slack
-    and @end.time - @headway.time < rest_ms
+    and @direction.distance(reading.position, @reach) <= tremble
+    and @end.time - @last_gain.time < rest_ms
 }
 
 // `earlier` has the stroke's readings so far, which only the proofs need.
@@ -93,7 +93,7 @@ fn Stroke.extend(edit self, reading: Reading, earlier: ProofOnly<List<Reading>>)
   proved require if earlier.size == 1 {
     self == stroke_toward(reading, @origin, @start, @first)
       and @start == @end
-      and (@origin - @start.position).abs() <= slack
+      and (@origin - @start.position).abs() <= tremble
   } else {
     is_measured_by(self, earlier)
       and has_the_cuts_of(self, earlier)
@@ -115,19 +115,19 @@ fn Stroke.extend(edit self, reading: Reading, earlier: ProofOnly<List<Reading>>)
     if @heard_at is none and @is_heard() { @heard_at = reading.time }
   }
 
-  if @direction.distance(@headway.position, reading.position) > slack {
-    if @end.time - @headway.time >= pause_ms
-        and @direction.distance(@origin, @headway.position) > end_margin {
-      @pending_pauses.push(@headway.position)
+  if @direction.distance(@last_gain.position, reading.position) > tremble {
+    if @end.time - @last_gain.time >= stop_ms
+        and @direction.distance(@origin, @last_gain.position) > end_margin {
+      @pending_stops.push(@last_gain.position)
     }
 
     @cuts += @pending_cuts
     @pending_cuts = 0
-    @headway = reading
+    @last_gain = reading
   }
 
   if not @is_waiting_at(reading) { @was_open_before_wait = reading.is_open }
-  @count_pauses_left_behind()
+  @count_stops_left_behind()
   @end = reading
   @last += 1
 
@@ -137,20 +137,20 @@ fn Stroke.extend(edit self, reading: Reading, earlier: ProofOnly<List<Reading>>)
     @origin,
     old @reach,
     @reach,
-    measures.waits(@direction, earlier),
-    old @headway.position,
+    measures.stops_in(@direction, earlier),
+    old @last_gain.position,
   )
 }
 
-fn Stroke.count_pauses_left_behind(edit self) {
-  claim @pauses
-    == old @pauses + (old @pending_pauses).count(place => is_clear(@direction, place, @reach))
-  claim @pending_pauses
-    == (old @pending_pauses).filter(place => not is_clear(@direction, place, @reach))
+fn Stroke.count_stops_left_behind(edit self) {
+  claim @stops
+    == old @stops + (old @pending_stops).count(place => is_clear(@direction, place, @reach))
+  claim @pending_stops
+    == (old @pending_stops).filter(place => not is_clear(@direction, place, @reach))
 
   (direction, reach) = (@direction, @reach)
-  @pauses += @pending_pauses.count(place => direction.distance(place, reach) > end_margin)
-  @pending_pauses.retain(place => direction.distance(place, reach) <= end_margin)
+  @stops += @pending_stops.count(place => direction.distance(place, reach) > end_margin)
+  @pending_stops.retain(place => direction.distance(place, reach) <= end_margin)
 }
 
 // The stroke is a stretch of the history, and has the cuts, the speed, the sound and the stops that
@@ -182,13 +182,13 @@ pub type Splitter {
 }
   claim @latest_number == @history.size - 1 and @history.last() == @latest
   claim if @current is some(stroke) { is_true_to(stroke, @history) and stroke.mover != :cue }
-  claim if @current is some(stroke) { stroke.last == @latest_number and stroke.length() > slack }
+  claim if @current is some(stroke) { stroke.last == @latest_number and stroke.length() > tremble }
   claim if @current is some(stroke) { stroke.mover == @latest.mover }
   claim if @current is none and @latest.mover != :cue {
-    (@latest.position - @anchor).abs() <= tremble
+    (@latest.position - @anchor).abs() <= measures.tremble
   }
   claim if @current is some(stroke) {
-    0 <= stroke.direction.distance(@latest.position, stroke.reach) <= tremble
+    0 <= stroke.direction.distance(@latest.position, stroke.reach) <= measures.tremble
   }
 
 pub fn Splitter.new() -> Splitter { Splitter {} }
@@ -223,7 +223,7 @@ pub fn Splitter.feed(edit self, reading: Reading) -> Stroke? {
   // A change of direction ends the stroke, and begins one the other way.
   claim if old @current is some(before)
       and reading.mover == before.mover
-      and before.direction.distance(reading.position, before.reach) > slack {
+      and before.direction.distance(reading.position, before.reach) > tremble {
     result == before and @current is some(after) and after.direction != before.direction
   }
 
@@ -238,7 +238,8 @@ pub fn Splitter.feed(edit self, reading: Reading) -> Stroke? {
   // begins as soon as the record is more than 1.5° from there, except in a cue.
   spec base = if has_new_mover { old @latest.position } else { result?.reach else old @anchor }
   claim if result is not none or old @current is none {
-    (@current is not none) == (reading.mover != :cue and (reading.position - base).abs() > tremble)
+    (@current is not none)
+        == (reading.mover != :cue and (reading.position - base).abs() > measures.tremble)
       and (@current?.origin else @anchor) == base
   }
 
@@ -273,7 +274,7 @@ pub fn Splitter.feed(edit self, reading: Reading) -> Stroke? {
 
 // A stroke that has yet to take its first step, if the record has moved far enough for one.
 fn stroke_toward(reading: Reading, origin: Int, start: Reading, number: Int) -> Stroke? {
-  if reading.mover == :cue or (reading.position - origin).abs() <= slack { return none }
+  if reading.mover == :cue or (reading.position - origin).abs() <= tremble { return none }
   Stroke {
     direction: if reading.position > origin { :forward } else { :back },
     mover: reading.mover,
@@ -283,6 +284,6 @@ fn stroke_toward(reading: Reading, origin: Int, start: Reading, number: Int) -> 
     end: start,
     origin,
     reach: start.position,
-    headway: reading,
+    last_gain: reading,
   }
 }

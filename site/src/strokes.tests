@@ -68,9 +68,9 @@ test "a stroke rests after half a second with no gain, even if the hand trembles
   expect outline([:move(20), :wait(230), :move(1), :wait(250), :move(20)]) == [(21, 0), (20, 0)]
 }
 
-test "a stop partway is a pause, but one at the turn isn't" {
+test "a stop partway counts, but a wait at the turn doesn't" {
   strokes = split([:move(20), :wait(200), :move(-10), :wait(80), :move(-5), :wait(79), :move(-5)])
-  expect strokes.map(stroke => stroke.pauses) == [0, 1]
+  expect strokes.map(stroke => stroke.stops) == [0, 1]
 }
 
 test "letting go ends a stroke, and a cue makes none" {
@@ -109,7 +109,7 @@ test "every clear move is in a stroke that goes its way" (steps: List<Step>) {
   strokes = split(steps)
   for i in 1..readings.size {
     moved = readings[i].position - readings[i - 1].position
-    if moved.abs() <= 2 * slack or readings[i].mover == :cue { continue }
+    if moved.abs() <= 2 * tremble or readings[i].mover == :cue { continue }
     way = if moved > 0 { Direction.forward } else { :back }
     expect strokes.any(stroke => stroke.first < i <= stroke.last and stroke.direction == way)
   }
@@ -144,18 +144,18 @@ test "a stroke's time includes its stops, but no wait before it or at its far en
 
 // The hand strides on to a new place, and then creeps up to 1.5° past it while some time goes by.
 // Distances are in half degrees, so that many places are exactly 5° from an end.
-data Leg { stride: Stride, creep: Creep, wait: Wait }
+data Leg { stride: Stride, creep: Creep, delay: Delay }
 type Stride = Int where 4 <= it <= 14
 type Creep = Int where 0 <= it <= 3
 
-table Wait    | ms: Int {
+table Delay   | ms: Int {
   passing     | 0
   brief       | 79
   just_enough | 80
   long        | 400
 }
 
-test "a stroke's stops are just its waits that begin over 5° from both ends" (
+test "a stroke counts just those of its stops that begin over 5° from both ends" (
   legs: List<Leg>,
   is_push: Bool,
 ) {
@@ -163,18 +163,18 @@ test "a stroke's stops are just its waits that begin over 5° from both ends" (
 
   // The stroke sets out from the far end of another, 20° from where the record was grabbed.
   var readings: List<Reading> = [hand_at(0, 0), hand_at(20, -40 * half)]
-  var time = 20, place = 0, far_end = 0, waits = List<Int>()
+  var time = 20, place = 0, far_end = 0, places = List<Int>()
   for leg in legs {
     place += leg.stride
     far_end = place + leg.creep
     readings.push(hand_at(time + 20, (place - 40) * half))
-    time += 20 + leg.wait.ms
+    time += 20 + leg.delay.ms
     readings.push(hand_at(time, (far_end - 40) * half))
-    if leg.wait.ms >= 80 { waits.push(place) }
+    if leg.delay.ms >= 80 { places.push(place) }
   }
 
-  stops = waits.count(began => began > 10 and far_end - began > 10)
-  expect strokes_of(readings).sum(stroke => stroke.pauses) == stops
+  stops = places.count(began => began > 10 and far_end - began > 10)
+  expect strokes_of(readings).sum(stroke => stroke.stops) == stops
 }
 
 type Sweep = Int where 15 <= it <= 170
@@ -187,7 +187,7 @@ test "easing in and out is never a stop" (degrees: Sweep, stroke_ms: StrokeMs, g
     readings.push(hand_at(time, eased_angle(degrees, stroke_ms, time)))
   }
 
-  expect strokes_of(readings).map(stroke => stroke.pauses) == [0, 0]
+  expect strokes_of(readings).map(stroke => stroke.stops) == [0, 0]
 }
 
 // The stops in a push that's brisk at both ends, and goes through its middle at a steady speed.
@@ -198,7 +198,7 @@ fn stops_at_speed(degrees_a_second: Int) -> Int {
   }
 
   readings.push(hand_at(140, 60 * degree))
-  strokes_of(readings).sum(stroke => stroke.pauses)
+  strokes_of(readings).sum(stroke => stroke.stops)
 }
 
 test "a crawl through the middle is a stop, up to 18.75° a second" {

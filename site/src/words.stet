@@ -61,8 +61,8 @@ pub table demand(condition: Condition) -> Text {
   :cuts_at_least(count)   => "{count} or more cuts"
   :closes(count)          => "{count.with_noun("cut", "cuts")}, counting a late close"
   :closes_at_least(count) => "{count} or more cuts, counting a late close"
-  :smooth                 => "no stops"
-  :paused                 => "stops partway"
+  :no_stops               => "no stops"
+  :stops_partway          => "stops partway"
   :heard                  => "is heard"
   :silent                 => "is silent"
   :quick                  => "{scratches.quick_ms} ms at most"
@@ -78,8 +78,8 @@ pub table shortfall(condition: Condition, stroke: Stroke) -> Text {
   :starts_closed                    | _ => "was open"
   :cuts(_) or :cuts_at_least(_)     | _ => "had {stroke.cuts}"
   :closes(_) or :closes_at_least(_) | _ => "had {cuts_and_late_close(stroke)}"
-  :smooth                           | _ => "had {stroke.pauses}"
-  :paused or :heard                 | _ => "missed"
+  :no_stops                         | _ => "had {stroke.stops}"
+  :stops_partway or :heard          | _ => "missed"
   :silent                           | _ => "was heard"
   :quick                            | _ => "took {stroke.moving_ms()}"
 }

@@ -52,7 +52,7 @@ proof fn nothing_is_past_the_furthest(way: Direction, readings: [Reading]) {
 proof fn a_gain_is_near_the_front(way: Direction, readings: [Reading]) {
   require readings.size >= 2 and along(way, readings[0].position) < along(way, readings[1].position)
 
-  spec gain = latest_gain(way, readings)
+  spec gain = last_gain(way, readings)
   spec place = along(way, readings[gain].position)
   claim place <= furthest(way, readings) <= place + tremble
   claim every i in 0..gain { along(way, readings[i].position) < place }
@@ -60,7 +60,7 @@ proof fn a_gain_is_near_the_front(way: Direction, readings: [Reading]) {
   if readings.size > 2 { a_gain_is_near_the_front(way, readings[..readings.size - 1]) }
 }
 
-// As a stroke goes further, a wait can only go from being not yet partway to being partway.
+// As a stroke goes further, a stop can only go from being not yet partway to being partway.
 pub proof fn going_further(
   way: Direction,
   origin: Int,
@@ -86,12 +86,12 @@ pub proof fn going_further(
   }
 }
 
-proof fn each_wait_lingered(way: Direction, readings: [Reading]) {
-  claim every place in waits(way, readings) { lingers_at(way, place, readings) }
+proof fn each_stop_lingered(way: Direction, readings: [Reading]) {
+  claim every place in stops_in(way, readings) { lingers_at(way, place, readings) }
 
   if readings.size > 2 {
     spec earlier = readings[..readings.size - 1]
-    each_wait_lingered(way, earlier)
+    each_stop_lingered(way, earlier)
     stays_near_the_gain(way, earlier)
   }
 }
@@ -99,7 +99,7 @@ proof fn each_wait_lingered(way: Direction, readings: [Reading]) {
 proof fn stays_near_the_gain(way: Direction, readings: [Reading]) {
   require readings.size >= 2
 
-  spec gain = latest_gain(way, readings)
+  spec gain = last_gain(way, readings)
   claim every i in gain..readings.size {
     along(way, readings[i].position) - along(way, readings[gain].position) <= tremble
   }
@@ -107,10 +107,10 @@ proof fn stays_near_the_gain(way: Direction, readings: [Reading]) {
   if readings.size > 2 { stays_near_the_gain(way, readings[..readings.size - 1]) }
 }
 
-proof fn waits_move_on(way: Direction, readings: [Reading]) {
-  spec places = waits(way, readings)
+proof fn stops_move_on(way: Direction, readings: [Reading]) {
+  spec places = stops_in(way, readings)
   claim every place in places {
-    along(way, readings[latest_gain(way, readings)].position) - along(way, place) > tremble
+    along(way, readings[last_gain(way, readings)].position) - along(way, place) > tremble
   }
 
   claim every later in 0..places.size {
@@ -119,20 +119,20 @@ proof fn waits_move_on(way: Direction, readings: [Reading]) {
     }
   }
 
-  if readings.size > 2 { waits_move_on(way, readings[..readings.size - 1]) }
+  if readings.size > 2 { stops_move_on(way, readings[..readings.size - 1]) }
 }
 
-// The gain before a standstill is still the latest, or else it has been listed as a wait.
-proof fn standing_still_is_a_wait(way: Direction, readings: [Reading], from: Int, to: Int) {
+// The gain before a standstill is still the last, or else it has been listed as a stop.
+proof fn standing_still_is_a_stop(way: Direction, readings: [Reading], from: Int, to: Int) {
   require is_in_time_order(readings) and 1 <= from < to < readings.size
   require readings[to].time - readings[from].time >= shortest_stop_ms
   require every i in from..=to { readings[i].position == readings[from].position }
 
-  spec gain = latest_gain(way, readings[..from + 1])
-  claim latest_gain(way, readings) == gain or waits(way, readings).has(readings[gain].position)
+  spec gain = last_gain(way, readings[..from + 1])
+  claim last_gain(way, readings) == gain or stops_in(way, readings).has(readings[gain].position)
 
   if readings.size > to + 1 {
-    standing_still_is_a_wait(way, readings[..readings.size - 1], from, to)
+    standing_still_is_a_stop(way, readings[..readings.size - 1], from, to)
   }
 }
 
