@@ -45,22 +45,27 @@ pub type Deck {
 }
   claim @splitter.latest.position == @platter.position
   claim measures.is_in_time_order(@splitter.history)
-  claim if @previous is some(stroke) { strokes.is_true_to(stroke, @splitter.history) }
-  claim if @previous is some(stroke) { was_caught(stroke, @splitter.history) }
   claim @inputs.size == @splitter.history.size
   claim if @inputs.last() is some(:cue(_)) { @platter.target() is not none }
   claim if @splitter.current is some(stroke) { has_no_cue(@inputs, stroke.first, stroke.last) }
+  claim if @previous is some(stroke) { strokes.is_true_to(stroke, @splitter.history) }
+  claim if @previous is some(stroke) { was_caught(stroke, @splitter.history) }
+  claim if @previous is some(stroke) { has_no_spin_since(stroke, @splitter.history) }
   claim if @previous is some(stroke) { has_no_cue(@inputs, stroke.first, @inputs.size - 1) }
+
+// A hand was on the record as the stroke ended.
+spec fn was_caught(stroke: Stroke, history: [Reading]) -> Bool {
+  history.get(stroke.last + 1)?.mover == Mover.hand
+}
 
 // Nobody asked for a cue at reading `from`, or after it and before reading `to`.
 spec fn has_no_cue(inputs: [Input], from: Int, to: Int) -> Bool {
   every i in from..to { inputs.get(i) is not some(:cue(_)) }
 }
 
-// A hand was on the record as the stroke ended, and the record hasn't been cued since.
-spec fn was_caught(stroke: Stroke, history: [Reading]) -> Bool {
-  history.get(stroke.last + 1)?.mover == Mover.hand
-    and every i in stroke.last + 1..history.size { history[i].mover != :cue }
+// No cue has been spinning the record at any reading after the stroke.
+spec fn has_no_spin_since(stroke: Stroke, history: [Reading]) -> Bool {
+  every i in stroke.last + 1..history.size { history[i].mover != :cue }
 }
 
 pub fn Deck.new() -> Deck { Deck {} }
@@ -86,49 +91,34 @@ spec fn is_changing_hands(deck: Deck) -> Bool {
 }
 
 // Lets time pass until `time`, and then takes the input. One that arrives late counts as now.
+// Each "Rule" here is one of README.md's, and the claims below it are the deck's part in it.
 pub fn Deck.take_input(edit self, time: Int, input: Input) -> Outcome {
-  // Every move of the fader reaches the strokes, and nothing else opens or closes it.
-  claim @splitter.history == old @splitter.history + [result.reading]
-  claim result.reading.is_open == if input is :fader(is_open) { is_open } else { old @is_open() }
-  claim result.reading.position == @platter.position
-  claim result.reading.time == max(time, old @time())
-
-  // A held record goes just where the hand drags it.
+  spec was_held = old @platter.is_held()
+  spec was_cued = old @platter.target() is not none
+  spec is_takeover = was_held and not was_cued and input is :grab(_)
   spec dragged = match (old @platter.hand(), input) {
     (some(from), :drag(to)) => groove.shortest_way(from, to)
     else => 0
   }
 
-  claim if old @platter.drive is :held(_) { @platter.position == old @platter.position + dragged }
+  // Every rule goes by the readings, and each input makes one. The fader moves only when told to.
+  claim @inputs == old @inputs + [input]
+  claim @splitter.history == old @splitter.history + [result.reading]
+  claim result.reading.time == max(time, old @time())
+  claim result.reading.position == @platter.position
+  claim result.reading.is_open == if input is :fader(is_open) { is_open } else { old @is_open() }
 
+  // Rule: Only your hand's own movement, or a cue, turns a record that you're holding.
+  claim @platter.is_held() == (input is :grab(_) or (was_held and input != :let_go))
+  claim if old @platter.drive is :held(_) { @platter.position == old @platter.position + dragged }
   claim @platter.hand() == match input {
     :grab(hand) => some(hand)
-    :drag(hand) if old @platter.is_held() => some(hand)
+    :drag(hand) if was_held => some(hand)
     :let_go => none
     else => old @platter.hand()
   }
 
-  // A cue is always taken, and heads for its angle until it lands, unless it's grabbed or replaced.
-  claim if input is :cue(angle) {
-    @platter.target() is some(target) and groove.angle_of(target) == angle
-  } else {
-    @platter.target() is none or @platter.target() == old @platter.target()
-  }
-
-  // It lands exactly there. Only the motor or this input's drag can have moved it since.
-  claim if old @platter.target() is some(target)
-      and @platter.target() is none
-      and input is not :grab(_) {
-    if old @platter.is_held() {
-      @platter.position == target + dragged
-    } else if old @platter.is_motor_on {
-      any ran in 0..@time() - old @time() { platter.has_run_from(@platter, target, ran) }
-    } else {
-      @platter.position == target
-    }
-  }
-
-  // A record that's let go is the motor's, which pulls it up for as long as it's left alone.
+  // Rule: Letting go allows the motor to pull the record back up.
   claim @platter.is_motor_on
     == if input is :motor(is_on) { is_on } else { old @platter.is_motor_on }
   claim if old @platter.drive is :held(_) and input == :let_go { @platter.drive == :free }
@@ -137,22 +127,34 @@ pub fn Deck.take_input(edit self, time: Int, input: Input) -> Outcome {
       and platter.is_pulled_up(old @platter.speed, @platter.speed, @time() - old @time())
   }
 
-  claim if result.finished is some(stroke) { strokes.is_true_to(stroke, @splitter.history) }
+  // Rule: A cue that finishes lands exactly on the start of its sound.
+  // It's always taken, and heads for its angle until it lands, unless it's grabbed or replaced.
+  claim if input is :cue(angle) {
+    @platter.target() is some(target) and groove.angle_of(target) == angle
+  } else {
+    @platter.target() is none or @platter.target() == old @platter.target()
+  }
 
-  // The record is in a hand from a grab until a release. Its motion is then the hand's, unless it's
-  // being cued.
-  spec was_held = old @platter.is_held()
-  spec was_cued = old @platter.target() is not none
-  spec is_takeover = was_held and not was_cued and input is :grab(_)
-  claim @platter.is_held() == (input is :grab(_) or (was_held and input != :let_go))
+  // Only the motor or this input's drag can have moved it since it landed.
+  claim if old @platter.target() is some(target)
+      and @platter.target() is none
+      and input is not :grab(_) {
+    if was_held {
+      @platter.position == target + dragged
+    } else if old @platter.is_motor_on {
+      any ran in 0..@time() - old @time() { platter.has_run_from(@platter, target, ran) }
+    } else {
+      @platter.position == target
+    }
+  }
+
+  // Rule: A stroke ends at a turn, a rest, a grab, a release or a cue, and at no other time.
+  // The last three change the next reading's mover, so the stroke comes out one input later.
+  claim (result.reading.mover == :cue) == was_cued
   claim if not is_takeover {
     (result.reading.mover == :hand) == (was_held and not was_cued)
   }
 
-  claim (result.reading.mover == :cue) == was_cued
-
-  // A grab, a release or a cue ends a stroke, which is handed over with the next input at the
-  // latest. Otherwise only a rest or a turn does.
   claim if @splitter.current is not none {
     is_changing_hands(self) == (input is :grab(_) | :cue(_) or (was_held and input == :let_go))
   }
@@ -166,39 +168,44 @@ pub fn Deck.take_input(edit self, time: Int, input: Input) -> Outcome {
 
   claim if result.finished is not none { result.finished == old @splitter.current }
 
-  // An attempt is made of the last two strokes to finish, whenever those are a pair and the first
-  // was caught.
-  claim if old @previous is some(out) and result.finished is some(back) {
-    (result.attempt is not none) == scratches.are_a_pair(out, back)
-  }
+  // Rule: A stroke's cut count is exactly the closures within it.
+  // Rule: A stroke's stops, its speed and whether it was heard are what its readings show.
+  claim if result.finished is some(stroke) { strokes.is_true_to(stroke, @splitter.history) }
 
+  // Rule: A scratch is named only when its strokes and cuts fit.
+  // An attempt is the last two strokes to finish, whenever they're a pair and the first was caught.
   claim @previous == match result.reading.mover {
     :hand => if result.finished is none { old @previous } else { result.finished }
     :deck => if result.finished is none { old @previous } else { none }
     :cue => none
   }
 
+  claim if old @previous is some(out) and result.finished is some(back) {
+    (result.attempt is not none) == scratches.are_a_pair(out, back)
+  }
+
   claim if result.attempt is some(attempt) {
     old @previous == attempt.out
       and result.finished == attempt.back
       and strokes.is_true_to(attempt.out, @splitter.history)
+      and was_caught(attempt.out, old @splitter.history)
       and attempt.out.last <= attempt.back.first
       and attempt.back.last == (old @splitter.history).size - 1
   }
 
-  // Nobody is credited with pulling back a stroke that was over before their hand was on the
-  // record, or one that the record has since been cued away from.
-  claim if result.attempt is some(attempt) { was_caught(attempt.out, old @splitter.history) }
-
-  // Held or not, no cue comes between the start of a scratch and the end of its pull, and no step
-  // in which a cue was spinning the record is in any stroke.
-  claim @inputs == old @inputs + [input]
+  // Rule: No cue comes between the start of a scratch and the end of its pull.
+  // Both halves are needed. `has_no_cue` goes by the inputs, so it can't see the spin of a cue
+  // that was asked for earlier. `has_no_spin_since` goes by the readings, so it can't see a cue
+  // that left no spin in them, as one with no distance to go might.
   claim if result.attempt is some(attempt) {
     has_no_cue(@inputs, attempt.out.first, attempt.back.last)
+      and has_no_spin_since(attempt.out, old @splitter.history)
   }
 
+  // No step of a spin is in a stroke, so no closure in one is a cut.
   claim if was_cued { @splitter.current is none }
 
+  // Rule: Until the drill ends, a mark isn't Missed while a try could take it.
   // A try is under way from its time until it's handed over, so none ever comes unforeseen.
   claim if result.attempt?.try_time() is some(heard_at) { old @try_under_way() == heard_at }
   claim if @try_under_way() is some(heard_at) {

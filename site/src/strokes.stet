@@ -193,45 +193,23 @@ pub type Splitter {
 
 pub fn Splitter.new() -> Splitter { Splitter {} }
 
-// Takes the next reading. If that ends a stroke, it's returned.
+// Takes the next reading. If that ends a stroke, it's returned. Each "Rule" is one of README.md's.
 pub fn Splitter.feed(edit self, reading: Reading) -> Stroke? {
   claim @history == old @history + [reading]
-  claim if result is some(stroke) { is_true_to(stroke, @history) and stroke == old @current }
 
-  // No cut is counted twice, since a new stroke takes no step that an earlier one could have.
-  claim if @current is some(stroke) and (result is not none or old @current is none) {
-    stroke.first == old @latest_number
-  }
-
-  // No cut is lost, since a stroke either goes on or is returned.
-  claim if result is none and old @current is some(before) {
-    @current is some(after)
-      and (after.first, after.origin, after.direction)
-        == (before.first, before.origin, before.direction)
-  }
-
-  // A stroke that goes on loses no cut and nothing that was heard.
-  claim if result is none and old @current is some(before) and @current is some(after) {
-    after.cuts >= before.cuts and after.heard >= before.heard
-  }
-
-  // It's first heard now, unless it had been already.
-  claim if @current?.heard_at is some(time) {
-    time == reading.time or (result is none and old @current?.heard_at == time)
-  }
-
-  // A change of direction ends the stroke, and begins one the other way.
-  claim if old @current is some(before)
-      and reading.mover == before.mover
-      and before.direction.distance(reading.position, before.reach) > tremble {
-    result == before and @current is some(after) and after.direction != before.direction
-  }
-
-  // A stroke ends at a rest, a turn or a change of mover, and at no other time.
+  // Rule: A stroke ends at a turn, a rest, a grab, a release or a cue, and at no other time.
+  // The last three are each a change of mover.
   spec has_new_mover = reading.mover != old @latest.mover
   claim if old @current is some(before) {
     (result is not none)
       == (has_new_mover or rests_or_turns(before, old @history, reading.position))
+  }
+
+  // A turn also begins a stroke the other way.
+  claim if old @current is some(before)
+      and reading.mover == before.mover
+      and before.direction.distance(reading.position, before.reach) > tremble {
+    result == before and @current is some(after) and after.direction != before.direction
   }
 
   // The next sets out from the far end of the last, or from where its own mover took over. It
@@ -243,10 +221,34 @@ pub fn Splitter.feed(edit self, reading: Reading) -> Stroke? {
       and (@current?.origin else @anchor) == base
   }
 
-  // Nobody's clear move is lost, or taken for one the other way.
+  // So nobody's clear move is lost, or taken for one the other way.
   spec moved = reading.position - old @latest.position
   claim if moved.abs() > 3 * groove.degree and reading.mover != :cue {
     @current is some(stroke) and (stroke.direction == :forward) == (moved > 0)
+  }
+
+  // Rule: A stroke's cut count is exactly the closures within it.
+  // Rule: A stroke's stops, its speed and whether it was heard are what its readings show.
+  claim if result is some(stroke) { is_true_to(stroke, @history) and stroke == old @current }
+
+  // Nothing is counted twice, since a new stroke takes no step that an earlier one could have.
+  claim if @current is some(stroke) and (result is not none or old @current is none) {
+    stroke.first == old @latest_number
+  }
+
+  // Nothing is lost, since a stroke that isn't returned goes on, with its cuts and what was heard.
+  claim if result is none and old @current is some(before) {
+    @current is some(after)
+      and (after.first, after.origin, after.direction)
+        == (before.first, before.origin, before.direction)
+      and after.cuts >= before.cuts
+      and after.heard >= before.heard
+  }
+
+  // Rule: Until the drill ends, a mark isn't Missed while a try could take it.
+  // A stroke is first heard now, unless it had been already, so a try's time is never backdated.
+  claim if @current?.heard_at is some(time) {
+    time == reading.time or (result is none and old @current?.heard_at == time)
   }
 
   finished = if @current is some(stroke) and not stroke.goes_on(reading) { @current } else { none }
