@@ -152,16 +152,16 @@ pub fn free_the_record(stamp: F64) {
   if @hand is some(who) { let_go(who, stamp) }
 }
 
-pub fn start_duck(phrases: [Scratch], stamp: F64) {
+pub fn start_duck(program: [Scratch], stamp: F64) {
   // This comes first, since letting go of the record could end a try, and so finish the drill.
   practice.abandon()
   free_the_record(stamp)
   take_over(stamp, :wait)
   @shared.give_duck(
     if @has_beat {
-      routines.perform_on_beat(phrases, @deck.time(), @timing)
+      routines.perform_on_beat(program, @deck.time(), @timing)
     } else {
-      routines.perform(phrases, @deck.time(), @timing.tempo)
+      routines.perform(program, @deck.time(), @timing.tempo)
     }
   )
   @hand = Hand.duck

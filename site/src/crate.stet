@@ -2,16 +2,12 @@
 import icons { Icon }
 import ./booth
 import ./records { Record }
-import ./scratches { Scratch }
-
-pub const ducks_set: List<Scratch> = [
-  :baby, :stab, :chirp, :tear, :orbit, :transformer, :scribble, :double_orbit, :crab, :drop,
-]
+import ./routines
 
 fn toggle_set(stamp: F64) {
   if booth.is_duck_playing { return booth.stop_duck() }
   booth.switch_beat(true)
-  booth.start_duck(ducks_set, stamp)
+  booth.start_duck(routines.ducks_set, stamp)
 }
 
 pub view Crate() {

@@ -20,7 +20,7 @@ test "the duck plays its set over the beat, and leaves the beat on for the playe
   tab.set_frame_rate(10)
   tab.click("Let the duck play")
   var called = List<Text>()
-  for _ in ducks_set {
+  for _ in routines.ducks_set {
     wait(2400ms)
     called.push(names(tab).last()?.cut_text(" ×").0 else "nothing")
     expect tab.count(css(".checklist .missed")) == 0

@@ -8,6 +8,11 @@ import ./records { Band }
 import ./scratches { Scratch }
 import ./tape { Tape }
 
+// What "Let the duck play" performs.
+pub const ducks_set: List<Scratch> = [
+  :baby, :stab, :chirp, :tear, :orbit, :transformer, :scribble, :double_orbit, :crab, :drop,
+]
+
 // The routines are written in ticks, which are equal parts of a beat.
 const ticks_per_beat = 24
 
@@ -17,39 +22,65 @@ const phrase_ticks = pulse.beats_per_bar * ticks_per_beat
 const scratching_ticks = 3 * ticks_per_beat
 const cueing_ms = 450
 
-pub const step_ms = 5
+// The duck's foot comes down this long before the cueing is up. A grab would cut the cue short,
+// but by then it has had the 300 ms that the longest takes.
+const poised_ms = 100
+
+// Each sound begins with 6° of silence. The duck cues to the middle of that, so it turns round
+// clear of the sound and of the one before.
+const into_silence = 3 * degree
+
+// Each half of a torn stroke takes this share of its time. What's left between them is 90 ms at the
+// fastest tempo, which is long enough for a stop.
+const torn_share = 0.38
+
+// A hurried pull ends this much early, so that the record is still when it's let go again.
 const settling_ms = 130
+
+pub const step_ms = 5
 const home = 270 * degree
 
 pub data Move { time: Int, input: Input }
 
+type Pace = smooth | torn | hurried
+
+// The record goes forward by a push, or else as far as the motor takes it.
+type WayOut = push(degrees: Int, pace: Pace) | run
+
 // `flips` are when the fader moves. Each is a percentage of a stroke, so the pull starts at 100.
-data Figure { band: Band, degrees: Int, stroke_ticks: Int, starts_open: Bool, flips: List<Int> }
+data Figure {
+  band: Band,
+  stroke_ticks: Int,
+  out: WayOut,
+  pull: Pace,
+  starts_open: Bool,
+  flips: List<Int>,
+}
 
 fn Figure.new(
   band: Band,
-  degrees: Int,
   stroke_ticks: Int,
+  out: WayOut,
+  pull: Pace,
   starts_open: Bool = true,
   take flips: List<Int> = [],
 ) -> Figure {
-  Figure { band, degrees, stroke_ticks, starts_open, flips }
+  Figure { band, stroke_ticks, out, pull, starts_open, flips }
 }
 
-// A drop has no degrees of its own, since it goes as far as the motor takes it.
 table figure_of(scratch: Scratch, tempo: Tempo) -> Figure {
-  :scribble     | _ => Figure(:vowel, 22, scribble_ticks(tempo))
-  :baby         | _ => Figure(:quack, 52, 12)
-  :tear         | _ => Figure(:vowel, 90, 18)
-  :clover       | _ => Figure(:chatter, 80, 18)
-  :stab         | _ => Figure(:quack, 56, 12, starts_open: false, flips: [20, 80])
-  :chirp        | _ => Figure(:quack, 52, 12, flips: [70, 130])
-  :drop         | _ => Figure(:quack, 0, 18, flips: [85, 199])
-  :flare        | _ => Figure(:splash, 64, 12, flips: [42, 60])
-  :orbit        | _ => Figure(:vowel, 70, 12, flips: [42, 60, 142, 160])
-  :double_orbit | _ => Figure(:vowel, 100, 18, flips: [30, 41, 59, 70, 130, 141, 159, 170])
-  :transformer  | _ => Figure(:vowel, 100, 18, starts_open: false, flips: [20, 42, 58, 80, 120, 142, 158, 180])
-  :crab         | _ => Figure(:vowel, 100, 18, flips: [24, 31, 39, 46, 54, 61, 69, 76])
+  :scribble     | _ => Figure(:vowel, scribble_ticks(tempo), :push(22, :smooth), :smooth)
+  :baby         | _ => Figure(:quack, 12, :push(52, :smooth), :smooth)
+  :tear         | _ => Figure(:vowel, 18, :push(90, :smooth), :torn)
+  :clover       | _ => Figure(:chatter, 18, :push(80, :torn), :torn)
+  :stab         | _ => Figure(:quack, 12, :push(56, :smooth), :smooth, starts_open: false, flips: [20, 80])
+  :chirp        | _ => Figure(:quack, 12, :push(52, :smooth), :smooth, flips: [70, 130])
+  :drop         | _ => Figure(:quack, 18, :run, :hurried, flips: [85, 199])
+  :flare        | _ => Figure(:splash, 12, :push(64, :smooth), :smooth, flips: [42, 60])
+  :orbit        | _ => Figure(:vowel, 12, :push(70, :smooth), :smooth, flips: [42, 60, 142, 160])
+  :double_orbit | _ => Figure(:vowel, 18, :push(100, :smooth), :smooth, flips: [30, 41, 59, 70, 130, 141, 159, 170])
+  :transformer  | _ => Figure(:vowel, 18, :push(100, :smooth), :smooth, starts_open: false, flips: [20, 42, 58, 80, 120, 142, 158, 180])
+  :crab         | _ => Figure(:vowel, 18, :push(100, :smooth), :smooth, flips: [24, 31, 39, 46, 54, 61, 69, 76])
 }
 
 fn ms_of(ticks: Int, tempo: Tempo) -> Int {
@@ -61,24 +92,29 @@ fn scribble_ticks(tempo: Tempo) -> Int {
   if ms_of(3, tempo) <= scratches.quick_ms { 3 } else { 2 }
 }
 
-// How far the motor takes a record that was still. It loses 80 ms in getting up to speed.
-fn run_length(ms: Int) -> Int { (ms - 80) * groove.samples_per_ms }
+// One bar of a scratch, which sets off this long after the cue is asked for.
+data Phrase { scratch: Scratch, start_ms: Int = cueing_ms }
 
-pub fn perform(phrases: [Scratch], start_time: Int, tempo: Tempo) -> List<Move> {
-  moves_of(phrases, start_time, tempo, _ => 0)
+pub fn perform(program: [Scratch], start_time: Int, tempo: Tempo) -> List<Move> {
+  moves_for(program.map(scratch => Phrase { scratch }), start_time, tempo)
 }
 
 // The duck waits for the first beat that leaves it time to cue. A drill goes by when a try is first
 // heard, so that's what falls on the beat, and the duck sets off a little before.
-pub fn perform_on_beat(phrases: [Scratch], now: Int, timing: Pulse) -> List<Move> {
+pub fn perform_on_beat(program: [Scratch], now: Int, timing: Pulse) -> List<Move> {
   start_time = timing.time_of(timing.next_beat(now + cueing_ms)) - cueing_ms
-  moves_of(phrases, start_time, timing.tempo, scratch => ms_until_heard(scratch, timing.tempo))
+  phrases = program.map(scratch => Phrase {
+    scratch,
+    start_ms: cueing_ms - ms_until_heard(scratch, timing.tempo),
+  })
+
+  moves_for(phrases, start_time, timing.tempo)
 }
 
 // How long the duck takes from setting off to being heard, which it finds on a deck of its own.
 fn ms_until_heard(scratch: Scratch, tempo: Tempo) -> Int {
   var player = Deck()
-  for move in perform([scratch], 0, tempo) {
+  for move in moves_for([Phrase { scratch }], 0, tempo) {
     _ = player.take_input(move.time, move.input)
     if player.try_under_way() is some(heard_at) { return heard_at - cueing_ms }
   }
@@ -86,31 +122,24 @@ fn ms_until_heard(scratch: Scratch, tempo: Tempo) -> Int {
   panic("the duck's {scratch.name} is never heard")
 }
 
-fn moves_of(
-  phrases: [Scratch],
-  start_time: Int,
-  tempo: Tempo,
-  early_ms: fn(Scratch) -> Int,
-) -> List<Move> {
+fn moves_for(phrases: [Phrase], start_time: Int, tempo: Tempo) -> List<Move> {
   var moves = List<Move>()
-  for index, scratch in phrases {
-    time = start_time + ms_of(index * phrase_ticks, tempo)
-    add_phrase(edit moves, scratch, time, tempo, cueing_ms - early_ms(scratch))
+  for index, phrase in phrases {
+    add_phrase(edit moves, phrase, start_time + ms_of(index * phrase_ticks, tempo), tempo)
   }
 
   moves.sort_by(move => move.time)
   moves
 }
 
-// The scratching sets off `start_ms` into the phrase.
-fn add_phrase(edit moves: List<Move>, scratch: Scratch, time: Int, tempo: Tempo, start_ms: Int) {
-  figure = figure_of(scratch, tempo)
+fn add_phrase(edit moves: List<Move>, phrase: Phrase, time: Int, tempo: Tempo) {
+  (figure, start_ms) = (figure_of(phrase.scratch, tempo), phrase.start_ms)
   (phrase_ms, scratching_ms) = (ms_of(phrase_ticks, tempo), ms_of(scratching_ticks, tempo))
-  add(edit moves, time, [:fader(false), :motor(false), :cue(figure.band.start() + 3 * degree)])
-  add(edit moves, time + min(cueing_ms - 100, start_ms), [
+  add(edit moves, time, [:fader(false), :motor(false), :cue(figure.band.start() + into_silence)])
+  add(edit moves, time + min(cueing_ms - poised_ms, start_ms), [
     :grab(home),
     :fader(figure.starts_open),
-    :motor(scratch == :drop),
+    :motor(figure.out == :run),
   ])
   for elapsed in 0..phrase_ms by step_ms {
     if not (start_ms < elapsed <= start_ms + scratching_ms) {
@@ -120,7 +149,7 @@ fn add_phrase(edit moves: List<Move>, scratch: Scratch, time: Int, tempo: Tempo,
 
   for tick in 0..scratching_ticks by 2 * figure.stroke_ticks {
     (start, end) = (ms_of(tick, tempo), ms_of(tick + 2 * figure.stroke_ticks, tempo))
-    add_figure(edit moves, scratch, figure, time + start_ms + start, (end - start) / 2)
+    add_figure(edit moves, figure, time + start_ms + start, (end - start) / 2)
   }
 
   add(edit moves, time + phrase_ms - step_ms, [:motor(false), :let_go, :wait])
@@ -130,28 +159,23 @@ fn add(edit moves: List<Move>, time: Int, inputs: [Input]) {
   for input in inputs { moves.push(Move { time, input }) }
 }
 
-// The push and the pull take `ms` each.
-fn add_figure(edit moves: List<Move>, scratch: Scratch, figure: Figure, time: Int, ms: Int) {
-  length = if scratch == :drop { run_length(ms) } else { figure.degrees * degree }
-  for step in 1..=ms.ceil_div(step_ms) {
-    elapsed = min(step * step_ms, ms)
-    progress = F64(elapsed) / F64(ms)
-    out = travel(length, progress, scratch == :clover)
-
-    // A drop is pulled back early, so that the record is still when it's let go again.
-    back = travel(
-      length,
-      if scratch == :drop { F64(elapsed) / F64(ms - settling_ms) } else { progress },
-      scratch is :tear | :clover,
-    )
-    add(edit moves, time + elapsed, [if scratch == :drop { :wait } else { to(out) }])
-    add(edit moves, time + ms + elapsed, [to(length - back)])
+// The way out and the pull take `ms` each.
+fn add_figure(edit moves: List<Move>, figure: Figure, time: Int, ms: Int) {
+  steps = List.filled_by(ms.ceil_div(step_ms), step => min((step + 1) * step_ms, ms))
+  length = figure.out.length(ms)
+  match figure.out {
+    :push(_, pace) => for elapsed in steps {
+      add(edit moves, time + elapsed, [to(pace.travel(length, elapsed, ms))])
+    }
+    :run => {
+      add(edit moves, time, [:let_go])
+      for elapsed in steps { add(edit moves, time + elapsed, [:wait]) }
+      add(edit moves, time + ms, [:grab(groove.angle_of(home + length))])
+    }
   }
 
-  // In a drop, it's the motor that takes the record forward.
-  if scratch == :drop {
-    add(edit moves, time, [:let_go])
-    add(edit moves, time + ms, [:grab(groove.angle_of(home + length))])
+  for elapsed in steps {
+    add(edit moves, time + ms + elapsed, [to(length - figure.pull.travel(length, elapsed, ms))])
   }
 
   for index, percent in figure.flips {
@@ -159,14 +183,23 @@ fn add_figure(edit moves: List<Move>, scratch: Scratch, figure: Figure, time: In
   }
 }
 
+// The motor loses 80 ms in getting a still record up to speed.
+table WayOut.length(self, ms: Int) -> Int {
+  :push(degrees, _) | _ => degrees * degree
+  :run              | _ => (ms - 80) * groove.samples_per_ms
+}
+
 fn to(distance: Int) -> Input { :drag(groove.angle_of(home + distance)) }
 
-// A hand speeds up and slows down smoothly. To tear, it does that twice, with a stop in between.
-fn travel(length: Int, progress: F64, is_torn: Bool) -> Int {
-  share = if is_torn {
-    (ease(progress / 0.38) + ease((progress - 0.62) / 0.38)) / 2.0
-  } else {
-    ease(progress)
+// How far a stroke of `ms` has got. A hand speeds up and slows down smoothly. To tear, it does that
+// twice, with a stop in between.
+fn Pace.travel(self, length: Int, elapsed: Int, ms: Int) -> Int {
+  progress = F64(elapsed) / F64(ms)
+  share = match self {
+    :smooth => ease(progress)
+    :torn =>
+      (ease(progress / torn_share) + ease((progress - (1.0 - torn_share)) / torn_share)) / 2.0
+    :hurried => ease(F64(elapsed) / F64(ms - settling_ms))
   }
 
   (F64(length) * share).round().to_int_clamped()
@@ -174,9 +207,9 @@ fn travel(length: Int, progress: F64, is_torn: Bool) -> Int {
 
 fn ease(progress: F64) -> F64 { (1.0 - (pi * progress.clamp(0.0, 1.0)).cos()) / 2.0 }
 
-// What the chart would show after these phrases, on a deck of their own.
-pub fn rehearse(phrases: [Scratch], tempo: Tempo = pulse.usual_tempo) -> Tape {
+// What the chart would show after these scratches, on a deck of their own.
+pub fn rehearse(program: [Scratch], tempo: Tempo = pulse.usual_tempo) -> Tape {
   var player = Deck(), recording = Tape()
-  for move in perform(phrases, 0, tempo) { recording.add(player.take_input(move.time, move.input)) }
+  for move in perform(program, 0, tempo) { recording.add(player.take_input(move.time, move.input)) }
   recording
 }

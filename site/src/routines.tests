@@ -1,4 +1,3 @@
-import ./crate { ducks_set }
 import ./helpers/drills { all_tempos }
 import ./helpers/moves { attempts_in, in_time_order }
 import ./pulse { Pulse }
