@@ -1,19 +1,14 @@
 // The turntable. Its drawings are centered on the spindle, and angles go clockwise from the top.
-import browser
 import ./booth
 import ./duck
 import ./groove
+import ./pointer
 import ./records { Band }
-import ./touch { Disc, Point, Touch }
 import ./waveform
 
 const needle_degrees = 125.0
 const groove_radius = 146.0
 const loudest_swing = 40.0
-
-// The pointer that last took the record, and how things stood on the screen when it last moved.
-var holder: Touch? = none
-var last_seen = OnScreen {}
 
 fn degrees(position: Int) -> F64 { F64(position) / F64(groove.degree) }
 
@@ -24,59 +19,6 @@ fn polar(angle: F64, radius: F64) -> Text {
 
 // Where a position is printed on the vinyl, so that it's under the needle when it's played.
 fn printed_at(position: Int) -> F64 { needle_degrees - degrees(position) }
-
-fn point_of(event: PointerEvent) -> Point { Point { x: event.client_x, y: event.client_y } }
-
-fn disc_under(event: PointerEvent) -> Disc {
-  (left, top) = (event.client_x - event.x, event.client_y - event.y)
-  center = Point { x: left + event.width / 2.0, y: top + event.height / 2.0 }
-  Disc { center, width: event.width }
-}
-
-// `frame` changes when the window is moved or zoomed, or a toolbar comes or goes.
-data OnScreen { x: F64 = 0.0, y: F64 = 0.0, frame: List<F64> = [] }
-
-fn on_screen(event: PointerEvent) -> OnScreen {
-  mouse = browser.event_of(event.handle)?.as<MouseEvent>() else panic("that's no pointer's event")
-  pinch = window.visual_viewport
-  frame: List<F64> = [
-    F64(window.screen_x),
-    F64(window.screen_y),
-    F64(window.outer_height - window.inner_height),
-    window.device_pixel_ratio,
-    pinch?.scale else 1.0,
-    pinch?.offset_left else 0.0,
-    pinch?.offset_top else 0.0,
-  ]
-  OnScreen { x: mouse.screen_x, y: mouse.screen_y, frame }
-}
-
-fn put_hand_on(event: PointerEvent) {
-  if event.button != 0 or booth.is_held_by_pointer { return }
-  pressed = touch.begin(point_of(event), disc_under(event)) else return
-  @holder = pressed
-  @last_seen = on_screen(event)
-  booth.grab(:pointer(event.id), pressed.hand, event.time_stamp)
-}
-
-fn move_hand(event: PointerEvent) {
-  if booth.hand != booth.Hand.pointer(event.id) { return }
-  edit held = @holder else panic("a pointer holds the record without having pressed it")
-  to = point_of(event)
-
-  // A scroll repeats the pointer's last point, which says nothing of where it is on the screen.
-  if to != held.at {
-    (before, now) = (@last_seen, on_screen(event))
-    if now.frame != before.frame {
-      held.find_again(Point { x: to.x - now.x + before.x, y: to.y - now.y + before.y })
-    }
-
-    @last_seen = now
-  }
-
-  held.move_to(to, disc_under(event))
-  booth.drag(:pointer(event.id), held.hand, event.time_stamp)
-}
 
 pub view Turntable() {
   live turned = degrees(groove.angle_of(booth.position))
@@ -96,10 +38,10 @@ pub view Turntable() {
       viewBox="-230 -230 460 460"
       role="img"
       aria-label="The record"
-      on.pointerdown={put_hand_on(event)}
-      on.pointermove={move_hand(event)}
-      on.pointerup={booth.let_go(:pointer(event.id), event.time_stamp)}
-      on.pointercancel={booth.let_go(:pointer(event.id), event.time_stamp)}
+      on.pointerdown={pointer.press(event)}
+      on.pointermove={pointer.move(event)}
+      on.pointerup={pointer.lift(event)}
+      on.pointercancel={pointer.lift(event)}
       on.contextmenu.prevent={}
     >
       <circle class="spindle" r="5"/>
