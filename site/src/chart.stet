@@ -1,5 +1,6 @@
 // The scrolling chart: the scratches' names, the record's curve, and the strokes with their cuts.
 import ./booth
+import ./cueing
 import ./curve { Curve }
 import ./groove
 import ./pulse
@@ -132,41 +133,17 @@ fn outline(band: Band, pressing: groove.Groove) -> Text {
   path + "H0Z"
 }
 
-// A band's sound, drawn on its side at the height where the curve plays it. A click cues it.
+// A band's sound, drawn on its side at the height where the curve plays it. A tap cues it.
 view Sound(band: Band) {
   live degrees = band.size() / groove.degree
-  var has_cued = false
-
-  // A press, its release and its click make one cue between them.
-  fn cue_once(event: PointerEvent) {
-    if not @has_cued { booth.cue(band, event.time_stamp) }
-    @has_cued = true
-  }
-
-  fn press(event: PointerEvent) {
-    @has_cued = false
-    if event.button == 0 and booth.is_held_by_pointer { cue_once(event) }
-  }
-
-  // A browser makes no click if any other finger has been down, so a finger cues as it lifts. One
-  // that swipes to scroll is canceled, and never lifts.
-  fn release(event: PointerEvent) {
-    if event.touch { cue_once(event) }
-  }
-
-  // A click by the keyboard has a count of 0, and doesn't belong to the last press.
-  fn click(event: PointerEvent) {
-    if event.click_count == 0 or not @has_cued { booth.cue(band, event.time_stamp) }
-    @has_cued = false
-  }
 
   <button
     class="sound plain {band.name}"
     aria-label="Cue {booth.record.sound_name(band)}"
     style.flex-grow={@degrees}
-    on.pointerdown={press(event)}
-    on.pointerup={release(event)}
-    on.click={click(event)}
+    on.pointerdown={cueing.follow_tap(band, :press, event)}
+    on.pointerup={cueing.follow_tap(band, :release, event)}
+    on.click={cueing.follow_tap(band, :click, event)}
   >
     <svg viewBox="0 {-@degrees} 1 {@degrees}" preserveAspectRatio="none" aria-hidden="true">
       <path d={outline(band, booth.pressing)}/>
