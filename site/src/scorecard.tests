@@ -246,6 +246,42 @@ test "the drop's lesson shows what kept a catch from being a drop" {
   expect tab.texts(css(".missed")) == ["✗ starts closed (was open)", "✗ is silent (was heard)"]
 }
 
+fn is_checklist_blank(tab: BrowserTab) -> Bool { tab.count(css(".met, .missed")) == 0 }
+
+test "a drop clears the baby's checklist, and a baby clears the drop's" {
+  set_time_limit(120s)
+  lesson = each("Baby", "Drop")
+  tab = open_tab("/")
+  tab.click(lesson)
+  grab(tab, 0)
+  for _ in 0..2 {
+    scratch_once(tab)
+    wait(600ms)
+    expect remark(tab) == "Baby!" and is_checklist_blank(tab) == (lesson == "Drop")
+    tab.pointer_up()
+    wait(300ms)
+    tab.key_down("space")
+    grab(tab, 60)
+    sweep(tab, [30, 0])
+    wait(600ms)
+    tab.key_up("space")
+    expect remark(tab) == "Drop!" and is_checklist_blank(tab) == (lesson == "Baby")
+  }
+}
+
+// The duck's second run is from 1,350 ms to 1,800.
+test "catching the duck's run clears the drop's checklist, and shows no miss" {
+  set_time_limit(120s)
+  tab = open_still()
+  tab.click("Drop")
+  wait(1600ms)
+  expect tab.count(css(".met")) == 4
+  grab(tab, 90)
+  sweep(tab, [60, 30])
+  wait(600ms)
+  expect remark(tab) == "Your turn." and is_checklist_blank(tab)
+}
+
 test "the duck's demonstration clears the checklist and then fills it, and isn't a try" {
   set_time_limit(120s)
   tab = open_held()
@@ -254,7 +290,7 @@ test "the duck's demonstration clears the checklist and then fills it, and isn't
   expect tab.texts(css(".missed")) == ["✗ no cuts (had 1)"]
   tab.click("Show me")
   wait(200ms)
-  expect remark(tab) == "Watch my foot." and tab.count(css(".met, .missed")) == 0
+  expect remark(tab) == "Watch my foot." and is_checklist_blank(tab)
   wait(2800ms)
   expect remark(tab) == "Your turn." and tab.count(css(".met")) == 6
   expect tab.texts(css(".tries b")) == ["Flare"] and ticked_tiles(tab) == ["Flare ✓ 1"]
