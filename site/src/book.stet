@@ -2,7 +2,6 @@
 import ./booth
 import ./chart
 import ./curve
-import ./deck { Attempt }
 import ./drill
 import ./metronome { Metronome }
 import ./practice
@@ -33,16 +32,6 @@ fn start_drill(stamp: F64) {
 
   // If there isn't room for all of these, the later ones win.
   for id in ["chart", "deck", "drill"] { Window.scroll_into_view(id) }
-}
-
-// A push by hand isn't a try at a drop, and nor is the motor's run a try at anything else. The
-// duck's set has other scratches in it, which aren't tries at this one either.
-fn attempt_at(scratch: Scratch) -> Attempt? {
-  // Only the drop's lesson has anything to say of a catch.
-  call = try if scratch == :drop { scorecard.latest } else { scorecard.latest_try }
-  attempt = call.attempt
-  if call.is_ducks and attempt.scratch != scratch { return none }
-  if attempt.out.mover == scratch.mover() { attempt } else { none }
 }
 
 pub view Book() {
@@ -84,7 +73,7 @@ pub view Picture(drawing: Sketch) {
 }
 
 pub view Lesson() {
-  live attempt = attempt_at(@lesson)
+  live attempt = scorecard.shown_in(@lesson)
 
   <div class="lesson">
     <header>

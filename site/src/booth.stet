@@ -165,7 +165,7 @@ pub fn start_duck(program: [Scratch], stamp: F64) {
     }
   )
   @hand = Hand.duck
-  scorecard.forget_latest()
+  scorecard.forget_calls()
   @stirred_at = @deck.time()
 }
 

@@ -28,10 +28,9 @@ pub data Call { attempt: Attempt, is_ducks: Bool, streak: Int }
 
 live tally = storage.slot("tally", Tally {})
 
-pub var latest: Call? = none
-
-// The latest that was more than a catch, whoever played it.
-pub var latest_try: Call? = none
+// The latest try, whoever played it, and then the latest catch if there has been one since.
+var calls = List<Call>()
+pub live latest = @calls.last()
 
 // The player's own, newest first.
 pub var tries = List<(Attempt, Sketch)>()
@@ -40,10 +39,36 @@ pub live kinds_landed = Scratch.all.count(scratch => times_landed(scratch) > 0)
 
 pub fn times_landed(scratch: Scratch) -> Int { Int(@tally.value.landed.get(scratch.name) else 0) }
 
-pub fn forget_latest() {
-  @latest = none
-  @latest_try = none
+type Effect = fills | clears | leaves
+
+// What an attempt does to a lesson's checklist. It starts alike if its first stroke is of the
+// lesson's kind, which is a run for the Drop and a push for the rest. A catch starts with a run.
+table effect(starts_alike: Bool, is_catch: Bool, is_ducks_other_scratch: Bool) -> Effect {
+  true  | _     | false => :fills
+  true  | _     | true  => :clears
+  false | false | _     => :clears
+  false | true  | _     => :leaves
 }
+
+// The attempt that a lesson ticks off.
+pub fn shown_in(lesson: Scratch) -> Attempt? {
+  for call in reverse @calls {
+    attempt = call.attempt
+    match effect(
+      attempt.out.mover == lesson.mover(),
+      attempt.is_only_a_catch(),
+      call.is_ducks and attempt.scratch != lesson,
+    ) {
+      :fills => return attempt
+      :clears => return none
+      :leaves => {}
+    }
+  }
+
+  none
+}
+
+pub fn forget_calls() { @calls = [] }
 
 pub fn note(played: Played, recording: Tape) {
   attempt = played.outcome.attempt else return
@@ -54,10 +79,10 @@ pub fn note(played: Played, recording: Tape) {
     else => 1
   }
 
-  @latest = Call { attempt, is_ducks, streak }
-  if attempt.is_only_a_catch() { return }
-  @latest_try = @latest
-  if not is_ducks { credit(played, recording) }
+  is_try = not attempt.is_only_a_catch()
+  if is_try { forget_calls() } else { @calls.retain(call => not call.attempt.is_only_a_catch()) }
+  @calls.push(Call { attempt, is_ducks, streak })
+  if is_try and not is_ducks { credit(played, recording) }
 }
 
 // Puts an attempt among the player's tries, and in the tally if it has a name.
