@@ -19,7 +19,8 @@ import ./timekeeper { Timekeeper }
 // frames' would. So frames leave a held record alone until the pointer has been quiet this long.
 const pointer_gap_ms = 24
 
-// The deck stays awake long enough for the last stroke to end, and then stops using the battery.
+// Once it's left alone, the deck stays awake long enough for the last stroke to end, and then stops
+// using the battery.
 const doze_ms = strokes.rest_ms + 300
 
 pub type Hand = pointer(id: Int) | arrows | duck
@@ -46,12 +47,13 @@ pub live position = @deck.platter.position
 pub live is_motor_on = @deck.platter.is_motor_on
 pub live is_duck_playing = @hand == Hand.duck
 pub live is_held_by_pointer = @hand is some(:pointer(_))
-live is_awake = @has_beat or @deck.time() - @stirred_at < doze_ms
+live is_awake = @hand is not none or @has_beat or @deck.time() - @stirred_at < doze_ms
+
+// Something has happened that the chart or the speaker has to hear of, which takes frames.
+fn stir() { @stirred_at = @deck.time() }
 
 fn take_input(time: Int, input: Input) {
-  before = @position
   pass_on(@shared.take_input(if @is_duck_playing { :duck } else { :player }, time, input))
-  if input != :wait or @position != before { @stirred_at = @deck.time() }
 }
 
 fn pass_on(played: Played) {
@@ -59,7 +61,7 @@ fn pass_on(played: Played) {
   @recent.add(played.outcome)
   scorecard.note(played, @recent)
   practice.note(played)
-  if @hand is not none { @stirred_at = @deck.time() }
+  if not played.is_idle { stir() }
 }
 
 task turn {
@@ -131,9 +133,7 @@ pub fn put_on(chosen: Record) { @record = chosen }
 pub fn switch_beat(is_on: Bool) {
   if not is_on { practice.abandon() }
   @has_beat = is_on
-
-  // The speaker only hears of this with the next frame.
-  @stirred_at = @deck.time()
+  stir()
 }
 
 pub fn restart_beat(stamp: F64) {
@@ -166,7 +166,6 @@ pub fn start_duck(program: [Scratch], stamp: F64) {
   )
   @hand = Hand.duck
   scorecard.forget_calls()
-  @stirred_at = @deck.time()
 }
 
 fn play_moves(now: Int) {

@@ -15,6 +15,8 @@ pub spec fn has_ducks_step(attempt: Attempt, performers: [Performer]) -> Bool {
 pub type Played {
   pub readonly outcome: Outcome,
   pub readonly is_ducks: Bool,
+  // Time passed, and nothing else happened.
+  pub readonly is_idle: Bool,
   pub readonly performers: ProofOnly<List<Performer>>,
 }
   claim if @outcome.attempt is some(attempt) { @is_ducks == has_ducks_step(attempt, @performers) }
@@ -41,14 +43,16 @@ pub fn Stage.take_input(edit self, performer: Performer, time: Int, input: Input
   claim @deck.splitter.history == old @deck.splitter.history + [result.outcome.reading]
   claim identical(@moves, old @moves)
 
+  before = @deck.platter.position
   outcome = @deck.take_input(time, input)
+  is_idle = input == :wait and outcome.reading.position == before
 
   // An attempt comes out one input after its last step, so this input isn't part of it.
   is_ducks = outcome.attempt is some(attempt) and @ducks_latest > attempt.out.first
   @inputs += 1
   if performer == :duck { @ducks_latest = @inputs }
   @performers = proof_only(@performers + [performer])
-  Played { outcome, is_ducks, performers: @performers }
+  Played { outcome, is_ducks, is_idle, performers: @performers }
 }
 
 // Replaces whatever the duck had still to do.
