@@ -1,8 +1,23 @@
 import test_tabs { css, open_tab, wait }
-import ./helpers/hands { grab, point, sweep }
-import ./helpers/screen { names, open_phone, open_still }
+import ./helpers/hands { grab, play, point, sweep }
+import ./helpers/moves { at, spaced, to }
+import ./helpers/screen { names, open_phone, open_still, remark, tries_shown }
 
 with test_tabs
+
+test "README.md's first scratches go as it says" {
+  set_time_limit(120s)
+  tab = open_tab("/")
+  tab.set_frame_rate(20)
+  there_and_back = spaced(50, List.filled_by(20, i => to(60 - 6 * (9 - i).abs())))
+  grab(tab, 0)
+  play(tab, there_and_back + at(1100, :let_go), 2000)
+  expect remark(tab) == "Baby!" and tries_shown(tab) == ["Baby Push 60°, 0 cuts Pull 60°, 0 cuts"]
+  grab(tab, 0)
+  tap = at(250, :fader(false)) + at(320, :fader(true))
+  play(tab, there_and_back + tap + at(1100, :let_go), 2000)
+  expect remark(tab) == "Flare!"
+}
 
 test "nothing spills off the side, whatever the width" {
   tab = open_tab("/")
