@@ -37,7 +37,7 @@ pub fn lift_all() { @held = Set() }
 pub fn are_all_up() -> Bool { @held.is_empty() }
 
 // Brings the hand up to date, at each key and each frame.
-pub fn move(stamp: F64) {
+fn move(stamp: F64) {
   wanted = top_speed * (Int(@held.has(:forward)) - Int(@held.has(:back)))
   for _ in 0..(stamp.round() - @moved_at.round()).to_int_clamped(0, 200) {
     @speed += (wanted - @speed).clamp(-1, 1)

@@ -4,7 +4,7 @@ import ./scratches { Scratch }
 import ./stage { Played }
 
 pub const marks = 8
-pub const beats_per_mark = 2
+const beats_per_mark = 2
 const hit_ms = 70
 
 pub type Score = Int where 0 <= it <= marks

@@ -33,7 +33,7 @@ pub spec fn open_travel(way: Direction, readings: [Reading]) -> Int {
 }
 
 // The time of the first reading by which there has been more than 1.5° of that.
-pub spec fn first_heard(way: Direction, readings: [Reading]) -> Int? {
+spec fn first_heard(way: Direction, readings: [Reading]) -> Int? {
   claim (result is none) == (open_travel(way, readings) <= tremble)
 
   if readings.size < 2 or open_travel(way, readings) <= tremble { return none }

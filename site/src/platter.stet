@@ -1,7 +1,7 @@
 // How the record moves, under a hand or by itself. Speeds are in samples a second.
 import ./groove { Angle, angle_of, sample_rate, shortest_way }
 
-pub const full_speed = sample_rate
+const full_speed = sample_rate
 const top_speed = 6 * full_speed
 
 // How much the speed changes in a millisecond, with the motor on and with it off.
